@@ -1,0 +1,28 @@
+// The story's text, and the source that each part of it is tagged with.
+
+// An unnamed speaker, known by a capital letter.
+pub type Source = u8 where 'A' <= it <= 'Z'
+
+pub fn source_for(letter: Char) -> Source? { Source.of(Int(letter)) }
+
+// Each character carries its own tag, so no edit can move a tag off its words.
+pub data Cell { char: Char, source: Source? = none }
+
+// The cells from `start` up to, but not including, `end`.
+pub data Span { start: Size, end: Size } where start <= end
+
+pub data Draft { cells: List<Cell> = [] }
+
+pub fn cells_of(text: Str, source: Source?) -> List<Cell> {
+  text.char_list().map(char => Cell { char, source })
+}
+
+pub fn Draft.size(self) -> Size { @cells.size }
+
+pub fn Draft.whole(self) -> Span { Span { start: 0, end: @cells.size } }
+
+pub fn Draft.text(self, span: Span) -> Text {
+  var text = ""
+  for cell in @cells[span.start..span.end] { text.push_char(cell.char) }
+  text
+}

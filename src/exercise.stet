@@ -1,0 +1,3 @@
+// The practice exercise that's built into the program. Its company and its people are fictional.
+
+pub const story: Str = embed "../exercise/story.txt"

@@ -1,0 +1,2 @@
+// What's wrong with a line of a file that the user supplied.
+pub data Mistake { line: Int, message: Text }
