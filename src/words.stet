@@ -1,0 +1,87 @@
+// Splits text into the words and punctuation marks that phrases are matched against.
+import unicode
+import ./draft { Cell, Span, cells_of }
+
+// Spaces and hyphens only separate words. Any other punctuation mark is a word of its own, and so
+// is a blank line, which keeps a phrase from being matched across them.
+pub data Word {
+  key: Text,  // in lower case, and in one normal form
+  span: Span,
+  is_capitals: Bool = false,
+  follows_hyphen: Bool = false,
+}
+
+pub fn is_word_char(char: Char) -> Bool {
+  if Int(char) < 128 { return char is 'a'..='z' | 'A'..='Z' | '0'..='9' }
+  unicode.is_letter(char)
+    or unicode.is_digit(char)
+    or unicode.char_width(char) == 0
+    or unicode.is_default_ignorable(char)
+}
+
+fn is_hyphen(char: Char) -> Bool { char is '-' | '\u{2010}'..='\u{2013}' }
+
+pub fn split(cells: [Cell]) -> List<Word> {
+  var words = List<Word>(), at = 0, line_breaks = 0
+  while at < cells.size {
+    char = cells[at].char
+    line_breaks = if char == '\n' {
+      line_breaks + 1
+    } else if char.is_space() {
+      line_breaks
+    } else {
+      0
+    }
+
+    if is_hyphen(char) or (char.is_space() and line_breaks < 2) {
+      at += 1
+      continue
+    }
+
+    span = Span { start: at, end: if is_word_char(char) { word_end(cells, at) } else { at + 1 } }
+    word = word_at(cells, span)
+    if not word.key.is_empty() { words.push(word) }
+    at = span.end
+  }
+
+  words
+}
+
+pub fn split_text(text: Str) -> List<Word> { split(cells_of(text, none)) }
+
+// A point or a comma between digits stays in its word, so that 2.5 is never read as 5.
+fn word_end(cells: [Cell], start: Size) -> Size {
+  for at in start + 1..cells.size {
+    is_in_number = cells[at].char is '.' | ','
+      and cells[at - 1].char.is_digit()
+      and cells.get(at + 1) is some(next)
+      and next.char.is_digit()
+    if not is_word_char(cells[at].char) and not is_in_number { return at }
+  }
+
+  cells.size
+}
+
+fn word_at(cells: [Cell], span: Span) -> Word {
+  var text = ""
+  for cell in cells[span.start..span.end] {
+    if cell.char == '’' {
+      text.push('\'')
+    } else if Int(cell.char) < 128 or not unicode.is_default_ignorable(cell.char) {
+      text.push_char(cell.char)
+    }
+  }
+
+  key = if text.bytes.is_ascii() {
+    text.lower_ascii()
+  } else {
+    unicode.name_key(unicode.nfkc(text))
+  }
+
+  Word {
+    is_capitals: text.size > 1 and text.bytes.all(byte => byte is 'A'..='Z'),
+    follows_hyphen: span.start > 0 and is_hyphen(cells[span.start - 1].char),
+    key,
+    span,
+  }
+}
