@@ -1,3 +1,4 @@
 // The practice exercise that's built into the program. Its company and its people are fictional.
 
 pub const story: Str = embed "../exercise/story.txt"
+pub const hierarchy: Str = embed "../exercise/hierarchy.txt"

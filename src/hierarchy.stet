@@ -1,0 +1,208 @@
+// The supplied hierarchy of phrases. The top of exercise/hierarchy.txt describes its file.
+import unicode
+import ./amount { digits, unlimited }
+import ./crowd { Detail, Range }
+import ./mistake { Mistake }
+import ./words
+
+pub data Hierarchy { columns: List<Column> }
+
+pub data Column {
+  name: Text,
+  is_numeric: Bool,
+  values: List<Text>,  // A person's fact is a position in this, unless the column is numeric.
+  terms: List<Term>,
+}
+
+// One line of the file.
+pub data Term { name: Text, range: Range, wordings: List<Wording> }
+
+// `form` says where in a sentence the wording fits.
+pub data Wording { text: Text, form: Size, pieces: List<Piece> }
+
+pub type Piece = word(Text) | capitals(Text) | number
+
+pub fn Wording.has_number(self) -> Bool { @pieces.has(:number) }
+
+// The wording to write in place of one that has this form, or none if the term is only recognized.
+pub fn Term.offer(self, form: Size) -> Text? {
+  wording = try (@wordings.first_where(each => each.form == form) else @wordings.first())
+  if wording.has_number() { none } else { wording.text }
+}
+
+// Says what a detail was taken to mean, as in "Finance", "40–49" or "not manager".
+pub fn Hierarchy.meaning(self, detail: Detail) -> Text {
+  column = @columns[detail.column]
+  name = if column.is_numeric {
+    numbers_name(detail.range)
+  } else {
+    term = column.terms.last_where(each => each.range == detail.range)
+      else panic("a detail that isn't a number has the range of a term")
+    term.name
+  }
+
+  if detail.is_denied { "not {name}" } else { name }
+}
+
+fn numbers_name(range: Range) -> Text {
+  if range.low == range.high { return "{range.low}" }
+  if range.high == unlimited { return "{range.low} or more" }
+  if range.low <= 0 { "up to {range.high}" } else { "{range.low}–{range.high}" }
+}
+
+// A line below a column's name. `key` is the value or the range before its colon.
+type Entry { line: Int, indent: Size, key: Str?, wordings: Str }
+type Section { line: Int, name: Str, entries: List<Entry> = [] }
+
+pub fn read(text: Str) -> Hierarchy {
+  var columns = List<Column>()
+  for section in sections_of(text) {
+    if columns.any(column => is_same_name(column.name, section.name)) {
+      fail Mistake { line: section.line, message: "[{section.name}] is listed twice" }
+    }
+
+    columns.push(read_column(section))
+  }
+
+  if columns.is_empty() { fail Mistake { line: 1, message: "there are no phrases" } }
+  Hierarchy { columns }
+}
+
+pub fn is_same_name(a: Str, b: Str) -> Bool { unicode.name_key(a) == unicode.name_key(b) }
+
+fn sections_of(text: Str) -> List<Section> {
+  var sections = List<Section>()
+  for index, whole_line in text.lines() {
+    line = index + 1
+    content = whole_line.trim()
+    if content.is_empty() or content.starts_with("//") { continue }
+    if content.strip_prefix("[")?.strip_suffix("]") is some(name) {
+      sections.push(Section { line, name: name.trim() })
+      continue
+    }
+
+    if sections.is_empty() {
+      fail Mistake { line, message: "a column's [name] has to come first" }
+    }
+
+    indent = whole_line.size - whole_line.trim_start().size
+    sections[sections.size - 1].entries.push(match content.cut(':') {
+      (key, some(wordings)) => Entry { line, indent, key: key.trim(), wordings }
+      else => Entry { line, indent, key: none, wordings: content }
+    })
+  }
+
+  sections
+}
+
+fn read_column(section: Section) -> Column {
+  first = section.entries.first()
+    else fail Mistake { line: section.line, message: "[{section.name}] has no phrases" }
+  is_numeric = first.key is some(first_key) and first_key.contains("..")
+  var column = Column { name: section.name, is_numeric, values: [], terms: [] }
+  var seen = Set<List<Piece>>()
+  for at, entry in section.entries {
+    range = if is_numeric {
+      numbers_of(entry)
+    } else {
+      values_of(section.entries[at..], column.values.size)
+    }
+
+    if not is_numeric and entry.key is some(value) {
+      if column.values.any(earlier => is_same_name(earlier, value)) {
+        fail Mistake { line: entry.line, message: "{value} is listed twice" }
+      }
+
+      column.values.push(value)
+    }
+
+    wordings = read_wordings(entry, is_numeric)
+    for wording in wordings {
+      if not seen.add(wording.pieces) {
+        fail Mistake {
+          line: entry.line,
+          message: "\"{wording.text}\" is already a wording in this column",
+        }
+      }
+    }
+
+    column.terms.push(Term { name: entry.key else wordings[0].text, range, wordings })
+  }
+
+  column
+}
+
+fn numbers_of(entry: Entry) -> Range {
+  if entry.key?.cut_text("..") is some((from, some(to)))
+      and range_end(from, 0) is some(low)
+      and range_end(to, unlimited) is some(high)
+      and low <= high {
+    return Range { low, high }
+  }
+
+  fail Mistake { line: entry.line, message: "expected a range such as 40..49, and then a colon" }
+}
+
+fn range_end(text: Str, if_open: Int) -> Int? {
+  if text.is_blank() { if_open } else { Int(try digits(text.trim())) }
+}
+
+// Returns the positions of the values that the first entry stands for, which begin at `next`.
+fn values_of(entries: [Entry], next: Size) -> Range {
+  entry = entries[0]
+  rest = entries[1..]
+  below = rest[..(rest.find_where(later => later.indent <= entry.indent) else rest.size)]
+  if entry.key is some(value) {
+    if not below.is_empty() {
+      fail Mistake {
+        line: entry.line,
+        message: "{value} is a value, so nothing can be indented below it",
+      }
+    }
+
+    return Range { low: next, high: next }
+  }
+
+  members = below.count(member => member.key is not none)
+  if members == 0 {
+    fail Mistake {
+      line: entry.line,
+      message: "a broader phrase needs a VALUE: line indented below it",
+    }
+  }
+
+  Range { low: next, high: next + members - 1 }
+}
+
+fn read_wordings(entry: Entry, is_numeric: Bool) -> List<Wording> {
+  var wordings = List<Wording>()
+  for form, synonyms in entry.wordings.split('|').list() {
+    for text in synonyms.split('/') {
+      pieces = words.split_text(text).map(word => piece_for(word))
+      if pieces.is_empty() {
+        fail Mistake { line: entry.line, message: "a wording is empty" }
+      }
+
+      if pieces.count(piece => piece is :number) > Int(is_numeric) {
+        fail Mistake {
+          line: entry.line,
+          message: "# can only be used once, in a column of numbers",
+        }
+      }
+
+      wordings.push(Wording { text: text.trim(), form, pieces })
+    }
+  }
+
+  wordings
+}
+
+fn piece_for(word: words.Word) -> Piece {
+  if word.key == "#" {
+    :number
+  } else if word.is_capitals {
+    :capitals(word.key)
+  } else {
+    :word(word.key)
+  }
+}
