@@ -2,3 +2,4 @@
 
 pub const story: Str = embed "../exercise/story.txt"
 pub const hierarchy: Str = embed "../exercise/hierarchy.txt"
+pub const roster: Str = embed "../exercise/roster.csv"
