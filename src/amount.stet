@@ -50,6 +50,11 @@ fn Qualifier.range(self, number: u32) -> Range {
 // Returns the qualifier that the words begin with, and its size in words.
 fn qualifier(words: [Word]) -> (Qualifier, Size)? {
   [first, second, ..] = words else return none
+  if first.key == "no" and words.get(2)?.key == "than" {
+    if second.key[..] is "more" | "older" { return (:at_most, 3) }
+    if second.key[..] is "less" | "fewer" | "younger" { return (:at_least, 3) }
+  }
+
   match (first.key[..], second.key[..]) {
     ("more" | "older" | "longer", "than") => (:over, 2)
     ("less" | "fewer" | "younger", "than") => (:under, 2)

@@ -19,6 +19,8 @@ test "a qualifier makes a range" {
   expect meaning("at least 10") == (10, unlimited, 3)
   expect meaning("under 30") == (0, 29, 2)
   expect meaning("up to 30") == (0, 30, 3)
+  expect meaning("no more than 30") == (0, 30, 4)
+  expect meaning("no less than 30") == (30, unlimited, 4)
   expect meaning("about 12") == (11, 13, 2)
   expect meaning("nearly 12") == (11, 12, 2)
 }

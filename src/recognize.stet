@@ -1,0 +1,112 @@
+// Finds the hierarchy's wordings in a draft.
+import ./amount
+import ./crowd { Detail, Range }
+import ./draft { Cell, Span }
+import ./hierarchy { Hierarchy, Piece }
+import ./words { Word }
+
+// A detail, the words that give it, and their form in the hierarchy.
+pub data Mention { span: Span, detail: Detail, form: Size }
+
+type Pattern { column: Size, range: Range, form: Size, pieces: List<Piece> }
+
+pub type Recognizer {
+  column_count: Size,
+  by_first_word: Map<Text, List<Pattern>>,
+  number_first: List<Pattern>,
+}
+
+pub fn Recognizer.new(phrases: Hierarchy) -> Recognizer {
+  var by_first_word = Map<Text, List<Pattern>>(), number_first = List<Pattern>()
+  for column, described in phrases.columns {
+    for term in described.terms {
+      for wording in term.wordings {
+        pattern = Pattern { column, range: term.range, form: wording.form, pieces: wording.pieces }
+        match wording.pieces[0] {
+          :word(key) | :capitals(key) => by_first_word.get_or_insert(key, []).push(pattern)
+          :number => number_first.push(pattern)
+        }
+      }
+    }
+  }
+
+  Recognizer { column_count: phrases.columns.size, by_first_word, number_first }
+}
+
+// `size` is in words.
+type Match { detail: Detail, form: Size, size: Size, has_number: Bool }
+
+// Returns the mentions in reading order. Within a column, the earliest and then the longest wording
+// wins. Columns don't compete, so "in her forties" gives both an age and a gender.
+pub fn Recognizer.mentions(self, cells: [Cell]) -> List<Mention> {
+  all_words = words.split(cells)
+  var mentions = List<Mention>(), free_from = List.filled(@column_count, 0)
+  for at in 0..all_words.size {
+    for found in @matches(all_words[at..]) {
+      if at < free_from[found.detail.column] { continue }
+      free_from[found.detail.column] = at + found.size
+
+      denial = denial_size(all_words[..at])
+      mentions.push(Mention {
+        span: Span {
+          start: all_words[at - denial].span.start,
+          end: all_words[at + found.size - 1].span.end,
+        },
+        detail: Detail { ..found.detail, is_denied: denial > 0 },
+        form: found.form,
+      })
+    }
+  }
+
+  mentions.sorted_by(mention => mention.span.start)
+}
+
+// Returns the wordings that the words begin with, best first.
+fn Recognizer.matches(self, rest: [Word]) -> List<Match> {
+  var found = List<Match>()
+  if @by_first_word.get(rest[0].key) is some(patterns) {
+    found.append(patterns.filter_map(pattern => pattern.match_in(rest)))
+  }
+
+  if amount.read(rest) is not none {
+    found.append(@number_first.filter_map(pattern => pattern.match_in(rest)))
+  }
+
+  found.sorted_by(each => (-each.size, each.has_number))
+}
+
+fn Pattern.match_in(self, rest: [Word]) -> Match? {
+  var size = 0, meant: Range? = none
+  for index, piece in @pieces {
+    // An aside such as ", 42," has no second comma at the end of a sentence.
+    is_closing_comma = index > 0 and index == @pieces.size - 1 and piece is :word(",")
+    if is_closing_comma and ends_clause(rest.get(size)?.key) { break }
+
+    word = try rest.get(size)
+    match piece {
+      :word(key) if word.key == key => size += 1
+      :capitals(key) if word.key == key and word.is_capitals => size += 1
+      :number if amount.read(rest[size..]) is some(number) and @range.covers(number.written) => {
+        meant = number.meant
+        size += number.size
+      }
+      else => return none
+    }
+  }
+
+  detail = Detail { column: @column, range: meant else @range }
+  Match { detail, form: @form, size, has_number: meant is not none }
+}
+
+fn ends_clause(next: Str?) -> Bool { next is none | some("." | ";" | ")" | "!" | "?" | "\n") }
+
+// Returns how many of the last words deny what follows them, as "not a" does, or else 0.
+fn denial_size(before: [Word]) -> Size {
+  article = Int(before.last()?.key is some("a" | "an" | "the"))
+  match before[..before.size - article].last_items(3).map(word => word.key[..]) {
+    [.., "not" | "never" | "non"] => article + 1
+    [.., "no", "longer"] => article + 2
+    [_, "'", "t"] => article + 3
+    else => 0
+  }
+}

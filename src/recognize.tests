@@ -1,0 +1,73 @@
+import ./draft { Draft, cells_of }
+import ./exercise
+import ./hierarchy
+
+// Lists each mention in the text, as its words and their meaning.
+fn found(text: Str) -> Text {
+  phrases = hierarchy.read(exercise.hierarchy)
+  story = Draft { cells: cells_of(text, none) }
+  Recognizer.new(phrases)
+    .mentions(story.cells)
+    .map(mention => "{story.text(mention.span)} = {phrases.meaning(mention.detail)}")
+    .join("; ")
+}
+
+test "department, age and years of service are recognized" {
+  expect found("A 42-year-old in Finance, there for twelve years")
+    == "42-year-old = 42; in Finance = Finance; for twelve years = 12"
+}
+
+test "only whole words match" { expect found("the manual, a refinance, then shed") == "" }
+
+test "a wording in capitals has to be in capitals" {
+  expect found("it is in IT") == "in IT = IT"
+  expect found("FINANCE") == "FINANCE = Finance"
+}
+
+test "the same words can give details in two columns" {
+  expect found("in her forties") == "in her forties = 40–49; her = woman"
+}
+
+test "the longest wording wins within a column" {
+  expect found("forty-two years old") == "forty-two years old = 42"
+  expect found("more than 10 years of service") == "more than 10 years of service = 11 or more"
+}
+
+test "an age can be an aside, but a year isn't one" {
+  expect found("Jo, 42, said") == ", 42, = 42"
+  expect found("said Jo, 42.") == ", 42 = 42"
+  expect found("on March 3, 2024, and then, 42 cans") == ""
+}
+
+test "a wording isn't matched across punctuation or paragraphs" {
+  expect found("human. Resources") == "" and found("human\n\nresources") == ""
+  expect found("human\nresources") == "human\nresources = Human Resources"
+}
+
+test "a denial turns a detail around" {
+  expect found("not a manager") == "not a manager = not manager"
+  expect found("isn’t in Sales") == "isn’t in Sales = not Sales"
+  expect found("no longer at Riverside") == "no longer at Riverside = not Riverside"
+  expect found("did not. A manager") == "manager = manager"
+}
+
+test "every wording in the exercise is read as its own line, in its own form" {
+  phrases = hierarchy.read(exercise.hierarchy)
+  recognizer = Recognizer.new(phrases)
+  for column, described in phrases.columns {
+    for term in described.terms {
+      for wording in term.wordings {
+        range = if wording.has_number() { Range { low: 33, high: 33 } } else { term.range }
+        mentions = recognizer.mentions(cells_of(wording.text.replace("#", "33"), none))
+        expect mentions
+            .filter(each => each.detail.column == column)
+            .map(each => (each.detail.range, each.form))
+          == [(range, wording.form)]
+      }
+    }
+  }
+}
+
+test "any text can be searched" (before: Text, after: Text) {
+  expect found("{before} . chemist . {after}").contains("chemist = chemist")
+}
