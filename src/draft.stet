@@ -26,3 +26,17 @@ pub fn Draft.text(self, span: Span) -> Text {
   for cell in @cells[span.start..span.end] { text.push_char(cell.char) }
   text
 }
+
+// The sources that have a tagged passage, in alphabetical order.
+pub fn Draft.sources(self) -> List<Source> {
+  claim every cell in @cells {
+    if cell.source is some(source) { result.has(source) }
+  }
+
+  var found = List<Source>()
+  for cell in @cells {
+    if cell.source is some(source) { found.push_unique(source) }
+  }
+
+  found.sorted()
+}

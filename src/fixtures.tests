@@ -1,0 +1,48 @@
+// What the tests of several modules share.
+import ./casebook { Casebook, usual_minimum }
+import ./exercise
+import ./hierarchy
+import ./markup
+import ./reading { Reading }
+import ./roster
+
+pub fn casebook_from(
+  phrases_text: Str,
+  roster_text: Str,
+  minimum: Int = usual_minimum,
+) -> Casebook {
+  phrases = hierarchy.read(phrases_text) catch e { panic("{e.message}") }
+  staff = roster.read(roster_text, phrases) catch e { panic("{e.message}") }
+  Casebook.new(phrases, staff, minimum)
+}
+
+pub const book: Casebook = casebook_from(exercise.hierarchy, exercise.roster)
+
+pub fn reading_of(marked_up: Str) -> Reading { Reading.new(book, markup.read(marked_up)) }
+
+// Phrases for generated drafts.
+pub table Phrase | text: Str {
+  finance        | "in Finance"
+  back_office    | "in the back office"
+  accountant     | "an accountant"
+  not_clerk      | "not a clerk"
+  factory        | "at one of the factories"
+  she            | "she"
+  aged_42        | "42 years old"
+  her_forties    | "in her forties"
+  twelve_years   | "for twelve years"
+  over_ten_years | "for more than 10 years"
+  filler         | "and so on"
+}
+
+pub type Speaker = first | second | nobody
+
+pub fn marked_up(parts: [(Phrase, Speaker)]) -> Text {
+  parts
+    .map(((phrase, speaker)) => match speaker {
+      :first => "\{A: {phrase.text}}"
+      :second => "\{B: {phrase.text}}"
+      :nobody => "{phrase.text}"
+    })
+    .join(" ")
+}

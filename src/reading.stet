@@ -1,0 +1,73 @@
+// What a draft gives away about each of its sources.
+import ./casebook { Casebook }
+import ./crowd { Detail, Person }
+import ./draft { Draft, Source }
+import ./recognize { Mention }
+
+// One source's mentions in reading order, how many people fit after each, and how many fit in all.
+pub data Tally { source: Source, mentions: List<Mention>, counts: List<Size>, count: Size }
+  where counts.size == mentions.size
+
+pub fn Tally.details(self) -> List<Detail> { @mentions.map(mention => mention.detail) }
+
+// The story can't be changed apart from its counts, so they're never out of date.
+pub type Reading {
+  pub readonly story: Draft,
+  pub readonly mentions: List<Mention>,  // including those that aren't tagged
+  pub readonly tallies: List<Tally>,
+}
+
+pub fn Reading.new(book: Casebook, take story: Draft) -> Reading {
+  claim result.story == old story
+  claim result.mentions == book.recognizer.mentions(result.story.cells)
+  claim every cell in result.story.cells {
+    if cell.source is some(source) { result.tallies.any(each => each.source == source) }
+  }
+
+  claim every each in result.tallies {
+    is_exact(each, book.staff.people, result.story, result.mentions)
+  }
+
+  mentions = book.recognizer.mentions(story.cells)
+  tallies = story.sources().map(source => tally_for(source, book.staff.people, story, mentions))
+  Reading { story, mentions, tallies }
+}
+
+pub fn Reading.tally(self, source: Source) -> read Tally? {
+  @tallies.first_where(each => each.source == source)
+}
+
+spec fn is_tagged(story: Draft, mention: Mention, source: Source) -> Bool {
+  any at in mention.span.start..mention.span.end {
+    at < story.cells.size and story.cells[at].source == source
+  }
+}
+
+// The tally lists just the mentions that are tagged with its source, and counts just the people who
+// fit them.
+spec fn is_exact(tally: Tally, people: [Person], story: Draft, mentions: [Mention]) -> Bool {
+  details = tally.mentions.map(mention => mention.detail)
+  tally.mentions == mentions.filter(mention => is_tagged(story, mention, tally.source))
+    and tally.count == crowd.size_of(people, details)
+    and every at, left in tally.counts { left == crowd.size_of(people, details[..at + 1]) }
+}
+
+// A mention counts even if only a part of it is tagged.
+fn is_about(story: Draft, mention: Mention, source: Source) -> Bool {
+  claim result == is_tagged(story, mention, source)
+
+  story.cells[mention.span.start..mention.span.end].any(cell => cell.source == source)
+}
+
+fn tally_for(source: Source, people: [Person], story: Draft, all_mentions: [Mention]) -> Tally {
+  claim result.source == source and is_exact(result, people, story, all_mentions)
+
+  mentions = all_mentions.filter(mention => is_about(story, mention, source))
+  details = mentions.map(mention => mention.detail)
+  Tally {
+    source,
+    mentions,
+    counts: crowd.running_counts(people, details),
+    count: crowd.count(people, details),
+  }
+}
