@@ -11,6 +11,8 @@ pub data Cell { char: Char, source: Source? = none }
 // The cells from `start` up to, but not including, `end`.
 pub data Span { start: Size, end: Size } where start <= end
 
+pub fn Span.has(self, position: Size) -> Bool { @start <= position < @end }
+
 pub data Draft { cells: List<Cell> = [] }
 
 pub fn cells_of(text: Str, source: Source?) -> List<Cell> {
@@ -39,4 +41,14 @@ pub fn Draft.sources(self) -> List<Source> {
   }
 
   found.sorted()
+}
+
+// Goes forward from a position for as long as the cells are in the run.
+pub fn Draft.run_end(self, from: Size, is_in_run: fn(Cell) -> Bool) -> Size {
+  from + (@cells[from..].find_where(cell => not is_in_run(cell)) else @cells.size - from)
+}
+
+// Goes back from a position for as long as the cells before it are in the run.
+pub fn Draft.run_start(self, from: Size, is_in_run: fn(Cell) -> Bool) -> Size {
+  @cells[..from].find_last_where(cell => not is_in_run(cell)).map(at => at + 1) else 0
 }
