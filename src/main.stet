@@ -7,8 +7,12 @@ import screen_io { ScreenIo }
 import terminal
 import extra/term_ui as ui
 import ./app { App }
+import ./casebook { Casebook, usual_minimum }
 import ./exercise
+import ./hierarchy
 import ./markup
+import ./roster
+import ./screen { Screen }
 import ./view
 
 // Shows how the details about an unnamed source add up.
@@ -18,11 +22,13 @@ data Options is cli.Cli {}
 const time_to_stop = 5s
 
 // Takes over the terminal, runs the view until it ends, and then puts the terminal back.
-fn run_on_screen(edit app: App) -> ui.Ending {
-  (ending, received) = terminal.full_screen(time_to_stop, screen => with ScreenIo = screen.io() {
-    ui.run(edit app, (edit draft, edit provider) => with ui.View = edit provider {
-      view.show(edit draft)
-    })
+fn run_on_screen(edit screen: Screen) -> ui.Ending {
+  (ending, received) = terminal.full_screen(time_to_stop, tty => with ScreenIo = tty.io() {
+    ui.run(
+      edit screen,
+      ui.Options { uses_mouse: false, uses_alt: false },
+      (edit draft, edit provider) => with ui.View = edit provider { view.show(edit draft) },
+    )
   })
 
   // If a signal stopped the program, it exits by that signal once main has returned.
@@ -32,8 +38,10 @@ fn run_on_screen(edit app: App) -> ui.Ending {
 
 fn main() -> u8 {
   _ = cli.read<Options>("unnamed") catch e { return cli.report(e) }
-  var app = App.new(markup.read(exercise.story))
-  ending = run_on_screen(edit app) catch e {
+  phrases = hierarchy.read(exercise.hierarchy)
+  book = Casebook.new(phrases, roster.read(exercise.roster, phrases), usual_minimum)
+  var screen = Screen { app: App.new(book, markup.read(exercise.story)) }
+  ending = run_on_screen(edit screen) catch e {
     return io.report(1, "unnamed: can't use the terminal: {e}")
   }
 

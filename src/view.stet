@@ -1,9 +1,56 @@
-// What the screen shows.
+// Puts the screen together. It runs again after every key.
 import extra/term_ui as ui
+import extra/tui { Run, Style }
 import ./app { App }
+import ./keys
+import ./screen { Screen, min_columns, min_rows, viewport_in }
+import ./story_view
+import ./styles
 
-pub fn show(edit app: App) {
-  ui.panel("Draft", height: :fill, () => ui.text(app.story.text(app.story.whole())))
-  if ui.is_pressed(:char('q'), help: "quit") { ui.quit() }
-  ui.key_help()
+const caution = "Only recognized details are counted. A reader may know more than the roster."
+
+pub fn show(edit screen: Screen) {
+  ui.with_size((columns, rows) => {
+    viewport = viewport_in(columns, rows)
+      else return ui.text("Make the window at least {min_columns} by {min_rows}.")
+    ui.intercept_keys(event => keys.handle(edit screen, event, viewport))
+
+    title_bar(screen.app)
+    ui.canvas(
+      height: :fixed(viewport.height),
+      (edit frame) => story_view.draw(edit frame, screen, viewport),
+    )
+    ui.spacer()
+    ui.label(caution, style: styles.muted)
+    key_hints([("n", "next detail"), ("Tab", "next source"), ("q", "quit")])
+  })
+}
+
+// Gives each source's count for the whole draft.
+fn title_bar(app: App) {
+  var runs: List<Run> = [
+    Run { text: " Of {app.book.staff.people.size} people, ", style: styles.strong },
+  ]
+  if app.reading.tallies.is_empty() { runs.push(Run { text: "no source is tagged yet" }) }
+  for tally in app.reading.tallies {
+    style = Style { ..styles.for_source(tally.source), reverse: tally.source == app.source }
+    warning = if app.book.is_too_small(tally.count) { "!" } else { "" }
+    runs.push(Run { text: " {Char(tally.source)} ", style })
+    runs.push(Run {
+      text: " could be {tally.count}{warning}  ",
+      style: styles.for_count(app.book, tally.count),
+    })
+  }
+
+  ui.styled_text(runs, wraps: false)
+}
+
+fn key_hints(hints: [(Str, Str)]) {
+  var runs = List<Run>()
+  for (key, action) in hints {
+    runs.push(Run { text: key, style: styles.strong })
+    runs.push(Run { text: " {action}  ", style: styles.muted })
+  }
+
+  ui.styled_text(runs, wraps: false)
 }

@@ -1,0 +1,67 @@
+// What each key does.
+import extra/term_ui as ui
+import extra/tui { Event, Key }
+import ./layout { Layout, next_char, next_word, previous_char, previous_word }
+import ./screen { Screen, Viewport }
+
+// Returns false if the event means nothing here.
+pub fn handle(edit screen: Screen, event: Event, viewport: Viewport) -> Bool {
+  layout = Layout.new(screen.app.story(), viewport.width)
+  screen.top_row = screen.first_row(layout, viewport)
+  if event is :key(key, :plain) and move_vertically(edit screen, key, layout, viewport) {
+    return true
+  }
+
+  screen.goal_column = none
+  if destination(screen, event, layout) is some(position) {
+    screen.app.move_to(position)
+    return true
+  }
+
+  event is :key(key, :plain) and run_command(edit screen, key)
+}
+
+fn move_vertically(edit screen: Screen, key: Key, layout: Layout, viewport: Viewport) -> Bool {
+  rows = match key {
+    :up => -1
+    :down => 1
+    :page_up => -viewport.height
+    :page_down => viewport.height
+    else => return false
+  }
+
+  column = screen.goal_column else layout.column_of(screen.app.story(), screen.app.cursor)
+  row = (layout.row_of(screen.app.cursor) + rows).clamp(0, layout.rows.size - 1)
+  screen.app.move_to(layout.position_at(screen.app.story(), row, column))
+  screen.goal_column = column
+  true
+}
+
+// Where the other keys that move the cursor take it.
+fn destination(screen: Screen, event: Event, layout: Layout) -> Size? {
+  story = screen.app.story()
+  cursor = screen.app.cursor
+  match event {
+    :key(:left, :plain) => previous_char(story, cursor)
+    :key(:right, :plain) => next_char(story, cursor)
+    :key(:left, :ctrl | :alt) | :key(:char('b'), :plain) => previous_word(story, cursor)
+    :key(:right, :ctrl | :alt) | :key(:char('w'), :plain) => next_word(story, cursor)
+    :key(:home, :plain) => layout.rows[layout.row_of(cursor)].start
+    :key(:end, :plain) => layout.position_at(story, layout.row_of(cursor), Size.largest())
+    :key(:home, :ctrl) => 0
+    :key(:end, :ctrl) => story.size()
+    else => none
+  }
+}
+
+fn run_command(edit screen: Screen, key: Key) -> Bool {
+  match key {
+    :tab => screen.app.next_source()
+    :char('n') => screen.app.next_detail()
+    :char('p') => screen.app.previous_detail()
+    :char('q') => ui.quit()
+    else => return false
+  }
+
+  true
+}

@@ -1,0 +1,35 @@
+// The state of the interface around the editor, and how the terminal's space is shared out.
+import ./app { App }
+import ./layout { Layout }
+
+pub data Screen {
+  app: App,
+  top_row: Size = 0,
+  // The column that Up and Down aim for, so that a short row doesn't pull the cursor left for good.
+  goal_column: Size? = none,
+}
+
+pub const margin_width = 14
+pub const min_columns = 60
+pub const min_rows = 20
+
+// The size of the part that shows the story's text.
+pub data Viewport { width: Size, height: Size }
+
+// Room for the title, the status line and the keys.
+const bar_rows = 3
+pub const panel_rows = 11
+
+pub fn viewport_in(columns: Size, rows: Size) -> Viewport? {
+  if columns < min_columns or rows < min_rows { return none }
+
+  // The margin has a rule beside it, and the cursor needs a column after a full row.
+  Viewport { width: columns - margin_width - 3, height: rows - bar_rows - panel_rows }
+}
+
+// The first row to show, which moves no further than it has to for the cursor to be in view.
+pub fn Screen.first_row(self, layout: Layout, viewport: Viewport) -> Size {
+  row = layout.row_of(@app.cursor)
+  last_top = max(layout.rows.size - viewport.height, 0)
+  max(min(min(@top_row, last_top), row), row + 1 - viewport.height)
+}
