@@ -29,6 +29,9 @@ pub fn Draft.text(self, span: Span) -> Text {
   text
 }
 
+// The text on one line.
+pub fn Draft.quote(self, span: Span) -> Text { @text(span).words().list().join(" ") }
+
 // The sources that have a tagged passage, in alphabetical order.
 pub fn Draft.sources(self) -> List<Source> {
   claim every cell in @cells {

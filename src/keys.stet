@@ -6,6 +6,12 @@ import ./screen { Screen, Viewport }
 
 // Returns false if the event means nothing here.
 pub fn handle(edit screen: Screen, event: Event, viewport: Viewport) -> Bool {
+  if screen.page is not none {
+    closes = event is :key(:escape | :char('q' | 'l' | 'r' | '?'), :plain)
+    if closes { screen.page = none }
+    return closes
+  }
+
   layout = Layout.new(screen.app.story(), viewport.width)
   screen.top_row = screen.first_row(layout, viewport)
   if event is :key(key, :plain) and move_vertically(edit screen, key, layout, viewport) {
@@ -59,6 +65,9 @@ fn run_command(edit screen: Screen, key: Key) -> Bool {
     :tab => screen.app.next_source()
     :char('n') => screen.app.next_detail()
     :char('p') => screen.app.previous_detail()
+    :char('l') if screen.app.source is not none => screen.page = :details
+    :char('r') => screen.page = :roster
+    :char('?') => screen.page = :help
     :char('q') => ui.quit()
     else => return false
   }

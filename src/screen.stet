@@ -2,8 +2,11 @@
 import ./app { App }
 import ./layout { Layout }
 
+pub type Page = details | roster | help
+
 pub data Screen {
   app: App,
+  page: Page? = none,  // what's shown in place of the story
   top_row: Size = 0,
   // The column that Up and Down aim for, so that a short row doesn't pull the cursor left for good.
   goal_column: Size? = none,

@@ -3,6 +3,8 @@ import extra/term_ui as ui
 import extra/tui { Run, Style }
 import ./app { App }
 import ./keys
+import ./pages
+import ./panels
 import ./screen { Screen, min_columns, min_rows, viewport_in }
 import ./story_view
 import ./styles
@@ -16,13 +18,18 @@ pub fn show(edit screen: Screen) {
     ui.intercept_keys(event => keys.handle(edit screen, event, viewport))
 
     title_bar(screen.app)
-    ui.canvas(
-      height: :fixed(viewport.height),
-      (edit frame) => story_view.draw(edit frame, screen, viewport),
-    )
-    ui.spacer()
+    if screen.page is some(page) {
+      pages.show(screen.app, page)
+    } else {
+      ui.canvas(
+        height: :fixed(viewport.height),
+        (edit frame) => story_view.draw(edit frame, screen, viewport),
+      )
+      panels.show(screen.app)
+    }
+
     ui.label(caution, style: styles.muted)
-    key_hints([("n", "next detail"), ("Tab", "next source"), ("q", "quit")])
+    key_hints(screen)
   })
 }
 
@@ -45,9 +52,14 @@ fn title_bar(app: App) {
   ui.styled_text(runs, wraps: false)
 }
 
-fn key_hints(hints: [(Str, Str)]) {
+fn useful_keys(screen: Screen) -> List<(Str, Str)> {
+  if screen.page is not none { return [("↑↓", "scroll"), ("Esc", "back to the story")] }
+  [("?", "keys"), ("Tab", "source"), ("r", "roster"), ("q", "quit")]
+}
+
+fn key_hints(screen: Screen) {
   var runs = List<Run>()
-  for (key, action) in hints {
+  for (key, action) in useful_keys(screen) {
     runs.push(Run { text: key, style: styles.strong })
     runs.push(Run { text: " {action}  ", style: styles.muted })
   }

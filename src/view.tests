@@ -4,6 +4,7 @@ import ./exercise
 import ./fixtures { book }
 import ./markup
 
+const escape = "\x1b"
 const up = "\x1b[A"
 const down = "\x1b[B"
 const right = "\x1b[C"
@@ -75,4 +76,45 @@ test "Tab goes round the sources, and n and p through the details" {
 
 test "a window that's too small says so" {
   expect Player(size: (40, 10)).press("").contains("at least 60 by 20")
+}
+
+test "the panel lists each detail, its meaning and the count after it" {
+  shown = Player().press("\t")
+  expect shown.contains("Recognized about B") and shown.contains("3 of 120 fit: fewer than 5!")
+  expect shown.contains(" 16 role: technician “technician”")
+  expect shown.contains("  5 age: 30–39 “in his thirties”")
+}
+
+test "a list that's too long for the panel says so, and l shows all of it" {
+  var player = Player("\{A: {"she ".repeat(11)}in Sales}")
+  expect player.press("").contains("and 4 more: l lists them all")
+  expect player.press(end).contains("department: Sales")
+
+  listed = player.press("l")
+  expect listed.count("gender: woman “she”") == 11 and listed.contains("“in Sales”")
+  expect player.press(escape).contains("and 4 more")
+}
+
+test "a crowd that's large enough is drawn, but isn't called safe" {
+  shown = Player(`{A: a technician}`).press("")
+  expect shown.contains("16 of 120 fit") and not shown.contains("!")
+  expect shown.count("●") == 16 and shown.count("·") == 104
+  expect shown.contains("Only recognized details are counted.")
+}
+
+test "a crowd of nobody is a warning" {
+  shown = Player(`{A: in Sales and in Legal}`).press("")
+  expect shown.contains("0 of 120 fit: fewer than 5!") and shown.contains("Details conflict")
+}
+
+test "r shows just the people who fit" {
+  shown = Player().press("\tr")
+  expect shown.contains("Who could be B?") and shown.count("technician") == 3
+  expect Player("No tags").press("r").contains("The roster")
+}
+
+test "? shows the keys, and q there only goes back" {
+  var player = Player()
+  expect player.press("?").contains("Go to the next source")
+  expect player.press("q").contains("Quillfeather") and not player.session.has_quit()
 }

@@ -1,0 +1,87 @@
+// The pages that are shown in place of the story.
+import unicode
+import extra/term_ui as ui
+import ./app { App }
+import ./crowd { Detail }
+import ./panels
+import ./reading { Tally }
+import ./screen { Page }
+import ./styles
+
+const key_guide: List<(Text, Text)> = [
+  ("arrows, w, b", "Move by a character, a row or a word"),
+  ("n, p", "Go to the next or the previous recognized detail"),
+  ("Tab", "Go to the next source"),
+  ("l", "List all that was recognized about the source"),
+  ("r", "Show the people on the roster who still fit"),
+  ("q", "Quit"),
+]
+
+pub fn show(app: App, page: Page) {
+  match page {
+    :details => if app.tally() is some(tally) { all_details(app, tally) }
+    :roster => roster(app)
+    :help => help()
+  }
+}
+
+fn all_details(app: App, tally: Tally) {
+  title = "Recognized about {Char(tally.source)}, with the count after each detail"
+  ui.panel(title, height: :fill, () => {
+    if tally.mentions.is_empty() { ui.text("No details were recognized in these passages.") }
+    ui.scroll_list(
+      "details",
+      tally.mentions.size,
+      index => panels.detail_line(app, tally, index, wraps: true),
+    )
+  })
+}
+
+fn roster(app: App) {
+  staff = app.book.staff
+  var details = List<Detail>(), title = "The roster"
+  if app.tally() is some(tally) {
+    details = tally.details()
+    title = "Who could be {Char(tally.source)}? {panels.headline(app, tally.count)}"
+  }
+
+  var fitting = List<Size>(), widths = staff.headings.map(heading => unicode.display_width(heading))
+  for at, person in staff.people {
+    if not person.fits_each(details) { continue }
+    fitting.push(at)
+    for column, cell in staff.rows[at] {
+      widths[column] = max(widths[column], unicode.display_width(cell))
+    }
+  }
+
+  ui.panel(title, height: :fill, () => {
+    ui.label(table_row(staff.headings, widths), style: styles.strong)
+    ui.scroll_list(
+      "roster",
+      fitting.size,
+      index => ui.label(table_row(staff.rows[fitting[index]], widths)),
+    )
+  })
+}
+
+fn table_row(cells: [Text], widths: [Int]) -> Text {
+  var row = ""
+  for column, cell in cells { row.add("{unicode.fit(cell, widths[column])} ") }
+  copy row.trim_end()
+}
+
+fn help() {
+  ui.panel("Keys", height: :fill, padding: (1, 0), () => ui.scroll("help", () => {
+    for (key, action) in key_guide {
+      ui.row(() => {
+        ui.label(key, style: styles.strong, width: :fixed(14))
+        ui.text(action, width: :fill)
+      })
+    }
+
+    ui.separator()
+    ui.text(
+      "Tagged passages are in color, and recognized details are underlined. One that's underlined but not in color isn't counted. The margin has each source's letter, and how many people still fit after each detail. A ! marks a crowd that's too small."
+    )
+  }))
+}
