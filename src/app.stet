@@ -1,7 +1,10 @@
 // The editor's state, and what the user can do to it. It knows nothing of the screen or of files.
 import ./casebook { Casebook }
-import ./draft { Draft, Source }
+import ./draft { Draft, Source, Span }
 import ./reading { Reading, Tally }
+import ./selection
+
+type Version { story: Frozen<Draft>, cursor: Size }
 
 // The screen's library copies this at each key, so what's large is shared.
 pub type App {
@@ -10,6 +13,10 @@ pub type App {
   pub readonly cursor: Size = 0,
   // The source whose details are listed: the last one that the cursor was on.
   pub readonly source: Source? = none,
+  pub readonly mark: Size? = none,  // where the selection began
+  pub notice: Text = "",
+  past: List<Version> = [],
+  future: List<Version> = [],
 }
 
 pub fn App.new(take book: Casebook, take story: Draft) -> App {
@@ -49,4 +56,65 @@ pub fn App.next_detail(edit self) {
 pub fn App.previous_detail(edit self) {
   previous = @reading.mentions.last_where(mention => mention.span.start < @cursor) else return
   @move_to(previous.span.start)
+}
+
+pub fn App.toggle_mark(edit self) {
+  @mark = if @mark is none { @cursor } else { none }
+}
+
+pub fn App.clear_mark(edit self) { @mark = none }
+
+pub fn App.selected(self) -> Span? { selection.between(@story(), try @mark, @cursor) }
+
+// Tags the selection, or else the sentence at the cursor.
+pub fn App.tag(edit self, source: Source) {
+  span = @selected()
+    else selection.sentence(@story(), @cursor)
+    else return @notify("There's no sentence here to tag.")
+  @retag(span, source)
+  if @reading.tally(source) is not none { @source = source }
+}
+
+// Untags the selection, or else the passage at the cursor.
+pub fn App.untag(edit self) {
+  span = @selected()
+    else selection.passage(@story(), @cursor)
+    else return @notify("There's no tag here to remove.")
+  @retag(span, none)
+}
+
+fn App.retag(edit self, span: Span, source: Source?) {
+  var story = copy @story()
+  story.tag(span, source)
+  if story != @story() { @remember() }
+  @show(story, @cursor)
+}
+
+pub fn App.undo(edit self) {
+  version = @past.pop() else return @notify("There's nothing to undo.")
+  @future.push(@version())
+  @show(version.story.value, version.cursor)
+}
+
+pub fn App.redo(edit self) {
+  version = @future.pop() else return @notify("There's nothing to redo.")
+  @past.push(@version())
+  @show(version.story.value, version.cursor)
+}
+
+fn App.notify(edit self, message: Str) { @notice = message }
+
+fn App.version(self) -> Version { Version { story: Frozen.of(@story()), cursor: @cursor } }
+
+// Begins a step that can be undone.
+fn App.remember(edit self) {
+  @past.push(@version())
+  @future.clear()
+}
+
+// Every change to the story ends here, and is counted afresh.
+fn App.show(edit self, take story: Draft, cursor: Size) {
+  @reading = Frozen.of(Reading.new(@book, story))
+  @mark = none
+  @move_to(cursor)
 }

@@ -55,3 +55,15 @@ pub fn Draft.run_end(self, from: Size, is_in_run: fn(Cell) -> Bool) -> Size {
 pub fn Draft.run_start(self, from: Size, is_in_run: fn(Cell) -> Bool) -> Size {
   @cells[..from].find_last_where(cell => not is_in_run(cell)).map(at => at + 1) else 0
 }
+
+pub fn Draft.tag(edit self, span: Span, source: Source?) {
+  require span.end <= @cells.size
+
+  claim @cells.size == old @cells.size
+  claim every at, cell in @cells {
+    cell.char == (old @cells)[at].char
+      and cell.source == if span.start <= at < span.end { source } else { (old @cells)[at].source }
+  }
+
+  for at in span.start..span.end { @cells[at].source = source }
+}

@@ -1,11 +1,13 @@
 // What each key does.
 import extra/term_ui as ui
 import extra/tui { Event, Key }
+import ./draft { source_for }
 import ./layout { Layout, next_char, next_word, previous_char, previous_word }
 import ./screen { Screen, Viewport }
 
 // Returns false if the event means nothing here.
 pub fn handle(edit screen: Screen, event: Event, viewport: Viewport) -> Bool {
+  screen.app.notice.clear()
   if screen.page is not none {
     closes = event is :key(:escape | :char('q' | 'l' | 'r' | '?'), :plain)
     if closes { screen.page = none }
@@ -62,6 +64,12 @@ fn destination(screen: Screen, event: Event, layout: Layout) -> Size? {
 
 fn run_command(edit screen: Screen, key: Key) -> Bool {
   match key {
+    :char(' ') => screen.app.toggle_mark()
+    :escape => screen.app.clear_mark()
+    :char(letter) if source_for(letter) is some(source) => screen.app.tag(source)
+    :char('x') => screen.app.untag()
+    :char('u') => screen.app.undo()
+    :char('y') => screen.app.redo()
     :tab => screen.app.next_source()
     :char('n') => screen.app.next_detail()
     :char('p') => screen.app.previous_detail()

@@ -12,6 +12,10 @@ const key_guide: List<(Text, Text)> = [
   ("arrows, w, b", "Move by a character, a row or a word"),
   ("n, p", "Go to the next or the previous recognized detail"),
   ("Tab", "Go to the next source"),
+  ("Space", "Start a selection, or drop it"),
+  ("A to Z", "Tag the selection, or else the sentence, as about that source"),
+  ("x", "Untag the selection, or else the passage"),
+  ("u, y", "Undo, and redo"),
   ("l", "List all that was recognized about the source"),
   ("r", "Show the people on the roster who still fit"),
   ("q", "Quit"),

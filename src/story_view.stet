@@ -28,12 +28,13 @@ fn draw_text(edit frame: Frame, line: Size, app: App, row: Span) {
   story = app.story()
   mentions =
     app.reading.mentions.filter(each => each.span.start < row.end and each.span.end > row.start)
+  selected = app.selected()
   var at = row.start, column = text_column
   while at < row.end {
     cell = story.cells[at]
     end = next_char(story, at)
     is_detail = mentions.any(mention => mention.span.has(at))
-    style = match cell.source {
+    var style = match cell.source {
       some(source) => Style {
         ..styles.for_source(source),
         italic: true,
@@ -43,6 +44,7 @@ fn draw_text(edit frame: Frame, line: Size, app: App, row: Span) {
       none => Style { underline: is_detail }
     }
 
+    style.reverse = selected is some(span) and span.has(at)
     frame.put(
       column,
       line,

@@ -28,7 +28,7 @@ pub fn show(edit screen: Screen) {
       panels.show(screen.app)
     }
 
-    ui.label(caution, style: styles.muted)
+    status_line(screen.app)
     key_hints(screen)
   })
 }
@@ -52,9 +52,29 @@ fn title_bar(app: App) {
   ui.styled_text(runs, wraps: false)
 }
 
+fn status_line(app: App) {
+  if app.notice.is_empty() {
+    ui.label(caution, style: styles.muted)
+  } else {
+    ui.label(app.notice, style: styles.strong)
+  }
+}
+
 fn useful_keys(screen: Screen) -> List<(Str, Str)> {
   if screen.page is not none { return [("↑↓", "scroll"), ("Esc", "back to the story")] }
-  [("?", "keys"), ("Tab", "source"), ("r", "roster"), ("q", "quit")]
+  if screen.app.mark is not none {
+    return [("←→ w b", "select"), ("A-Z", "tag"), ("x", "untag"), ("Esc", "cancel")]
+  }
+
+  [
+    ("?", "keys"),
+    ("Space", "select"),
+    ("A-Z", "tag"),
+    ("u", "undo"),
+    ("Tab", "source"),
+    ("r", "roster"),
+    ("q", "quit"),
+  ]
 }
 
 fn key_hints(screen: Screen) {

@@ -20,6 +20,8 @@ fn Player.new(story: Str = exercise.story, size: (Int, Int) = (80, 24)) -> Playe
   }
 }
 
+fn Player.marked_up(self) -> Text { markup.write(@screen.app.story()) }
+
 fn Player.frame(edit self) -> Frame {
   @session.render((edit provider) => with ui.View = edit provider { show(edit @screen) })
 }
@@ -117,4 +119,36 @@ test "? shows the keys, and q there only goes back" {
   var player = Player()
   expect player.press("?").contains("Go to the next source")
   expect player.press("q").contains("Quillfeather") and not player.session.has_quit()
+}
+
+test "a capital letter tags the sentence, and its details are counted" {
+  var player = Player("A clerk in Legal spoke. A driver left.")
+  expect player.press("").contains("No source yet")
+  expect player.press("C").contains("2 of 120 fit")
+  expect player.marked_up() == `{C: A clerk in Legal spoke.} A driver left.`
+}
+
+test "a selection is shown, and then tagged or untagged" {
+  var player = Player("said a clerk about her manager")
+  _ = player.press("w w")
+  expect ui.highlighted_text(player.frame()) == "a clerk"
+  _ = player.press("wwwA")
+  expect player.marked_up() == `said {A: a clerk about her manager}`
+  _ = player.press(" x")
+  expect player.marked_up() == `said {A: a clerk about her }manager`
+  expect player.press("bx").contains("No source yet")
+}
+
+test "undo and redo bring back tags and counts" {
+  var player = Player("A clerk.")
+  expect player.press("AABu").contains("Recognized about A")
+  expect player.press("u").contains("No source yet")
+  expect player.press("u").contains("nothing to undo")
+  expect player.press("yy").contains("Recognized about B")
+  expect player.press("uCy").contains("nothing to redo")
+}
+
+test "there's nothing to tag in an empty draft" {
+  expect Player("").press("A").contains("no sentence here")
+  expect Player("").press(" A").contains("No source yet")
 }

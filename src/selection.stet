@@ -1,0 +1,58 @@
+// The stretch of a draft that a key acts on.
+import unicode
+import ./draft { Draft, Span }
+import ./words { is_word_char }
+
+// From one position through the character at the other, widened to whole words.
+pub fn between(story: Draft, mark: Size, cursor: Size) -> Span {
+  first = min(mark, cursor)
+  last = max(mark, cursor)
+  Span {
+    start: if is_in_word(story, first) {
+      story.run_start(first, cell => is_word_char(cell.char))
+    } else {
+      first
+    },
+    end: if is_in_word(story, last) {
+      story.run_end(last, cell => is_word_char(cell.char))
+    } else {
+      min(last + 1, story.size())
+    },
+  }
+}
+
+fn is_in_word(story: Draft, position: Size) -> Bool {
+  story.cells.get(position) is some(cell) and is_word_char(cell.char)
+}
+
+// The tagged passage at the cursor.
+pub fn passage(story: Draft, cursor: Size) -> Span? {
+  source = try story.cells.get(cursor)?.source
+  Span {
+    start: story.run_start(cursor, cell => cell.source == source),
+    end: story.run_end(cursor, cell => cell.source == source),
+  }
+}
+
+// The sentence at the cursor or, from the space after a sentence, that one.
+pub fn sentence(story: Draft, cursor: Size) -> Span? {
+  var start = try story.cells[..min(cursor + 1, story.size())].find_last_where(
+    cell => not cell.char.is_space()
+  )
+  var end = start + 1
+  while not begins_sentence(story, start) { start -= 1 }
+  while end < story.size() and not begins_sentence(story, end) { end += 1 }
+  Span { start, end: story.run_start(end, cell => cell.char.is_space()) }
+}
+
+// Whether the first character of a sentence is at this position.
+pub fn begins_sentence(story: Draft, position: Size) -> Bool {
+  if story.cells[position].char.is_space() { return false }
+  gap = story.run_start(position, cell => cell.char.is_space())
+  if gap == 0 or story.cells[gap..position].count(cell => cell.char == '\n') > 1 { return true }
+
+  stop = story.run_start(gap, cell => cell.char is '"' | '\'' | '”' | '’' | ')')
+  gap < position
+    and story.cells[..stop].last()?.char is some('.' | '!' | '?')
+    and not unicode.is_lower(story.cells[position].char)
+}
