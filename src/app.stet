@@ -1,6 +1,7 @@
 // The editor's state, and what the user can do to it. It knows nothing of the screen or of files.
 import ./casebook { Casebook }
 import ./draft { Draft, Source, Span }
+import ./layout { next_char, previous_char }
 import ./reading { Reading, Tally }
 import ./selection
 
@@ -17,6 +18,7 @@ pub type App {
   pub notice: Text = "",
   past: List<Version> = [],
   future: List<Version> = [],
+  is_mid_word: Bool = false,  // Typing is undone a word at a time.
 }
 
 pub fn App.new(take book: Casebook, take story: Draft) -> App {
@@ -33,6 +35,7 @@ pub fn App.move_to(edit self, position: Size) {
   require position <= @story().size()
 
   @cursor = position
+  @is_mid_word = false
   @source =
     @story().cells.get(position)?.source else @tally()?.source else @reading.tallies.first()?.source
 }
@@ -88,6 +91,28 @@ fn App.retag(edit self, span: Span, source: Source?) {
   story.tag(span, source)
   if story != @story() { @remember() }
   @show(story, @cursor)
+}
+
+pub fn App.insert(edit self, text: Str) { @type_over(Span { start: @cursor, end: @cursor }, text) }
+
+pub fn App.delete_back(edit self) {
+  @type_over(Span { start: previous_char(@story(), @cursor), end: @cursor }, "")
+}
+
+// Deletes the selection, or else the character at the cursor.
+pub fn App.delete_forward(edit self) {
+  @type_over(@selected() else Span { start: @cursor, end: next_char(@story(), @cursor) }, "")
+}
+
+fn App.type_over(edit self, span: Span, text: Str) {
+  if span.start == span.end and text.is_empty() { return }
+  is_keystroke = @mark is none and text.char_count() <= 1
+  if not (@is_mid_word and is_keystroke) { @remember() }
+
+  var story = copy @story()
+  story.replace(span, text, story.source_for_typing(span.start, text))
+  @show(story, span.start + text.char_count())
+  @is_mid_word = is_keystroke and text is not " " | "\n"
 }
 
 pub fn App.undo(edit self) {

@@ -67,3 +67,15 @@ pub fn Draft.tag(edit self, span: Span, source: Source?) {
 
   for at in span.start..span.end { @cells[at].source = source }
 }
+
+pub fn Draft.replace(edit self, span: Span, text: Str, source: Source?) {
+  @cells.replace_range(span.start, span.end, cells_of(text, source))
+}
+
+// Text that's typed in a passage or at either end of it joins the passage, so that a detail that's
+// retyped there is still counted. A line break only joins it in the middle.
+pub fn Draft.source_for_typing(self, position: Size, text: Str) -> Source? {
+  before = @cells[..position].last()?.source
+  after = @cells.get(position)?.source
+  if text.has('\n') and before != after { none } else { before else after }
+}

@@ -21,12 +21,31 @@ pub fn handle(edit screen: Screen, event: Event, viewport: Viewport) -> Bool {
   }
 
   screen.goal_column = none
+  if screen.is_typing and type_key(edit screen, event) { return true }
   if destination(screen, event, layout) is some(position) {
     screen.app.move_to(position)
     return true
   }
 
+  if event is :paste(text) {
+    screen.app.insert(text.replace("\r\n", "\n").replace("\r", "\n"))
+    return true
+  }
+
   event is :key(key, :plain) and run_command(edit screen, key)
+}
+
+fn type_key(edit screen: Screen, event: Event) -> Bool {
+  match event {
+    :key(:char(char), :plain) => screen.app.insert("{char}")
+    :key(:enter, :plain) | :key(:char('j'), :ctrl) => screen.app.insert("\n")
+    :key(:tab, :plain) => screen.app.insert("\t")
+    :key(:backspace, :plain) => screen.app.delete_back()
+    :key(:escape, :plain) => screen.is_typing = false
+    else => return false
+  }
+
+  true
 }
 
 fn move_vertically(edit screen: Screen, key: Key, layout: Layout, viewport: Viewport) -> Bool {
@@ -68,6 +87,11 @@ fn run_command(edit screen: Screen, key: Key) -> Bool {
     :escape => screen.app.clear_mark()
     :char(letter) if source_for(letter) is some(source) => screen.app.tag(source)
     :char('x') => screen.app.untag()
+    :char('i') => {
+      screen.app.clear_mark()
+      screen.is_typing = true
+    }
+    :delete => screen.app.delete_forward()
     :char('u') => screen.app.undo()
     :char('y') => screen.app.redo()
     :tab => screen.app.next_source()

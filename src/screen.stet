@@ -6,7 +6,8 @@ pub type Page = details | roster | help
 
 pub data Screen {
   app: App,
-  page: Page? = none,  // what's shown in place of the story
+  page: Page? = none,       // what's shown in place of the story
+  is_typing: Bool = false,  // whether letters go into the story, and aren't commands
   top_row: Size = 0,
   // The column that Up and Down aim for, so that a short row doesn't pull the cursor left for good.
   goal_column: Size? = none,

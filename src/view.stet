@@ -62,6 +62,10 @@ fn status_line(app: App) {
 
 fn useful_keys(screen: Screen) -> List<(Str, Str)> {
   if screen.page is not none { return [("↑↓", "scroll"), ("Esc", "back to the story")] }
+  if screen.is_typing {
+    return [("Typing.", "Letters go into the story."), ("Esc", "done")]
+  }
+
   if screen.app.mark is not none {
     return [("←→ w b", "select"), ("A-Z", "tag"), ("x", "untag"), ("Esc", "cancel")]
   }
@@ -70,6 +74,7 @@ fn useful_keys(screen: Screen) -> List<(Str, Str)> {
     ("?", "keys"),
     ("Space", "select"),
     ("A-Z", "tag"),
+    ("i", "type"),
     ("u", "undo"),
     ("Tab", "source"),
     ("r", "roster"),

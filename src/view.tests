@@ -5,6 +5,8 @@ import ./fixtures { book }
 import ./markup
 
 const escape = "\x1b"
+const backspace = "\x7f"
+const delete = "\x1b[3~"
 const up = "\x1b[A"
 const down = "\x1b[B"
 const right = "\x1b[C"
@@ -151,4 +153,36 @@ test "undo and redo bring back tags and counts" {
 test "there's nothing to tag in an empty draft" {
   expect Player("").press("A").contains("no sentence here")
   expect Player("").press(" A").contains("No source yet")
+}
+
+test "the count follows the typing, and letters aren't commands meanwhile" {
+  var player = Player(`{A: a technician}`)
+  expect player.press("{end}i at Riversid").contains("16 of 120 fit")
+  expect player.press("e").contains("8 of 120 fit")
+  expect player.press(backspace).contains("16 of 120 fit")
+  _ = player.press("e\rwq{escape}")
+  expect player.marked_up() == "\{A: a technician at Riverside}\nwq"
+    and not player.session.has_quit()
+}
+
+test "a detail that's retyped at the start of a passage stays tagged" {
+  var player = Player(`a {A: 42-year-old}`)
+  _ = player.press("wi{delete}{delete}57")
+  expect player.marked_up() == `a {A: 57-year-old}`
+}
+
+test "typing is undone a word at a time, and a paste all at once" {
+  var player = Player("")
+  _ = player.press("ione two\x1b[200~ 3\r\nq\x1b[201~{escape}")
+  expect player.marked_up() == "one two 3\nq"
+  _ = player.press("u")
+  expect player.marked_up() == "one two"
+  _ = player.press("u")
+  expect player.marked_up() == "one "
+}
+
+test "Delete removes a selection, and the source whose last passage that was" {
+  var player = Player(`{A: clerk} {B: driver}`)
+  expect player.press(" {delete}").contains("Recognized about B")
+  expect player.marked_up() == ` {B: driver}`
 }
