@@ -1,0 +1,94 @@
+// Replaces or deletes phrases, and tidies the spaces, capitals and articles around them.
+import unicode
+import ./draft { Cell, Draft, Source, Span, cells_of }
+import ./selection { begins_sentence }
+import ./words { is_word_char }
+
+// An empty wording deletes the span.
+pub data Replacement { span: Span, wording: Text }
+
+// The replacements have to be in reading order. Their wordings are tagged with `source`.
+pub fn apply(story: Draft, replacements: [Replacement], source: Source) -> Draft {
+  var output = Draft {}, done = 0, seams = List<Seam>()
+  for replacement in replacements {
+    span = replacement.span
+    output.cells.extend(story.cells[done..max(span.start, done)])
+    done = max(span.end, done)
+    if replacement.wording.is_empty() {
+      done += close_gap(edit output, story.cells.get(done)?.char)
+    } else if ends_in_word(output) and is_word_char(replacement.wording.char_list()[0]) {
+      output.cells.push(Cell { char: ' ', source })
+    }
+
+    seams.push(Seam { position: output.size(), needs_capital: opens_sentence(story, span.start) })
+    output.cells.append(cells_of(fitted(replacement.wording, story.text(span)), source))
+  }
+
+  output.cells.extend(story.cells[done..])
+  for seam in reverse seams { mend(edit output, seam) }
+  output
+}
+
+// Where the words in the output stop being the ones that were there before.
+type Seam { position: Size, needs_capital: Bool }
+
+fn ends_in_word(story: Draft) -> Bool {
+  story.cells.last() is some(last) and is_word_char(last.char)
+}
+
+// An aside that ended its sentence had no closing comma, and nor does its replacement.
+pub fn fitted(wording: Str, original: Str) -> Str {
+  if original.ends_with(",") { wording } else { wording.trim_suffix(",") }
+}
+
+// Removes the space that a deletion would leave over. If that's the `next` character, returns 1.
+fn close_gap(edit output: Draft, next: Char?) -> Size {
+  previous = output.cells.last()?.char
+  if next == ' ' {
+    return Int(previous is none | some(' ' | '\n' | '"' | '“' | '('))
+  }
+
+  if previous == ' ' and not (next is some(char) and is_word_char(char)) { output.cells.pop() }
+  0
+}
+
+fn opens_sentence(story: Draft, position: Size) -> Bool {
+  with_quotes = story.run_start(position, cell => cell.char is '"' | '“' | '(')
+  begins_sentence(story, with_quotes) and not unicode.is_lower(story.cells[position].char)
+}
+
+fn mend(edit story: Draft, seam: Seam) {
+  at = seam.position
+  if at >= story.size() or not is_word_char(story.cells[at].char) { return }
+  if seam.needs_capital {
+    story.cells[at].char = unicode.upper_char(story.cells[at].char)
+  }
+
+  article_end = story.run_start(at, cell => cell.char.is_space())
+  article = Span {
+    start: story.run_start(article_end, cell => is_word_char(cell.char)),
+    end: article_end,
+  }
+
+  is_article = match story.text(article)[..] {
+    "a" | "an" | "An" => true
+    "A" => opens_sentence(story, article.start)  // Otherwise it's a name, as in Plant A.
+    else => false
+  }
+
+  if not is_article { return }
+  word = story.text(Span { start: at, end: story.run_end(at, cell => is_word_char(cell.char)) })
+  ending = if takes_an(word.lower_ascii()) { "n" } else { "" }
+  story.replace(
+    Span { start: article.start + 1, end: article.end },
+    ending,
+    story.cells[article.start].source,
+  )
+}
+
+// Goes by spelling, with the commonest exceptions.
+fn takes_an(word: Str) -> Bool {
+  if ["uni", "use", "eu", "one"].any(start => word.starts_with(start)) { return false }
+  word is "11" | "18" | "hr"
+    or ["a", "e", "i", "o", "u", "8", "hour", "hono"].any(start => word.starts_with(start))
+}
