@@ -87,14 +87,18 @@ pub fn Detail.follows_from(self, known: Detail) -> Bool {
   @column == known.column and @range.covers(known.range)
 }
 
-// Whether `after` only repeats, broadens or leaves out what `before` says.
-pub fn is_no_narrower(after: [Detail], before: [Detail]) -> Bool {
-  after.all(detail => before.any(known => detail.follows_from(known)))
+// Whether `after` only repeats, broadens or leaves out what `before` says. It may also add what's
+// true of everyone, as the "their" of "in their forties" does.
+pub fn is_no_narrower(people: [Person], after: [Detail], before: [Detail]) -> Bool {
+  after.all(
+    detail => before.any(known => detail.follows_from(known))
+      or people.all(person => person.fits(detail))
+  )
 }
 
 // On any roster, everyone who fitted before a broadening or a deletion still does.
 pub proof fn broadening_loses_nobody(people: [Person], before: [Detail], after: [Detail]) {
-  require is_no_narrower(after, before)
+  require is_no_narrower(people, after, before)
 
   claim every person in people {
     if fits_all(person, before) { fits_all(person, after) }

@@ -25,11 +25,15 @@ test "a denied detail leaves everyone else" {
 }
 
 test "only a wider range of the same column is no narrower" {
-  expect is_no_narrower([aged(40, 49)], [first_department, aged(42, 42)])
-  expect not is_no_narrower([aged(42, 42)], [aged(40, 49)])
-  expect not is_no_narrower([aged(0, 99)], [first_department])
+  expect is_no_narrower(staff, [aged(40, 49)], [first_department, aged(42, 42)])
+  expect not is_no_narrower(staff, [aged(42, 42)], [aged(40, 49)])
+  expect not is_no_narrower(staff, [aged(0, 49)], [first_department])
 
   denied = Detail { ..aged(42, 42), is_denied: true }
-  expect is_no_narrower([denied], [denied])
-  expect not is_no_narrower([Detail { ..aged(40, 49), is_denied: true }], [denied])
+  expect is_no_narrower(staff, [denied], [denied])
+  expect not is_no_narrower(staff, [Detail { ..aged(40, 49), is_denied: true }], [denied])
+}
+
+test "a detail that everyone fits is no narrower" {
+  expect is_no_narrower(staff, [aged(0, 99)], [])
 }

@@ -37,6 +37,10 @@ pub fn Reading.tally(self, source: Source) -> read Tally? {
   @tallies.first_where(each => each.source == source)
 }
 
+pub fn Reading.details(self, source: Source) -> List<Detail> {
+  if @tally(source) is some(found) { found.details() } else { [] }
+}
+
 spec fn is_tagged(story: Draft, mention: Mention, source: Source) -> Bool {
   any at in mention.span.start..mention.span.end {
     at < story.cells.size and story.cells[at].source == source

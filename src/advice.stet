@@ -1,0 +1,164 @@
+// The broader phrases, and the deletion, that are offered when a source's crowd is too small.
+// Each is tried on a copy of the story, which is then read afresh, so its count isn't a forecast.
+import ./casebook { Casebook }
+import ./crowd { Detail }
+import ./draft { Source }
+import ./hierarchy { Term }
+import ./reading { Reading, Tally }
+import ./recognize { Mention }
+import ./rewrite { Replacement }
+
+pub data Suggestion {
+  column: Size,
+  replacements: List<Replacement>,
+  outcome: Frozen<Reading>,
+  count: Size,  // how many people fit the source in the outcome
+}
+
+pub data Advice { broader: List<Suggestion> = [], deletion: Suggestion? = none }
+
+// The broader phrases are one for each column at most, best first.
+pub fn advise(book: Casebook, before: Reading, tally: Tally) -> Advice {
+  claim every offered in result.broader { is_sound(offered, book, before, tally.source) }
+  claim if result.deletion is some(offered) { is_sound(offered, book, before, tally.source) }
+  claim if tally.count < book.minimum {
+    every column in 0..book.phrases.columns.size {
+      if deletion(book, before, tally, column) is some(other) {
+        result.deletion is some(best) and best.count >= other.count
+      }
+    }
+  }
+
+  if not book.is_too_small(tally.count) { return Advice {} }
+
+  columns = most_telling_first(book, tally)
+  broader = columns.filter_map(column => broader_phrase(book, before, tally, column))
+  deletions = columns.filter_map(column => deletion(book, before, tally, column))
+  Advice {
+    broader: broader.sorted_by(suggestion => -suggestion.count),
+    deletion: most_helpful(deletions),
+  }
+}
+
+// The promised count is that of the outcome, and no source's count there is lower than it was.
+spec fn is_sound(offered: Suggestion, book: Casebook, before: Reading, source: Source) -> Bool {
+  people = book.staff.people
+  offered.count == crowd.size_of(people, offered.outcome.details(source))
+    and (offered.outcome.tally(source)?.count else offered.count) == offered.count
+    and offered.count >= crowd.size_of(people, before.details(source))
+    and every after in offered.outcome.tallies {
+      after.count >= crowd.size_of(people, before.details(after.source))
+    }
+}
+
+// The first wins a tie.
+fn most_helpful(candidates: [Suggestion]) -> Suggestion? {
+  claim (result is none) == candidates.is_empty()
+  claim if result is some(best) {
+    candidates.has(best) and every other in candidates { other.count <= best.count }
+  }
+
+  candidates.min_by(candidate => -candidate.count)
+}
+
+// Orders the columns by how few people fit what's said about that column alone. That settles ties,
+// and so gives a place to start when no single change would add anyone.
+fn most_telling_first(book: Casebook, tally: Tally) -> List<Size> {
+  claim every column in 0..book.phrases.columns.size { result.has(column) }
+
+  details = tally.details()
+  List.filled_by(book.phrases.columns.size, column => Size(column)).sorted_by(column => {
+    crowd.count(book.staff.people, details.filter(detail => detail.column == column))
+  })
+}
+
+// Gives up as little as it can: the narrowest phrase that makes the crowd large enough, or else the
+// narrowest that adds anyone, or else the narrowest of all.
+fn broader_phrase(book: Casebook, before: Reading, tally: Tally, column: Size) -> Suggestion? {
+  claim if result is some(offered) { is_sound(offered, book, before, tally.source) }
+
+  var best: Suggestion? = none
+  for term in book.phrases.columns[column].terms.sorted_by(
+    each => each.range.high - each.range.low
+  ) {
+    replacements = tally.mentions.filter_map(mention => broadened(mention, column, term))
+    found = attempt(book, before, tally.source, column, replacements) else continue
+    if not book.is_too_small(found.count) { return found }
+    if best is none or (best?.count == tally.count and found.count > tally.count) { best = found }
+  }
+
+  best
+}
+
+// A denial is left alone, since to deny a broader phrase says more.
+fn broadened(mention: Mention, column: Size, term: Term) -> Replacement? {
+  detail = mention.detail
+  if detail.column != column or detail.is_denied { return none }
+  if term.range == detail.range or not term.range.covers(detail.range) { return none }
+  Replacement { span: mention.span, wording: try term.offer(mention.form) }
+}
+
+// Deletes every mention of a column, since any that was left would still give the fact away.
+fn deletion(book: Casebook, before: Reading, tally: Tally, column: Size) -> Suggestion? {
+  claim if result is some(offered) { is_sound(offered, book, before, tally.source) }
+
+  replacements = tally.mentions
+    .filter(mention => mention.detail.column == column)
+    .map(mention => Replacement { span: mention.span, wording: "" })
+  attempt(book, before, tally.source, column, replacements)
+}
+
+// New words can join their neighbors to say something that wasn't said before, so this refuses an
+// outcome that's narrower for any source.
+fn attempt(
+  book: Casebook,
+  before: Reading,
+  source: Source,
+  column: Size,
+  take replacements: List<Replacement>,
+) -> Suggestion? {
+  claim if result is some(offered) { is_sound(offered, book, before, source) }
+
+  if replacements.is_empty() { return none }
+  after = Reading.new(book, rewrite.apply(before.story, replacements, source))
+  if not keeps_crowd(book, before, after.details(source), source) { return none }
+  if not after.tallies.all(each => keeps_crowd(book, before, each.details(), each.source)) {
+    return none
+  }
+
+  if garbles_another(before, after, column, replacements) { return none }
+
+  count = crowd.count(book.staff.people, after.details(source))
+  Suggestion { column, replacements, count, outcome: Frozen.of(after) }
+}
+
+fn keeps_crowd(book: Casebook, before: Reading, details: [Detail], source: Source) -> Bool {
+  claim if result {
+    crowd.size_of(book.staff.people, details)
+      >= crowd.size_of(book.staff.people, before.details(source))
+  }
+
+  known = before.details(source)
+  if not crowd.is_no_narrower(book.staff.people, details, known) { return false }
+  proof crowd.broadening_loses_nobody(book.staff.people, known, details)
+  true
+}
+
+// Whether a detail in another column is no longer recognized though some of its words remain. A
+// reader might still understand those, so the larger count would be a false comfort.
+fn garbles_another(
+  before: Reading,
+  after: Reading,
+  column: Size,
+  replacements: [Replacement],
+) -> Bool {
+  remaining = before.mentions.count(
+    mention => mention.detail.column != column and not is_replaced(mention, replacements)
+  )
+  after.mentions.count(mention => mention.detail.column != column) < remaining
+}
+
+fn is_replaced(mention: Mention, replacements: [Replacement]) -> Bool {
+  begun = replacements.partition_point(each => each.span.start <= mention.span.start)
+  begun > 0 and mention.span.end <= replacements[begun - 1].span.end
+}

@@ -1,0 +1,118 @@
+import ./exercise
+import ./fixtures { Phrase, Speaker, casebook_from, marked_up }
+import ./markup
+
+fn advice_for(text: Str, book: Casebook = fixtures.book) -> Advice {
+  before = Reading.new(book, markup.read(text))
+  advise(book, before, before.tallies[0])
+}
+
+fn Suggestion.summary(self) -> (Text, Size) { (markup.write(@outcome.story), @count) }
+
+test "nothing is offered until the crowd is too small" {
+  five = advice_for(`{A: a technician at Riverside in their thirties}`)
+  expect five.broader.is_empty() and five.deletion is none
+  expect advice_for(`{A: a lawyer}`).deletion is not none
+}
+
+test "the narrowest phrase that's enough is offered, best first" {
+  offered = advice_for(`{A: a 42-year-old accountant}`)
+  expect offered.broader.map(each => each.summary())
+    == [(`{A: a fortysomething accountant}`, 5), (`{A: a 42-year-old office worker}`, 5)]
+}
+
+test "every mention of a fact is broadened or deleted together" {
+  text = `{A: An accountant, 42, ran.} Later {A: the 42-year-old accountant hid.}`
+  expect advice_for(text).broader[0].summary()
+    == (
+      `{A: An accountant, in their forties, ran.} Later {A: the fortysomething accountant hid.}`,
+      5,
+    )
+  expect advice_for(text).deletion?.summary()
+    == (`{A: An accountant ran.} Later {A: the accountant hid.}`, 10)
+}
+
+test "other sources and untagged words are left alone" {
+  expect advice_for(`{A: a lawyer}, {B: a lawyer}, a lawyer`).broader[0].summary().0
+    == `{A: an office worker}, {B: a lawyer}, a lawyer`
+}
+
+test "if no one deletion adds anyone, the most telling fact goes first" {
+  book = casebook_from(
+    "[a]\nx: ax\ny: ay\n[b]\nx: bx\ny: by\n[c]\nx: cx\ny: cy",
+    "a,b,c\nx,x,x\nx,y,y\ny,y,x\ny,y,y",
+  )
+  expect advice_for(`{A: ax bx cx}`, book).deletion?.summary() == (`{A: ax cx}`, 1)
+}
+
+test "conflicting details get advice too" {
+  expect advice_for(`{A: in Finance, in Legal}`).broader[0].summary()
+    == (`{A: in the back office, in the back office}`, 33)
+}
+
+test "a denial is never broadened" {
+  expect advice_for(`{A: in Legal, not a clerk}`).broader.map(each => each.column) == [0]
+}
+
+test "a phrase that would join its neighbor to say more isn't offered" {
+  phrases = "[team]\nnight\n  a: bakery\n  b: dairy\n[role]\nlead: night lead\nhand: hand"
+  book = casebook_from(phrases, "team,role\na,hand\na,hand\nb,lead")
+  expect advice_for(`{A: bakery job}`, book).broader.size == 1
+  expect advice_for(`{A: bakery lead}`, book).broader.is_empty()
+}
+
+test "a deletion that would hide another detail from the count, but not from a reader, isn't offered" {
+  phrases = "[team]\nsales: sales\nlab: lab\n[role]\nrep: sales representative\nhand: hand"
+  book = casebook_from(phrases, "team,role\nsales,rep\nlab,hand")
+  expect advice_for(`{A: a sales representative left}`, book).deletion?.summary()
+    == (`{A: a left}`, 2)
+}
+
+test "each suggestion keeps its promise, and shrinks nobody's crowd" (
+  parts: List<(Phrase, Speaker)>,
+) {
+  book = fixtures.book
+  before = Reading.new(book, markup.read(marked_up(parts.first_items(12))))
+  for tally in before.tallies {
+    offered = advise(book, before, tally)
+    expect (offered.deletion is not none) == (tally.count < 5)
+    for suggestion in offered.broader + [offered.deletion else continue] {
+      after = Reading.new(book, markup.read(markup.write(suggestion.outcome.story)))
+      expect suggestion.count == (after.tally(tally.source)?.count else 120)
+      for each in before.tallies {
+        expect (after.tally(each.source)?.count else 120) >= each.count
+      }
+    }
+
+    // No column's details could be forgotten to better effect.
+    best = offered.deletion else continue
+    for column in 0..book.phrases.columns.size {
+      others = tally.details().filter(detail => detail.column != column)
+      expect best.count >= crowd.count(book.staff.people, others)
+    }
+  }
+}
+
+test "taking the first suggestion again and again ends with a large enough crowd" {
+  var current = Reading.new(fixtures.book, markup.read(exercise.story))
+  for _ in 0..10 {
+    current =
+      (advise(fixtures.book, current, current.tallies[0]).broader.first() else break).outcome.value
+  }
+
+  expect current.tallies[0].count >= 5
+}
+
+test "every wording in the exercise can be replaced by every broader one" {
+  book = fixtures.book
+  for column, described in book.phrases.columns {
+    for wording in described.terms.flat_map(term => copy term.wordings) {
+      before = Reading.new(book, markup.read("\{A: Jo {wording.text.replace("#", "33")} left}"))
+      for term in described.terms {
+        replacements = before.mentions.filter_map(mention => broadened(mention, column, term))
+        expect replacements.is_empty()
+          or attempt(book, before, 'A', column, replacements) is not none
+      }
+    }
+  }
+}
