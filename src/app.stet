@@ -1,4 +1,5 @@
 // The editor's state, and what the user can do to it. It knows nothing of the screen or of files.
+import ./advice { Advice, Suggestion, advise }
 import ./casebook { Casebook }
 import ./draft { Draft, Source, Span }
 import ./layout { next_char, previous_char }
@@ -14,6 +15,8 @@ pub type App {
   pub readonly cursor: Size = 0,
   // The source whose details are listed: the last one that the cursor was on.
   pub readonly source: Source? = none,
+  // For this reading and source. It's none from a change in either until `update_advice`.
+  pub readonly advice: Frozen<Advice>? = none,
   pub readonly mark: Size? = none,  // where the selection began
   pub notice: Text = "",
   past: List<Version> = [],
@@ -24,6 +27,7 @@ pub type App {
 pub fn App.new(take book: Casebook, take story: Draft) -> App {
   var app = App { reading: Frozen.of(Reading.new(book, story)), book: Frozen.of(book) }
   app.move_to(0)
+  app.update_advice()
   app
 }
 
@@ -36,8 +40,19 @@ pub fn App.move_to(edit self, position: Size) {
 
   @cursor = position
   @is_mid_word = false
-  @source =
+  @select_source(
     @story().cells.get(position)?.source else @tally()?.source else @reading.tallies.first()?.source
+  )
+}
+
+// Selects this source, if it still has a passage.
+fn App.prefer(edit self, source: Source) {
+  if @reading.tally(source) is not none { @select_source(source) }
+}
+
+fn App.select_source(edit self, source: Source?) {
+  if source != @source { @advice = none }
+  @source = source
 }
 
 // Goes to the first passage of the next source, and round to the first source after the last.
@@ -75,7 +90,7 @@ pub fn App.tag(edit self, source: Source) {
     else selection.sentence(@story(), @cursor)
     else return @notify("There's no sentence here to tag.")
   @retag(span, source)
-  if @reading.tally(source) is not none { @source = source }
+  @prefer(source)
 }
 
 // Untags the selection, or else the passage at the cursor.
@@ -115,6 +130,37 @@ fn App.type_over(edit self, span: Span, text: Str) {
   @is_mid_word = is_keystroke and text is not " " | "\n"
 }
 
+// This reads the story again for each phrase that it tries, so it isn't done at every change.
+pub fn App.update_advice(edit self) {
+  if @advice is none {
+    @advice = Frozen.of(advise(@book, @reading, @tally() else return))
+  }
+}
+
+pub fn App.take_broader(edit self, index: Size) {
+  offered = copy (@advice else return)
+  @accept(offered.broader.get(index) else return)
+}
+
+pub fn App.take_deletion(edit self) {
+  offered = copy (@advice else return)
+  @accept(offered.deletion else return)
+}
+
+fn App.accept(edit self, suggestion: Suggestion) {
+  source = @source else panic("advice is about a source")
+  @remember()
+  @show_reading(
+    suggestion.outcome,
+    min(suggestion.replacements[0].span.start, suggestion.outcome.story.size()),
+  )
+  @prefer(source)
+  places = suggestion.replacements.size.with_noun("place", "places")
+  @notify(
+    "Changed {places}. {Char(source)} could now be {suggestion.count}. Reread for grammar, or press u to undo."
+  )
+}
+
 pub fn App.undo(edit self) {
   version = @past.pop() else return @notify("There's nothing to undo.")
   @future.push(@version())
@@ -137,9 +183,14 @@ fn App.remember(edit self) {
   @future.clear()
 }
 
-// Every change to the story ends here, and is counted afresh.
 fn App.show(edit self, take story: Draft, cursor: Size) {
-  @reading = Frozen.of(Reading.new(@book, story))
+  @show_reading(Frozen.of(Reading.new(@book, story)), cursor)
+}
+
+// Every change to the story ends here.
+fn App.show_reading(edit self, take next: Frozen<Reading>, cursor: Size) {
+  @reading = next
+  @advice = none
   @mark = none
   @move_to(cursor)
 }

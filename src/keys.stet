@@ -3,11 +3,17 @@ import extra/term_ui as ui
 import extra/tui { Event, Key }
 import ./draft { source_for }
 import ./layout { Layout, next_char, next_word, previous_char, previous_word }
-import ./screen { Screen, Viewport }
+import ./screen { Screen, Viewport, most_phrases }
 
 // Returns false if the event means nothing here.
 pub fn handle(edit screen: Screen, event: Event, viewport: Viewport) -> Bool {
   screen.app.notice.clear()
+  is_handled = dispatch(edit screen, event, viewport)
+  if not screen.is_typing { screen.app.update_advice() }
+  is_handled
+}
+
+fn dispatch(edit screen: Screen, event: Event, viewport: Viewport) -> Bool {
   if screen.page is not none {
     closes = event is :key(:escape | :char('q' | 'l' | 'r' | '?'), :plain)
     if closes { screen.page = none }
@@ -92,6 +98,9 @@ fn run_command(edit screen: Screen, key: Key) -> Bool {
       screen.is_typing = true
     }
     :delete => screen.app.delete_forward()
+    :char(digit) if digit.to_digit(10) is some(number) and 1 <= number <= most_phrases =>
+      screen.app.take_broader(number - 1)
+    :char('d') => screen.app.take_deletion()
     :char('u') => screen.app.undo()
     :char('y') => screen.app.redo()
     :tab => screen.app.next_source()

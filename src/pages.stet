@@ -15,6 +15,8 @@ const key_guide: List<(Text, Text)> = [
   ("Space", "Start a selection, or drop it"),
   ("A to Z", "Tag the selection, or else the sentence, as about that source"),
   ("x", "Untag the selection, or else the passage"),
+  ("1 to 6", "Use that broader phrase, when the crowd is too small"),
+  ("d", "Make the deletion that helps most"),
   ("i", "Type into the story, until Esc"),
   ("Delete", "Delete the selection, or else one character"),
   ("u, y", "Undo, and redo"),

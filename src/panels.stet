@@ -1,15 +1,16 @@
 // The two panels below the story: what was recognized about a source, and the crowd that's left.
 import extra/term_ui as ui
 import extra/tui { Run }
+import ./advice { Advice, Suggestion }
 import ./app { App }
 import ./reading { Tally }
-import ./screen { panel_rows }
+import ./screen { most_phrases, panel_rows }
 import ./styles
 
 // Inside the border.
 const inner_rows = panel_rows - 2
 
-pub fn show(app: App) {
+pub fn show(app: App, is_typing: Bool) {
   tally = app.tally()
     else return ui.panel("No source yet", height: :fixed(panel_rows), padding: (1, 0), () => {
       ui.text(
@@ -23,13 +24,18 @@ pub fn show(app: App) {
       headline(app, tally.count),
       width: :fill,
       padding: (1, 0),
-      () => crowd_left(app, tally),
+      () => crowd_left(app, tally, is_typing),
     )
   })
 }
 
 pub fn headline(app: App, count: Size) -> Text {
-  warning = if app.book.is_too_small(count) { ": fewer than {app.book.minimum}!" } else { "" }
+  warning = match count {
+    0 => ": details conflict!"
+    _ if app.book.is_too_small(count) => ": fewer than {app.book.minimum}!"
+    else => ""
+  }
+
   "{count} of {app.book.staff.people.size} {if count == 1 { "fits" } else { "fit" }}{warning}"
 }
 
@@ -69,13 +75,70 @@ pub fn detail_line(app: App, tally: Tally, index: Size, wraps: Bool = false) {
   )
 }
 
-fn crowd_left(app: App, tally: Tally) {
-  if tally.count == 0 {
-    ui.text("Details conflict, or one is misread.", style: styles.alarm)
+fn crowd_left(app: App, tally: Tally, is_typing: Bool) {
+  if not app.book.is_too_small(tally.count) {
+    ui.text("That's only what was recognized. What a source saw or said can name them too.")
+  } else if not is_typing and app.advice is some(offered) {
+    return suggestions(app, tally, offered)
+  } else {
+    ui.text("Press Esc to see suggestions.")
   }
 
-  ui.text("That's only what was recognized. What a source saw or said can name them too.")
   dots(app, tally.count)
+}
+
+fn suggestions(app: App, tally: Tally, offered: Advice) {
+  if offered.broader.is_empty() {
+    ui.label("There's no broader phrase to offer.", style: styles.muted)
+  } else {
+    ui.row(() => {
+      ui.label("Broader phrases", style: styles.muted, width: :fill)
+      ui.label("would fit", style: styles.muted)
+    })
+  }
+
+  for index, phrase in offered.broader.first_items(most_phrases) {
+    first = phrase.replacements[0]
+    suggestion_line(
+      app,
+      "{index + 1}",
+      first.wording,
+      "← “{app.story().quote(first.span)}”",
+      phrase,
+    )
+  }
+
+  ui.spacer()
+  deletion =
+    offered.deletion else return ui.label("There's no deletion to offer.", style: styles.muted)
+  heading = if deletion.count > tally.count {
+    "The deletion that helps most"
+  } else {
+    "No one deletion helps. Start with"
+  }
+
+  ui.label(heading, style: styles.muted)
+  quotes = deletion.replacements.map(each => "“{app.story().quote(each.span)}”").join(" ")
+  suggestion_line(app, "d", app.book.phrases.columns[deletion.column].name, quotes, deletion)
+}
+
+fn suggestion_line(app: App, key: Str, action: Str, context: Str, suggestion: Suggestion) {
+  places = suggestion.replacements.size
+  ui.row(gap: 1, () => {
+    ui.label(key, style: styles.strong)
+    ui.styled_text(
+      [
+        Run { text: action.trim_chars(ascii_set(", ")) },
+        Run {
+          text: if places > 1 { " ×{places} {context}" } else { " {context}" },
+          style: styles.muted,
+        },
+      ],
+      wraps: false,
+      width: :fill,
+    )
+    ui.label("{suggestion.count}", style: styles.for_count(app.book, suggestion.count))
+  })
 }
 
 // A dot for each person, or for each few if the roster is too large for that.

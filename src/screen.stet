@@ -24,6 +24,9 @@ pub data Viewport { width: Size, height: Size }
 const bar_rows = 3
 pub const panel_rows = 11
 
+// How many broader phrases fit in a panel, with its border, two headings and the deletion.
+pub const most_phrases = panel_rows - 5
+
 pub fn viewport_in(columns: Size, rows: Size) -> Viewport? {
   if columns < min_columns or rows < min_rows { return none }
 

@@ -25,7 +25,7 @@ pub fn show(edit screen: Screen) {
         height: :fixed(viewport.height),
         (edit frame) => story_view.draw(edit frame, screen, viewport),
       )
-      panels.show(screen.app)
+      panels.show(screen.app, screen.is_typing)
     }
 
     status_line(screen.app)

@@ -1,8 +1,10 @@
 // A Session runs the view with no terminal.
 import extra/tui { Frame }
+import ./advice
 import ./exercise
 import ./fixtures { book }
 import ./markup
+import ./reading { Reading }
 
 const escape = "\x1b"
 const backspace = "\x7f"
@@ -108,7 +110,7 @@ test "a crowd that's large enough is drawn, but isn't called safe" {
 
 test "a crowd of nobody is a warning" {
   shown = Player(`{A: in Sales and in Legal}`).press("")
-  expect shown.contains("0 of 120 fit: fewer than 5!") and shown.contains("Details conflict")
+  expect shown.contains("0 of 120 fit: details conflict!") and shown.contains("could be 0!")
 }
 
 test "r shows just the people who fit" {
@@ -185,4 +187,71 @@ test "Delete removes a selection, and the source whose last passage that was" {
   var player = Player(`{A: clerk} {B: driver}`)
   expect player.press(" {delete}").contains("Recognized about B")
   expect player.marked_up() == ` {B: driver}`
+}
+
+test "a number takes a broader phrase, and the count is the one that was promised" {
+  var player = Player(`{A: a 42-year-old accountant}`)
+  expect player.press("").contains("│ 1 fortysomething ← “42-year-old”   5 │")
+  expect player.press("1").contains("5 of 120 fit")
+  expect player.marked_up() == `{A: a fortysomething accountant}`
+  expect not player.press("1d").contains("Broader phrases")
+  expect player.press("u").contains("2 of 120 fit")
+}
+
+test "d makes the deletion that helps most" {
+  var player = Player(`{A: a 42-year-old accountant} {B: a clerk}`)
+  expect player.press("").contains("│ d age “42-year-old”               10 │")
+  expect player.press("d").contains("Changed 1 place. A could now be 10.")
+  expect player.marked_up() == `{A: an accountant} {B: a clerk}`
+}
+
+test "the suggestions follow the source and the typing" {
+  var player = Player(`{A: a lawyer} {B: a chemist}`)
+  expect player.press("").contains("1 office worker")
+  expect not player.press("\t").contains("Broader phrases")
+  expect player.press("{end}i in Legal").contains("Press Esc to see suggestions")
+  expect player.press(escape).contains("d department “in Legal”")
+}
+
+table Action | typed: Str {
+  down       | "\x1b[B"
+  left       | "\x1b[D"
+  last       | "\x1b[1;5F"
+  word       | "w"
+  detail     | "n"
+  source     | "\t"
+  mark       | " "
+  tag_a      | "A"
+  tag_c      | "C"
+  untag      | "x"
+  broaden    | "1"
+  deletion   | "d"
+  erase      | "\x1b[3~"
+  undo       | "u"
+  redo       | "y"
+  write      | "i a 日本 clerk\u{301}\r in Sales\x7f\x1b"
+  list       | "l"
+  roster     | "r"
+  help       | "?"
+}
+
+test "after any keys, the counts are current, nothing is called safe, and undo works" (
+  actions: List<Action>,
+  is_small: Bool,
+) {
+  var player = Player(size: if is_small { (60, 20) } else { (100, 30) })
+  for action in actions.first_items(25) {
+    shown = player.press(action.typed)
+    expect not shown.lower_ascii().contains("safe")
+    expect shown.contains("Only recognized details") or not player.screen.app.notice.is_empty()
+
+    fresh = Reading.new(book, player.screen.app.story())
+    expect player.screen.app.reading.tallies == fresh.tallies
+    expect player.screen.app.advice?.value
+      == player.screen.app.tally().map(tally => advice.advise(book, fresh, tally))
+  }
+
+  _ = player.press(escape)
+  while not player.press("u").contains("nothing to undo") {}
+  expect player.marked_up() == exercise.story
 }
