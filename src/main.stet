@@ -1,4 +1,4 @@
-// unnamed
+// unnamed [DRAFT] [--roster FILE] [--hierarchy FILE] [--crowd N]
 //
 // A story editor that counts how many people fit what a draft says about each unnamed source.
 import cli
@@ -7,16 +7,21 @@ import screen_io { ScreenIo }
 import terminal
 import extra/term_ui as ui
 import ./app { App }
-import ./casebook { Casebook, usual_minimum }
+import ./casebook { Minimum, usual_minimum }
 import ./exercise
-import ./hierarchy
-import ./markup
-import ./roster
+import ./files
 import ./screen { Screen }
 import ./view
 
 // Shows how the details about an unnamed source add up.
-data Options is cli.Cli {}
+data Options {
+  draft: cli.File?,  // the story. Without one, it's a practice story that's kept in practice.txt
+  roster: cli.File?,  // the staff, as CSV, in place of the practice roster
+  hierarchy: cli.File?,  // the phrases to recognize and offer, in place of the practice ones
+  crowd: Minimum = usual_minimum,  // warn when fewer than N people fit
+}
+
+Options is cli.Cli { draft as "DRAFT" }
 
 // How long the program has to finish after a signal such as SIGTERM.
 const time_to_stop = 5s
@@ -36,18 +41,28 @@ fn run_on_screen(edit screen: Screen) -> ui.Ending {
   ending
 }
 
-fn main() -> u8 {
-  _ = cli.read<Options>("unnamed") catch e { return cli.report(e) }
-  phrases = hierarchy.read(exercise.hierarchy)
-  book = Casebook.new(phrases, roster.read(exercise.roster, phrases), usual_minimum)
-  var screen = Screen { app: App.new(book, markup.read(exercise.story)) }
+fn run(options: Options) -> u8 {
+  book = files.load_casebook(options.roster?.path(), options.hierarchy?.path(), options.crowd)
+  path: Path = if options.draft is some(file) { file.path() } else { "practice.txt" }
+  loaded = files.load_draft(path, if options.draft is none { exercise.story } else { "" })
+
+  var screen = Screen { app: App.new(book, loaded.story) }
   ending = run_on_screen(edit screen) catch e {
-    return io.report(1, "unnamed: can't use the terminal: {e}")
+    fail files.Unusable { message: "can't use the terminal: {e}" }
   }
 
-  // Save the user's work however it ended, but act on what they chose only after a quit.
   match ending {
     :quit => 0
     :interrupted => 130  // as a shell reports Ctrl-C
+  }
+}
+
+fn main() -> u8 {
+  options = cli.read<Options>("unnamed") catch e { return cli.report(e) }
+  run(options) catch e {
+    match e {
+      files.Unusable(problem) => io.report(1, "unnamed: {problem.message}")
+      io.Error(problem) => io.report(1, "unnamed: {problem}")
+    }
   }
 }

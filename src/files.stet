@@ -1,0 +1,48 @@
+// Reads the roster, the hierarchy and the draft. Without a path, each is the exercise's.
+import io
+import system
+import ./casebook { Casebook, Minimum }
+import ./draft { Draft }
+import ./exercise
+import ./hierarchy
+import ./markup
+import ./mistake { Mistake }
+import ./roster
+
+pub data Unusable { message: LogLine }
+
+pub fn load_casebook(roster_path: Path?, hierarchy_path: Path?, minimum: Minimum) -> Casebook {
+  phrases = hierarchy.read(text_or(hierarchy_path, exercise.hierarchy)) catch Mistake(mistake) {
+    fail unusable("hierarchy", mistake)
+  }
+
+  staff = roster.read(text_or(roster_path, exercise.roster), phrases) catch Mistake(mistake) {
+    fail unusable(if roster_path is none { "built-in roster" } else { "roster" }, mistake)
+  }
+
+  Casebook.new(phrases, staff, minimum)
+}
+
+// `on_disk` is what the draft's file held when it was last read or saved, or none if it was
+// missing.
+pub data Loaded { story: Draft, on_disk: Text? }
+
+pub fn load_draft(path: Path, if_missing: Str) -> Loaded {
+  on_disk: Text? = io.read_text(path) catch io.Error { reason: :missing, .. } { none }
+  story = markup.read(plain(on_disk else if_missing)) catch mistake {
+    fail unusable("draft", mistake)
+  }
+
+  Loaded { story, on_disk }
+}
+
+fn text_or(path: Path?, built_in: Str) -> Text { plain(io.read_text(path else return built_in)) }
+
+// Removes a byte-order mark, and Windows' line endings.
+fn plain(text: Str) -> Text { text.trim_prefix("\u{feff}").replace("\r\n", "\n") }
+
+fn unusable(file: Str, mistake: Mistake) -> Unusable {
+  Unusable {
+    message: "line {mistake.line} of the {system.unquoted_line(file)}: {system.unquoted_line(mistake.message)}",
+  }
+}
