@@ -19,19 +19,29 @@ pub type App {
   pub readonly advice: Frozen<Advice>? = none,
   pub readonly mark: Size? = none,  // where the selection began
   pub notice: Text = "",
+  saved: Frozen<Draft>,
   past: List<Version> = [],
   future: List<Version> = [],
   is_mid_word: Bool = false,  // Typing is undone a word at a time.
 }
 
 pub fn App.new(take book: Casebook, take story: Draft) -> App {
-  var app = App { reading: Frozen.of(Reading.new(book, story)), book: Frozen.of(book) }
+  var app = App {
+    saved: Frozen.of(story),
+    reading: Frozen.of(Reading.new(book, story)),
+    book: Frozen.of(book),
+  }
+
   app.move_to(0)
   app.update_advice()
   app
 }
 
 pub fn App.story(self) -> read Draft { @reading.story }
+
+pub fn App.has_unsaved_changes(self) -> Bool { @story() != @saved.value }
+
+pub fn App.mark_saved(edit self) { @saved = Frozen.of(@story()) }
 
 pub fn App.tally(self) -> read Tally? { @reading.tally(try @source) }
 

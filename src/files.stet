@@ -46,3 +46,27 @@ fn unusable(file: Str, mistake: Mistake) -> Unusable {
     message: "line {mistake.line} of the {system.unquoted_line(file)}: {system.unquoted_line(mistake.message)}",
   }
 }
+
+// Something else has written to the draft's file.
+pub data ChangedOnDisk {}
+
+pub fn save_draft(path: Path, story: Draft, edit on_disk: Text?, overwrites: Bool) {
+  text = markup.write(story)
+  io.update(path, found => {
+    // The file may already hold the text, if a save was reported as failed but reached the disk.
+    if found is some(bytes) and not overwrites and bytes != on_disk?.bytes and bytes != text.bytes {
+      fail ChangedOnDisk {}
+    }
+
+    copy text.bytes
+  })
+
+  on_disk = text
+}
+
+// Keeps a story that the user had no chance to save, in a file of its own, and returns its name.
+pub fn rescue(story: Draft) -> Text {
+  name = "unsaved-{Clock.now().ms()}.txt"
+  io.save_private("./{name}", markup.write(story))
+  name
+}

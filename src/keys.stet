@@ -3,7 +3,7 @@ import extra/term_ui as ui
 import extra/tui { Event, Key }
 import ./draft { source_for }
 import ./layout { Layout, next_char, next_word, previous_char, previous_word }
-import ./screen { Screen, Viewport, most_phrases }
+import ./screen { Question, SaveRequest, Screen, Viewport, most_phrases }
 
 // Returns false if the event means nothing here.
 pub fn handle(edit screen: Screen, event: Event, viewport: Viewport) -> Bool {
@@ -14,6 +14,7 @@ pub fn handle(edit screen: Screen, event: Event, viewport: Viewport) -> Bool {
 }
 
 fn dispatch(edit screen: Screen, event: Event, viewport: Viewport) -> Bool {
+  if screen.question is some(question) { return answer(edit screen, question, event) }
   if screen.page is not none {
     closes = event is :key(:escape | :char('q' | 'l' | 'r' | '?'), :plain)
     if closes { screen.page = none }
@@ -39,6 +40,23 @@ fn dispatch(edit screen: Screen, event: Event, viewport: Viewport) -> Bool {
   }
 
   event is :key(key, :plain) and run_command(edit screen, key)
+}
+
+fn answer(edit screen: Screen, question: Question, event: Event) -> Bool {
+  :key(key, :plain) = event else return false
+  match (question, key) {
+    (:save_before_quitting, :char('y')) => screen.save_request = SaveRequest { then_quits: true }
+    (:save_before_quitting, :char('n')) => ui.quit()
+    (:overwrite(request), :char('y')) => screen.save_request = SaveRequest {
+      ..request,
+      overwrites: true,
+    }
+    (:overwrite(_), :char('n')) | (_, :escape) => {}
+    else => return true
+  }
+
+  screen.question = none
+  true
 }
 
 fn type_key(edit screen: Screen, event: Event) -> Bool {
@@ -109,6 +127,8 @@ fn run_command(edit screen: Screen, key: Key) -> Bool {
     :char('l') if screen.app.source is not none => screen.page = :details
     :char('r') => screen.page = :roster
     :char('?') => screen.page = :help
+    :char('s') => screen.save_request = SaveRequest {}
+    :char('q') if screen.app.has_unsaved_changes() => screen.question = :save_before_quitting
     :char('q') => ui.quit()
     else => return false
   }

@@ -3,6 +3,7 @@
 // A story editor that counts how many people fit what a draft says about each unnamed source.
 import cli
 import io
+import printf
 import screen_io { ScreenIo }
 import terminal
 import extra/term_ui as ui
@@ -10,6 +11,7 @@ import ./app { App }
 import ./casebook { Minimum, usual_minimum }
 import ./exercise
 import ./files
+import ./markup
 import ./screen { Screen }
 import ./view
 
@@ -26,13 +28,47 @@ Options is cli.Cli { draft as "DRAFT" }
 // How long the program has to finish after a signal such as SIGTERM.
 const time_to_stop = 5s
 
+// `on_disk` is what the draft's file held when it was last read or saved.
+type State { screen: Screen, on_disk: Text? }
+
+fn save_if_asked(path: Path, edit state: State) {
+  request = state.screen.save_request.take() else return
+  files.save_draft(path, state.screen.app.story(), edit state.on_disk, request.overwrites) catch e {
+    match e {
+      files.ChangedOnDisk(_) => state.screen.question = :overwrite(request)
+      io.Error(problem) => state.screen.app.notice = "Not saved: {problem}"
+    }
+
+    return
+  }
+
+  state.screen.app.mark_saved()
+  state.screen.app.notice = "Saved in {path.display()}."
+  if request.then_quits { ui.quit() }
+}
+
+// Keeps changes that the user had no chance to save. If there's nowhere to put them, they're
+// printed.
+fn rescue(app: App) {
+  if not app.has_unsaved_changes() { return }
+  name = as_cleanup(() => files.rescue(app.story())) catch e {
+    Console.print(printf.replace_control_chars(markup.write(app.story())))
+    return Log.line("unnamed: can't keep your unsaved draft, so it's printed above: {e}")
+  }
+
+  Log.line("unnamed: your unsaved draft is in {name}")
+}
+
 // Takes over the terminal, runs the view until it ends, and then puts the terminal back.
-fn run_on_screen(edit screen: Screen) -> ui.Ending {
+fn run_on_screen(path: Path, edit state: State) -> ui.Ending {
   (ending, received) = terminal.full_screen(time_to_stop, tty => with ScreenIo = tty.io() {
     ui.run(
-      edit screen,
+      edit state,
       ui.Options { uses_mouse: false, uses_alt: false },
-      (edit draft, edit provider) => with ui.View = edit provider { view.show(edit draft) },
+      (edit draft, edit provider) => with ui.View = edit provider {
+        view.show(edit draft.screen)
+        save_if_asked(path, edit draft)
+      },
     )
   })
 
@@ -46,15 +82,15 @@ fn run(options: Options) -> u8 {
   path: Path = if options.draft is some(file) { file.path() } else { "practice.txt" }
   loaded = files.load_draft(path, if options.draft is none { exercise.story } else { "" })
 
-  var screen = Screen { app: App.new(book, loaded.story) }
-  ending = run_on_screen(edit screen) catch e {
+  var state = State { screen: Screen { app: App.new(book, loaded.story) }, on_disk: loaded.on_disk }
+  ending = run_on_screen(path, edit state) catch e {
+    rescue(state.screen.app)
     fail files.Unusable { message: "can't use the terminal: {e}" }
   }
 
-  match ending {
-    :quit => 0
-    :interrupted => 130  // as a shell reports Ctrl-C
-  }
+  if ending is :quit { return 0 }
+  rescue(state.screen.app)
+  130  // as a shell reports Ctrl-C
 }
 
 fn main() -> u8 {

@@ -1,6 +1,7 @@
 // These tests run the real main on a fake terminal. Time is simulated, so waiting takes no time.
 import sockets { FakeSignals }
 import system { FakeDisk, FakeEnv, FakeLog, FakeStdin, FakeStdout }
+import tasks
 import unix { FakeTerminal }
 import extra/tui
 
@@ -81,4 +82,68 @@ test "a crowd of one is refused" {
   run_as_written()
   Env.arguments = ["--crowd", "1"]
   expect main() == 2
+}
+
+fn contents(name: Str) -> Text? { Fs.files.get(name)?.utf8_lossy() }
+
+// Opens d.txt, which holds one sentence.
+fn open_draft() {
+  run_as_written()
+  put("d.txt", "A clerk.")
+  Env.arguments = ["d.txt"]
+}
+
+test "the practice story is saved, and is there the next time" {
+  run_as_written()
+  Stdin.after(1s, "Zsq")
+  expect main() == 0
+  expect contents("practice.txt") is some(saved) and saved.starts_with("\{Z: Quillfeather")
+
+  Stdout.out.clear()
+  Stdin.after(1s, "q")
+  expect main() == 0 and last_screen().contains("Recognized about Z")
+}
+
+test "quitting with changes asks whether to save them" {
+  open_draft()
+  (keys, expected) = each(
+    ("Aqy", `{A: A clerk.}`),
+    ("Aqqn", "A clerk."),
+    ("Auq", "A clerk."),
+    ("AsBsq", `{B: A clerk.}`),
+  )
+  Stdin.after(1s, keys)
+  expect main() == 0 and contents("d.txt") == expected and Fs.files.size == 1
+}
+
+test "a file that something else has changed is only overwritten after a yes" {
+  open_draft()
+  (answer, expected) = each(("y", `{A: A clerk.}`), ("nqn", "Theirs."))
+  Stdin.after(2s, "Aqy{answer}")
+  (code, _) = tasks.all(
+    () => main(),
+    () => {
+      _ = tasks.sleep(1s)
+      put("d.txt", "Theirs.")
+    },
+  )
+  expect code == 0 and contents("d.txt") == expected
+}
+
+test "a save that fails doesn't quit, and the story isn't lost" {
+  open_draft()
+  Fs.free_bytes = 0
+  Stdin.after(1s, "Aqy")
+  Stdin.after(2s, "\x03")
+  expect main() == 130 and contents("d.txt") == "A clerk."
+  expect Stdout.out.contains("Not saved") and Stdout.out.contains(`{A: A clerk.}`)
+}
+
+test "changes survive Ctrl-C or a hangup, in a file of their own" {
+  open_draft()
+  Stdin.after(1s, "A")
+  if each(true, false) { Stdin.after(2s, "\x03") } else { Signals.after(2s, :hup) }
+  _ = main()
+  expect contents("d.txt") == "A clerk."
+  expect Fs.files.any((name, bytes) => name.contains("unsaved-") and bytes == `{A: A clerk.}`)
 }

@@ -22,7 +22,7 @@ const key_guide: List<(Text, Text)> = [
   ("u, y", "Undo, and redo"),
   ("l", "List all that was recognized about the source"),
   ("r", "Show the people on the roster who still fit"),
-  ("q", "Quit"),
+  ("s, q", "Save, and quit"),
 ]
 
 pub fn show(app: App, page: Page) {

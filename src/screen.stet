@@ -4,10 +4,17 @@ import ./layout { Layout }
 
 pub type Page = details | roster | help
 
+pub data SaveRequest { then_quits: Bool = false, overwrites: Bool = false }
+
+// What the status line is asking, to be answered with y or n.
+pub type Question = save_before_quitting | overwrite(SaveRequest)
+
 pub data Screen {
   app: App,
-  page: Page? = none,       // what's shown in place of the story
-  is_typing: Bool = false,  // whether letters go into the story, and aren't commands
+  question: Question? = none,
+  save_request: SaveRequest? = none,  // for main to carry out
+  page: Page? = none,                 // what's shown in place of the story
+  is_typing: Bool = false,            // whether letters go into the story, and aren't commands
   top_row: Size = 0,
   // The column that Up and Down aim for, so that a short row doesn't pull the cursor left for good.
   goal_column: Size? = none,

@@ -28,7 +28,7 @@ pub fn show(edit screen: Screen) {
       panels.show(screen.app, screen.is_typing)
     }
 
-    status_line(screen.app)
+    status_line(screen)
     key_hints(screen)
   })
 }
@@ -52,15 +52,19 @@ fn title_bar(app: App) {
   ui.styled_text(runs, wraps: false)
 }
 
-fn status_line(app: App) {
-  if app.notice.is_empty() {
-    ui.label(caution, style: styles.muted)
-  } else {
-    ui.label(app.notice, style: styles.strong)
+fn status_line(screen: Screen) {
+  match screen.question {
+    some(:save_before_quitting) =>
+      ui.label("Save your changes before quitting?", style: styles.alarm)
+    some(:overwrite(_)) =>
+      ui.label("Something else has changed the file. Overwrite it?", style: styles.alarm)
+    none if screen.app.notice.is_empty() => ui.label(caution, style: styles.muted)
+    none => ui.label(screen.app.notice, style: styles.strong)
   }
 }
 
 fn useful_keys(screen: Screen) -> List<(Str, Str)> {
+  if screen.question is not none { return [("y", "yes"), ("n", "no"), ("Esc", "go back")] }
   if screen.page is not none { return [("↑↓", "scroll"), ("Esc", "back to the story")] }
   if screen.is_typing {
     return [("Typing.", "Letters go into the story."), ("Esc", "done")]
@@ -77,7 +81,7 @@ fn useful_keys(screen: Screen) -> List<(Str, Str)> {
     ("i", "type"),
     ("u", "undo"),
     ("Tab", "source"),
-    ("r", "roster"),
+    ("s", "save"),
     ("q", "quit"),
   ]
 }
