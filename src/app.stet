@@ -2,11 +2,10 @@
 import ./advice { Advice, Suggestion, advise }
 import ./casebook { Casebook }
 import ./draft { Draft, Source, Span }
+import ./history { History }
 import ./layout { next_char, previous_char }
 import ./reading { Reading, Tally }
 import ./selection
-
-type Version { story: Frozen<Draft>, cursor: Size }
 
 // The screen's library copies this at each key, so what's large is shared.
 pub type App {
@@ -20,14 +19,14 @@ pub type App {
   pub readonly mark: Size? = none,  // where the selection began
   pub notice: Text = "",
   saved: Frozen<Draft>,
-  past: List<Version> = [],
-  future: List<Version> = [],
+  steps: History,
   is_mid_word: Bool = false,  // Typing is undone a word at a time.
 }
 
 pub fn App.new(take book: Casebook, take story: Draft) -> App {
   var app = App {
     saved: Frozen.of(story),
+    steps: History.new(),
     reading: Frozen.of(Reading.new(book, story)),
     book: Frozen.of(book),
   }
@@ -114,7 +113,7 @@ pub fn App.untag(edit self) {
 fn App.retag(edit self, span: Span, source: Source?) {
   var story = copy @story()
   story.tag(span, source)
-  if story != @story() { @remember() }
+  if story != @reading.story { @steps.record(@reading.story, @cursor, story) }
   @show(story, @cursor)
 }
 
@@ -131,11 +130,16 @@ pub fn App.delete_forward(edit self) {
 
 fn App.type_over(edit self, span: Span, text: Str) {
   if span.start == span.end and text.is_empty() { return }
-  is_keystroke = @mark is none and text.char_count() <= 1
-  if not (@is_mid_word and is_keystroke) { @remember() }
-
   var story = copy @story()
   story.replace(span, text, story.source_for_typing(span.start, text))
+
+  is_keystroke = @mark is none and text.char_count() <= 1
+  if @is_mid_word and is_keystroke {
+    @steps.extend(@reading.story, story)
+  } else {
+    @steps.record(@reading.story, @cursor, story)
+  }
+
   @show(story, span.start + text.char_count())
   @is_mid_word = is_keystroke and text is not " " | "\n"
 }
@@ -159,7 +163,7 @@ pub fn App.take_deletion(edit self) {
 
 fn App.accept(edit self, suggestion: Suggestion) {
   source = @source else panic("advice is about a source")
-  @remember()
+  @steps.record(@reading.story, @cursor, suggestion.outcome.story)
   @show_reading(
     suggestion.outcome,
     min(suggestion.replacements[0].span.start, suggestion.outcome.story.size()),
@@ -172,26 +176,18 @@ fn App.accept(edit self, suggestion: Suggestion) {
 }
 
 pub fn App.undo(edit self) {
-  version = @past.pop() else return @notify("There's nothing to undo.")
-  @future.push(@version())
-  @show(version.story.value, version.cursor)
+  (story, cursor) =
+    @steps.undo(@reading.story, @cursor) else return @notify("There's nothing to undo.")
+  @show(story, cursor)
 }
 
 pub fn App.redo(edit self) {
-  version = @future.pop() else return @notify("There's nothing to redo.")
-  @past.push(@version())
-  @show(version.story.value, version.cursor)
+  (story, cursor) =
+    @steps.redo(@reading.story, @cursor) else return @notify("There's nothing to redo.")
+  @show(story, cursor)
 }
 
 fn App.notify(edit self, message: Str) { @notice = message }
-
-fn App.version(self) -> Version { Version { story: Frozen.of(@story()), cursor: @cursor } }
-
-// Begins a step that can be undone.
-fn App.remember(edit self) {
-  @past.push(@version())
-  @future.clear()
-}
 
 fn App.show(edit self, take story: Draft, cursor: Size) {
   @show_reading(Frozen.of(Reading.new(@book, story)), cursor)
