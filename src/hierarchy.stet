@@ -35,6 +35,9 @@ pub fn Hierarchy.meaning(self, detail: Detail) -> Text {
   column = @columns[detail.column]
   name = if column.is_numeric {
     numbers_name(detail.range)
+  } else if detail.range.high - detail.range.low + 1 == column.values.size
+      and column.values.size > 1 {
+    "any"
   } else {
     term = column.terms.last_where(each => each.range == detail.range)
       else panic("a detail that isn't a number has the range of a term")

@@ -48,6 +48,7 @@ test "the wording on offer has the same form, or else the first" {
 test "a detail's meaning is put in words" {
   phrases = read(small)
   expect phrases.meaning(Detail { column: 0, range: Range { low: 0, high: 1 } }) == "money"
+  expect phrases.meaning(Detail { column: 0, range: Range { low: 0, high: 3 } }) == "any"
   expect phrases.meaning(Detail { column: 0, range: Range { low: 2, high: 2 }, is_denied: true })
     == "not IT"
   expect phrases.meaning(Detail { column: 1, range: Range { low: 40, high: 49 } }) == "40–49"

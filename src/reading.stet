@@ -41,6 +41,13 @@ pub fn Reading.details(self, source: Source) -> List<Detail> {
   if @tally(source) is some(found) { found.details() } else { [] }
 }
 
+// How many details were recognized but belong to no source, and so aren't counted.
+pub fn Reading.untagged_count(self) -> Size {
+  @mentions.count(
+    mention => @story.cells[mention.span.start..mention.span.end].all(cell => cell.source is none)
+  )
+}
+
 spec fn is_tagged(story: Draft, mention: Mention, source: Source) -> Bool {
   any at in mention.span.start..mention.span.end {
     at < story.cells.size and story.cells[at].source == source

@@ -41,9 +41,13 @@ pub fn viewport_in(columns: Size, rows: Size) -> Viewport? {
   Viewport { width: columns - margin_width - 3, height: rows - bar_rows - panel_rows }
 }
 
-// The first row to show, which moves no further than it has to for the cursor to be in view.
+// Rows that are kept in view above and below the cursor, so that a changed sentence can be reread.
+const context_rows = 2
+
+// The first row to show, which moves no further than it has to.
 pub fn Screen.first_row(self, layout: Layout, viewport: Viewport) -> Size {
   row = layout.row_of(@app.cursor)
   last_top = max(layout.rows.size - viewport.height, 0)
-  max(min(min(@top_row, last_top), row), row + 1 - viewport.height)
+  top = max(min(@top_row, row - context_rows), row + context_rows + 1 - viewport.height)
+  top.clamp(0, last_top)
 }

@@ -35,21 +35,29 @@ pub fn show(edit screen: Screen) {
 
 // Gives each source's count for the whole draft.
 fn title_bar(app: App) {
+  tallies = app.reading.tallies
   var runs: List<Run> = [
     Run { text: " Of {app.book.staff.people.size} people, ", style: styles.strong },
   ]
-  if app.reading.tallies.is_empty() { runs.push(Run { text: "no source is tagged yet" }) }
-  for tally in app.reading.tallies {
-    style = Style { ..styles.for_source(tally.source), reverse: tally.source == app.source }
+  if tallies.is_empty() { runs.push(Run { text: "no source is tagged yet" }) }
+  for tally in tallies {
+    letter_style = Style { ..styles.for_source(tally.source), reverse: tally.source == app.source }
+    verb = if tallies.size <= 2 { " could be" } else { "" }
     warning = if app.book.is_too_small(tally.count) { "!" } else { "" }
-    runs.push(Run { text: " {Char(tally.source)} ", style })
+    runs.push(Run { text: " {Char(tally.source)} ", style: letter_style })
     runs.push(Run {
-      text: " could be {tally.count}{warning}  ",
+      text: "{verb} {tally.count}{warning}  ",
       style: styles.for_count(app.book, tally.count),
     })
   }
 
-  ui.styled_text(runs, wraps: false)
+  untagged = app.reading.untagged_count()
+  ui.row(() => {
+    ui.styled_text(runs, wraps: false, width: :fill)
+    if untagged > 0 {
+      ui.label(untagged.with_noun("untagged detail", "untagged details"), style: styles.muted)
+    }
+  })
 }
 
 fn status_line(screen: Screen) {

@@ -51,7 +51,10 @@ test "a crowded margin keeps its last counts" {
 }
 
 test "the title has each source's count for the whole draft" {
-  expect Player().press("").lines()[0] == " Of 120 people,  A  could be 1!   B  could be 3!"
+  expect Player().press("").lines()[0]
+    == " Of 120 people,  A  could be 1!   B  could be 3!              7 untagged details"
+  expect Player(`{A: lawyer} {B: chemist} {C: Jo}`).press("").lines()[0]
+    == " Of 120 people,  A  3!   B  5   C  120"
 }
 
 test "the story scrolls to keep the cursor in view" {
@@ -254,4 +257,8 @@ test "after any keys, the counts are current, nothing is called safe, and undo w
   _ = player.press(escape)
   while not player.press("u").contains("nothing to undo") {}
   expect player.marked_up() == exercise.story
+}
+
+test "the rows after a changed phrase stay in view" {
+  expect Player().press("1").contains("Somebody had to")
 }
