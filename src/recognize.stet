@@ -46,7 +46,7 @@ pub fn Recognizer.mentions(self, cells: [Cell]) -> List<Mention> {
       if at < free_from[found.detail.column] { continue }
       free_from[found.detail.column] = at + found.size
 
-      denial = denial_size(all_words[..at])
+      denial = if is_pronoun(all_words[at].key) { 0 } else { denial_size(all_words[..at]) }
       mentions.push(Mention {
         span: Span {
           start: all_words[at - denial].span.start,
@@ -99,6 +99,12 @@ fn Pattern.match_in(self, rest: [Word]) -> Match? {
 }
 
 fn ends_clause(next: Str?) -> Bool { next is none | some("." | ";" | ")" | "!" | "?" | "\n") }
+
+// A pronoun is never what's denied: "it wasn't her fault" is still about a woman.
+fn is_pronoun(key: Str) -> Bool {
+  key is "she" | "her" | "hers" | "herself" | "he" | "him" | "his" | "himself" | "they" | "them"
+    | "their"
+}
 
 // Returns how many of the last words deny what follows them, as "not a" does, or else 0.
 fn denial_size(before: [Word]) -> Size {

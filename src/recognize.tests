@@ -51,6 +51,10 @@ test "a denial turns a detail around" {
   expect found("did not. A manager") == "manager = manager"
 }
 
+test "a pronoun isn't denied" {
+  expect found("it wasn't her fault, and not his") == "her = woman; his = man"
+}
+
 test "every wording in the exercise is read as its own line, in its own form" {
   phrases = hierarchy.read(exercise.hierarchy)
   recognizer = Recognizer.new(phrases)
