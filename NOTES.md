@@ -12,3 +12,25 @@
 4. The deletion that's shown is the one that helps most.
 5. I can see every detail that was counted, and I'm never told that the story is safe.
 6. Tagging never changes my words, and what I save is what I get back.
+
+## Other rules
+Recognizing
+- A detail counts for a source if any part of it is tagged with that source. There are 26 sources at most, one for each letter.
+- Within a column, the earliest and then the longest wording wins. The same words can give details in several columns.
+- A phrase can cross a hyphen or a line break, but not other punctuation or a blank line.
+- Numbers are whole, in digits or in English words up to ninety-nine. "More than 10" is 11 or more, "under 10" is up to 9, "about 10" is 9 to 11, and "nearly 10" is 9 or 10. "At least", "at most" and "3 to 5" include their ends.
+- "Not", "n't", "never", "non" or "no longer" just before a phrase or its article turns it around, unless the phrase begins with a pronoun. No other grammar is understood.
+- Roster columns that the hierarchy doesn't describe, such as names, are shown but never recognized.
+
+Suggesting
+- Each column gets one broader phrase: the narrowest that makes the crowd large enough, or else the narrowest that adds anyone, or else the narrowest. The best six are shown. One replaces every narrower mention about that source, but never a denial.
+- A tie goes to the column whose details alone fit the fewest people.
+- A change isn't offered if it would leave part of another detail in the story, no longer recognized.
+- Spaces, capitals, and "a" or "an" are tidied after a change. Other grammar is left to the writer.
+
+Editing and files
+- A selection takes in whole words. Text that's typed in a passage, or at either end of it, joins it.
+- A roster is refused if a described column has a blank, or a value that the hierarchy doesn't list. A draft is refused if a brace isn't part of a tag and isn't written `\{` or `\}`.
+- Files are UTF-8. A draft is saved with LF line endings and no byte-order mark.
+- A save asks before it overwrites a file that something else has changed, and `q` asks about unsaved changes.
+- After Ctrl-C or a signal, unsaved changes go to `unsaved-TIME.txt` in the working folder, which only its owner can read. If that fails, they're printed.
