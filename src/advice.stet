@@ -140,6 +140,8 @@ fn keeps_crowd(book: Casebook, before: Reading, details: [Detail], source: Sourc
 
   known = before.details(source)
   if not crowd.is_no_narrower(book.staff.people, details, known) { return false }
+
+  // The check compares details, and this is why that settles the counts.
   proof crowd.broadening_loses_nobody(book.staff.people, known, details)
   true
 }
