@@ -2,7 +2,7 @@
 
 ## Open questions about the spec
 - **How small is too small?** The spec doesn't say. It's fewer than 5 people, unless `--crowd` gives another number.
-- **Is a deletion of one mention, or of a fact?** Deleting one of two mentions of an age hides nothing, so a deletion takes out all that the draft says about one roster column for that source.
+- **Is a deletion of one mention, or of a fact?** Deleting one of two mentions of an age hides nothing, so a deletion takes out all that the draft says about one roster column for that source. Words that fit the whole roster, such as "employee", say nothing, and stay.
 - **What if nobody fits?** The count is 0, which is a warning like any other small crowd: the details conflict, or one was misread.
 
 ## Rules that must always hold

@@ -98,12 +98,14 @@ fn broadened(mention: Mention, column: Size, term: Term) -> Replacement? {
   Replacement { span: mention.span, wording: try term.offer(mention.form) }
 }
 
-// Deletes every mention of a column, since any that was left would still give the fact away.
+// Deletes every mention of a column, since any that was left would still give the fact away. One
+// that fits everyone stays, as the "employee" of "long-serving employee" does when a role goes.
 fn deletion(book: Casebook, before: Reading, tally: Tally, column: Size) -> Suggestion? {
   claim if result is some(offered) { is_sound(offered, book, before, tally.source) }
 
   replacements = tally.mentions
     .filter(mention => mention.detail.column == column)
+    .filter(mention => not mention.detail.fits_everyone(book.staff.people))
     .map(mention => Replacement { span: mention.span, wording: "" })
   attempt(book, before, tally.source, column, replacements)
 }

@@ -68,6 +68,18 @@ test "a deletion that would hide another detail from the count, but not from a r
     == (`{A: a left}`, 2)
 }
 
+test "a word that fits everyone doesn't stand in the way of the best deletion" {
+  expect advice_for(`{A: A lawyer and long-serving employee at headquarters said so.}`).deletion
+      ?.summary()
+    == (`{A: An and long-serving employee at headquarters said so.}`, 23)
+}
+
+test "a word that fits everyone isn't offered for deletion, even on a roster that's too small" {
+  book = casebook_from("[role]\nemployee\n  a: baker\n  b: cook", "role\na\nb")
+  expect advice_for(`{A: the employee}`, book).deletion is none
+  expect advice_for(`{A: the baker employee}`, book).deletion?.summary() == (`{A: the employee}`, 2)
+}
+
 test "each suggestion keeps its promise, and shrinks nobody's crowd" (
   parts: List<(Phrase, Speaker)>,
 ) {

@@ -87,12 +87,18 @@ pub fn Detail.follows_from(self, known: Detail) -> Bool {
   @column == known.column and @range.covers(known.range)
 }
 
+// Whether this detail rules nobody out, as "employee" and "their" don't.
+pub fn Detail.fits_everyone(self, people: [Person]) -> Bool {
+  claim result == every person in people { is_true_of(person, self) }
+
+  people.all(person => person.fits(self))
+}
+
 // Whether `after` only repeats, broadens or leaves out what `before` says. It may also add what's
 // true of everyone, as the "their" of "in their forties" does.
 pub fn is_no_narrower(people: [Person], after: [Detail], before: [Detail]) -> Bool {
   after.all(
-    detail => before.any(known => detail.follows_from(known))
-      or people.all(person => person.fits(detail))
+    detail => before.any(known => detail.follows_from(known)) or detail.fits_everyone(people)
   )
 }
 
