@@ -2,7 +2,7 @@
 // Each is tried on a copy of the story, which is then read afresh, so its count isn't a forecast.
 import ./casebook { Casebook }
 import ./crowd { Detail }
-import ./draft { Source }
+import ./draft { Source, Span }
 import ./hierarchy { Term }
 import ./reading { Reading, Tally }
 import ./recognize { Mention }
@@ -103,11 +103,49 @@ fn broadened(mention: Mention, column: Size, term: Term) -> Replacement? {
 fn deletion(book: Casebook, before: Reading, tally: Tally, column: Size) -> Suggestion? {
   claim if result is some(offered) { is_sound(offered, book, before, tally.source) }
 
-  replacements = tally.mentions
+  spans = tally.mentions
     .filter(mention => mention.detail.column == column)
     .filter(mention => not mention.detail.fits_everyone(book.staff.people))
-    .map(mention => Replacement { span: mention.span, wording: "" })
-  attempt(book, before, tally.source, column, replacements)
+    .map(mention => mention.span)
+  cut(book, before, tally.source, column, spans)
+    else cut(book, before, tally.source, column, with_overlaps(spans, before.mentions))
+}
+
+// Leaves an ellipsis if the neighbors would otherwise join, as those of "not her manager" would.
+fn cut(
+  book: Casebook,
+  before: Reading,
+  source: Source,
+  column: Size,
+  spans: [Span],
+) -> Suggestion? {
+  claim if result is some(offered) { is_sound(offered, book, before, source) }
+
+  rest = crowd.without_column(before.details(source), column)
+  for wording in ["", "…"] {
+    replacements = spans.map(span => Replacement { span, wording })
+    found = attempt(book, before, source, column, replacements) else continue
+    if crowd.is_no_narrower(book.staff.people, found.outcome.details(source), rest) { return found }
+  }
+
+  none
+}
+
+// Widens mentions' spans to take in the mentions that share words with them. Neither the site nor
+// the role can go from "head office worker" without the other.
+fn with_overlaps(spans: [Span], mentions: [Mention]) -> List<Span> {
+  var runs = List<Span>()
+  for mention in mentions {
+    if edit runs.last() is some(run) and mention.span.start < run.end {
+      run = Span { start: run.start, end: max(run.end, mention.span.end) }
+    } else {
+      runs.push(mention.span)
+    }
+  }
+
+  var widened = spans.map(span => runs[runs.partition_point(run => run.start <= span.start) - 1])
+  widened.dedup()
+  widened
 }
 
 // New words can join their neighbors to say something that wasn't said before, so this refuses an

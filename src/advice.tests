@@ -80,19 +80,42 @@ test "a word that fits everyone isn't offered for deletion, even on a roster tha
   expect advice_for(`{A: the baker employee}`, book).deletion?.summary() == (`{A: the employee}`, 2)
 }
 
-test "each suggestion keeps its promise, and shrinks nobody's crowd" (
-  parts: List<(Phrase, Speaker)>,
-) {
-  book = fixtures.book
-  before = Reading.new(book, markup.read(marked_up(parts.first_items(12))))
+test "details that share words are deleted together, if one can't go alone" {
+  expect advice_for(`{A: The 42-year-old hand left.}`).deletion?.summary()
+    == (`{A: The left.}`, 120)
+  expect advice_for(`{A: Jo, a head office worker and driver, left.}`).deletion?.summary()
+    == (`{A: Jo, an and, left.}`, 120)
+}
+
+test "a deletion doesn't uncover the same fact again" {
+  // On its own, the ", 42" would be read as an aside.
+  expect advice_for(`{A: a 42-year-old, 42 in her forties}`).deletion?.summary()
+    == (`{A: a …, 42 …}`, 120)
+}
+
+test "an ellipsis keeps a deletion's neighbors from saying something new" {
+  book = casebook_from(
+    "[gender]\nwoman: her\nman: his\n[role]\nmanager: manager\nclerk: clerk",
+    "gender,role\nwoman,manager\nman,manager\nman,manager\nwoman,clerk",
+  )
+  expect advice_for(`{A: not her manager}`, book).deletion?.summary() == (`{A: not … manager}`, 3)
+
+  // The words that would join can be about another source.
+  expect advice_for(`{B: human} {A: lawyer} {B: resources}`).deletion?.summary()
+    == (`{B: human} {A: …} {B: resources}`, 120)
+}
+
+fn expect_good_advice(book: Casebook, text: Str) {
+  everyone = book.staff.people.size
+  before = Reading.new(book, markup.read(text))
   for tally in before.tallies {
     offered = advise(book, before, tally)
-    expect (offered.deletion is not none) == (tally.count < 5)
+    expect (offered.deletion is not none) == (tally.count < min(book.minimum, everyone))
     for suggestion in offered.broader + [offered.deletion else continue] {
       after = Reading.new(book, markup.read(markup.write(suggestion.outcome.story)))
-      expect suggestion.count == (after.tally(tally.source)?.count else 120)
+      expect suggestion.count == (after.tally(tally.source)?.count else everyone)
       for each in before.tallies {
-        expect (after.tally(each.source)?.count else 120) >= each.count
+        expect (after.tally(each.source)?.count else everyone) >= each.count
       }
     }
 
@@ -103,6 +126,45 @@ test "each suggestion keeps its promise, and shrinks nobody's crowd" (
       expect best.count >= crowd.count(book.staff.people, others)
     }
   }
+}
+
+test "each suggestion keeps its promise, and shrinks nobody's crowd" (
+  parts: List<(Phrase, Speaker)>,
+) {
+  expect_good_advice(fixtures.book, marked_up(parts.first_items(12)))
+}
+
+// Words that overlap their neighbors, or join them once what's between is gone.
+table Scrap    | text: Str {
+  lawyer       | "lawyer"
+  long_serving | "long-serving employee"
+  head         | "head"
+  office       | "office worker"
+  denial       | "not"
+  her          | "her"
+  her_forties  | "in her forties"
+  aged_42      | "42-year-old"
+  hand         | "hand"
+  comma        | ","
+  aside        | ", 42"
+  human        | "human"
+  resources    | "resources"
+  quality      | "in Quality"
+}
+
+test "so does each one for any three scraps in a row" {
+  set_time_limit(120s)
+  first = each(Scrap.all)
+  for second in Scrap.all {
+    for third in Scrap.all {
+      expect_good_advice(fixtures.book, "\{A: {first.text} {second.text} {third.text}}")
+    }
+  }
+}
+
+test "so does each one for scraps about several sources" (parts: List<(Scrap, Speaker)>) {
+  text = parts.first_items(12).map(((scrap, speaker)) => speaker.tagging(scrap.text)).join(" ")
+  expect_good_advice(fixtures.book, text)
 }
 
 test "taking the first suggestion again and again ends with a large enough crowd" {

@@ -81,6 +81,10 @@ proof fn one_more_detail(people: [Person], details: [Detail], done: Int) {
   if people.size > 0 { one_more_detail(people[..people.size - 1], details, done) }
 }
 
+pub fn without_column(details: [Detail], column: Size) -> List<Detail> {
+  details.filter(detail => detail.column != column)
+}
+
 // Whether this detail tells a reader nothing that `known` doesn't.
 pub fn Detail.follows_from(self, known: Detail) -> Bool {
   if @is_denied or known.is_denied { return self == known }

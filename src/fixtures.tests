@@ -37,12 +37,14 @@ pub table Phrase | text: Str {
 
 pub type Speaker = first | second | nobody
 
+pub fn Speaker.tagging(self, text: Str) -> Text {
+  match self {
+    :first => "\{A: {text}}"
+    :second => "\{B: {text}}"
+    :nobody => text
+  }
+}
+
 pub fn marked_up(parts: [(Phrase, Speaker)]) -> Text {
-  parts
-    .map(((phrase, speaker)) => match speaker {
-      :first => "\{A: {phrase.text}}"
-      :second => "\{B: {phrase.text}}"
-      :nobody => "{phrase.text}"
-    })
-    .join(" ")
+  parts.map(((phrase, speaker)) => speaker.tagging(phrase.text)).join(" ")
 }
