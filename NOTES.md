@@ -25,7 +25,7 @@ Recognizing
 Suggesting
 - Each column gets one broader phrase: the narrowest that makes the crowd large enough, or else the narrowest that adds anyone, or else the narrowest. The best six are shown. One replaces every narrower mention about that source, but never a denial.
 - A tie goes to the column whose details alone fit the fewest people.
-- A change isn't offered if it would leave part of another detail in the story, no longer recognized. A deletion then takes the details that share its words too, as with "head office worker".
+- A change isn't offered if it would leave part of another detail in the story, no longer recognized or no longer tagged. A deletion then takes the details that share its words too, as with "head office worker".
 - A deletion leaves "…" in each of its places if the words around one would join to say something new, as in "not her manager".
 - Spaces, capitals, and "a" or "an" are tidied after a change. Other grammar is left to the writer.
 

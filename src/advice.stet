@@ -166,7 +166,8 @@ fn attempt(
     return none
   }
 
-  if garbles_another(before, after, column, replacements) { return none }
+  if garbles_another(before, after, replacements) { return none }
+  if not before.tallies.all(each => keeps_counting(each, after, replacements)) { return none }
 
   count = crowd.count(book.staff.people, after.details(source))
   Suggestion { column, replacements, count, outcome: Frozen.of(after) }
@@ -186,18 +187,23 @@ fn keeps_crowd(book: Casebook, before: Reading, details: [Detail], source: Sourc
   true
 }
 
-// Whether a detail in another column is no longer recognized though some of its words remain. A
-// reader might still understand those, so the larger count would be a false comfort.
-fn garbles_another(
-  before: Reading,
-  after: Reading,
-  column: Size,
-  replacements: [Replacement],
-) -> Bool {
-  remaining = before.mentions.count(
-    mention => mention.detail.column != column and not is_replaced(mention, replacements)
-  )
-  after.mentions.count(mention => mention.detail.column != column) < remaining
+// Whether a detail is no longer recognized though some of its words remain. A reader might still
+// understand those, so the larger count would be a false comfort.
+fn garbles_another(before: Reading, after: Reading, replacements: [Replacement]) -> Bool {
+  var missing = Map<Detail, Int>()
+  for mention in before.mentions {
+    if not is_replaced(mention, replacements) { missing.increment(mention.detail) }
+  }
+
+  for mention in after.mentions { missing.get_or_insert(mention.detail, 0) -= 1 }
+  missing.any((_, mentions) => mentions > 0)
+}
+
+// Whether the details that stay in the story still count for their source. One wouldn't if it lost
+// its only tagged word.
+fn keeps_counting(tally: Tally, after: Reading, replacements: [Replacement]) -> Bool {
+  details = after.details(tally.source)
+  tally.mentions.all(mention => is_replaced(mention, replacements) or details.has(mention.detail))
 }
 
 fn is_replaced(mention: Mention, replacements: [Replacement]) -> Bool {

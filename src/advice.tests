@@ -68,6 +68,20 @@ test "a deletion that would hide another detail from the count, but not from a r
     == (`{A: a left}`, 2)
 }
 
+test "a deletion doesn't take the only tagged word out of a detail that stays in the story" {
+  book = casebook_from(
+    "[gender]\nwoman: her\nman: his\n[age]\n40..49: in her forties / forties",
+    "gender,age\nwoman,42\nman,42\nman,30",
+  )
+  before = Reading.new(book, markup.read(`{A: Jo} is in {A: her} forties.`))
+  expect deletion(book, before, before.tallies[0], 0)?.summary() == (`{A: Jo} is.`, 3)
+}
+
+test "a detail that a new phrase adds doesn't make up for one that it breaks" {
+  text = `{A: The 42-year-old hand is 42 years old.}`
+  expect advice_for(text).broader.all(each => each.column != 4)
+}
+
 test "a word that fits everyone doesn't stand in the way of the best deletion" {
   expect advice_for(`{A: A lawyer and long-serving employee at headquarters said so.}`).deletion
       ?.summary()
