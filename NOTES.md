@@ -27,6 +27,7 @@ Suggesting
 - A tie goes to the column whose details alone fit the fewest people.
 - A change isn't offered if it would leave part of another detail in the story, no longer recognized or no longer tagged. A deletion then takes the details that share its words too, as with "head office worker".
 - A deletion leaves "…" in each of its places if the words around one would join to say something new, as in "not her manager".
+- If the editor has no way to make the best deletion, it names that column and its count for the writer to delete by hand, and `d` does nothing.
 - Spaces, capitals, and "a" or "an" are tidied after a change. Other grammar is left to the writer.
 
 Editing and files

@@ -15,16 +15,37 @@ pub data Suggestion {
   count: Size,  // how many people fit the source in the outcome
 }
 
-pub data Advice { broader: List<Suggestion> = [], deletion: Suggestion? = none }
+// How many people would fit if nothing were said about a column.
+pub data Omission { column: Size, count: Size }
+
+pub data Advice {
+  broader: List<Suggestion> = [],
+  deletion: Suggestion? = none,
+  // Takes the deletion's place if more would be gained by one that the editor can't make itself.
+  by_hand: Omission? = none,
+}
 
 // The broader phrases are one for each column at most, best first.
 pub fn advise(book: Casebook, before: Reading, tally: Tally) -> Advice {
   claim every offered in result.broader { is_sound(offered, book, before, tally.source) }
   claim if result.deletion is some(offered) { is_sound(offered, book, before, tally.source) }
+  claim if result.by_hand is some(left) {
+    result.deletion is none and left.count == crowd_without(left.column, book, before, tally.source)
+  }
+
+  // No column could be left out to better effect, whatever the checks on a deletion refuse.
+  claim if tally.count < book.minimum {
+    every column in 0..book.phrases.columns.size {
+      promised(result, tally) >= crowd_without(column, book, before, tally.source)
+    }
+  }
+
+  // A deletion can do better than that, by taking words that another column shares.
   claim if tally.count < book.minimum {
     every column in 0..book.phrases.columns.size {
       if deletion(book, before, tally, column) is some(other) {
-        result.deletion is some(best) and best.count >= other.count
+        (result.deletion is not none or result.by_hand is not none)
+          and promised(result, tally) >= other.count
       }
     }
   }
@@ -32,12 +53,25 @@ pub fn advise(book: Casebook, before: Reading, tally: Tally) -> Advice {
   if not book.is_too_small(tally.count) { return Advice {} }
 
   columns = most_telling_first(book, tally)
-  broader = columns.filter_map(column => broader_phrase(book, before, tally, column))
-  deletions = columns.filter_map(column => deletion(book, before, tally, column))
-  Advice {
-    broader: broader.sorted_by(suggestion => -suggestion.count),
-    deletion: most_helpful(deletions),
+  broader = columns
+    .filter_map(column => broader_phrase(book, before, tally, column))
+    .sorted_by(suggestion => -suggestion.count)
+  best = most_helpful(columns.filter_map(column => deletion(book, before, tally, column)))
+  if best_omission(book, before.details(tally.source), columns) is some(omission)
+      and omission.count > (best?.count else tally.count) {
+    return Advice { broader, by_hand: omission }
   }
+
+  Advice { broader, deletion: best }
+}
+
+// The count that the advice's deletion leads to, or the present count if it has none.
+spec fn promised(advice: Advice, tally: Tally) -> Int {
+  advice.deletion?.count else advice.by_hand?.count else tally.count
+}
+
+spec fn crowd_without(column: Int, book: Casebook, before: Reading, source: Source) -> Int {
+  crowd.size_of(book.staff.people, before.details(source).filter(each => each.column != column))
 }
 
 // The promised count is that of the outcome, and no source's count there is lower than it was.
@@ -59,6 +93,15 @@ fn most_helpful(candidates: [Suggestion]) -> Suggestion? {
   }
 
   candidates.min_by(candidate => -candidate.count)
+}
+
+fn best_omission(book: Casebook, details: [Detail], columns: [Size]) -> Omission? {
+  columns
+    .map(column => Omission {
+      column,
+      count: crowd.count(book.staff.people, crowd.without_column(details, column)),
+    })
+    .min_by(omission => -omission.count)
 }
 
 // Orders the columns by how few people fit what's said about that column alone. That settles ties,

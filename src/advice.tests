@@ -124,6 +124,7 @@ fn expect_good_advice(book: Casebook, text: Str) {
   before = Reading.new(book, markup.read(text))
   for tally in before.tallies {
     offered = advise(book, before, tally)
+    expect offered.by_hand is none
     expect (offered.deletion is not none) == (tally.count < min(book.minimum, everyone))
     for suggestion in offered.broader + [offered.deletion else continue] {
       after = Reading.new(book, markup.read(markup.write(suggestion.outcome.story)))

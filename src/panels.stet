@@ -1,7 +1,7 @@
 // The two panels below the story: what was recognized about a source, and the crowd that's left.
 import extra/term_ui as ui
 import extra/tui { Run }
-import ./advice { Advice, Suggestion }
+import ./advice { Advice, Omission, Suggestion }
 import ./app { App }
 import ./reading { Tally }
 import ./screen { most_phrases, panel_rows }
@@ -109,6 +109,7 @@ fn suggestions(app: App, tally: Tally, offered: Advice) {
   }
 
   ui.spacer()
+  if offered.by_hand is some(omission) { return deletion_by_hand(app, omission) }
   deletion =
     offered.deletion else return ui.label("There's no deletion to offer.", style: styles.muted)
   heading = if deletion.count > tally.count {
@@ -120,6 +121,14 @@ fn suggestions(app: App, tally: Tally, offered: Advice) {
   ui.label(heading, style: styles.muted)
   quotes = deletion.replacements.map(each => "“{app.story().quote(each.span)}”").join(" ")
   suggestion_line(app, "d", app.book.phrases.columns[deletion.column].name, quotes, deletion)
+}
+
+fn deletion_by_hand(app: App, omission: Omission) {
+  ui.label("Best: delete this by hand", style: styles.muted)
+  ui.row(gap: 1, () => {
+    ui.label(app.book.phrases.columns[omission.column].name, width: :fill)
+    ui.label("{omission.count}", style: styles.for_count(app.book, omission.count))
+  })
 }
 
 fn suggestion_line(app: App, key: Str, action: Str, context: Str, suggestion: Suggestion) {

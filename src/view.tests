@@ -1,8 +1,9 @@
 // A Session runs the view with no terminal.
 import extra/tui { Frame }
 import ./advice
+import ./casebook { Casebook }
 import ./exercise
-import ./fixtures { book }
+import ./fixtures { book, casebook_from }
 import ./markup
 import ./reading { Reading }
 
@@ -17,9 +18,13 @@ const page_down = "\x1b[6~"
 
 type Player { screen: Screen, session: ui.Session }
 
-fn Player.new(story: Str = exercise.story, size: (Int, Int) = (80, 24)) -> Player {
+fn Player.new(
+  story: Str = exercise.story,
+  size: (Int, Int) = (80, 24),
+  casebook: Casebook = book,
+) -> Player {
   Player {
-    screen: Screen { app: App.new(book, markup.read(story)) },
+    screen: Screen { app: App.new(casebook, markup.read(story)) },
     session: ui.Session.new(size),
   }
 }
@@ -206,6 +211,19 @@ test "d makes the deletion that helps most" {
   expect player.press("").contains("│ d age “42-year-old”               10 │")
   expect player.press("d").contains("Changed 1 place. A could now be 10.")
   expect player.marked_up() == `{A: an accountant} {B: a clerk}`
+}
+
+test "if the best deletion can't be made, it's named, and a worse one isn't offered" {
+  // Without the cook, "night" and "shift" join, and so do "night" and an ellipsis.
+  casebook = casebook_from(
+    "[role]\na: cook\nb: baker\n[hours]\nc: night shift / night …\nd: days\n[site]\ne: east\nf: west",
+    "role,hours,site\na,d,e\na,d,f\nb,d,e\nb,d,e\nb,c,e",
+  )
+  var player = Player(`{A: east night cook shift}`, (60, 20), casebook)
+  shown = player.press("d")
+  expect shown.contains("│ Best: delete this by hand  │")
+  expect shown.contains("│ role                     4 │")
+  expect not shown.contains("helps most") and player.marked_up() == `{A: east night cook shift}`
 }
 
 test "the suggestions follow the source and the typing" {
