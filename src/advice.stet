@@ -28,7 +28,10 @@ pub data Advice {
 // The broader phrases are one for each column at most, best first.
 pub fn advise(book: Casebook, before: Reading, tally: Tally) -> Advice {
   claim every offered in result.broader { is_sound(offered, book, before, tally.source) }
-  claim if result.deletion is some(offered) { is_sound(offered, book, before, tally.source) }
+  claim if result.deletion is some(offered) {
+    is_sound(offered, book, before, tally.source) and is_full_deletion(offered, book, tally.source)
+  }
+
   claim if result.by_hand is some(left) {
     result.deletion is none and left.count == crowd_without(left.column, book, before, tally.source)
   }
@@ -74,14 +77,55 @@ spec fn crowd_without(column: Int, book: Casebook, before: Reading, source: Sour
   crowd.size_of(book.staff.people, before.details(source).filter(each => each.column != column))
 }
 
-// The promised count is that of the outcome, and no source's count there is lower than it was.
 spec fn is_sound(offered: Suggestion, book: Casebook, before: Reading, source: Source) -> Bool {
-  people = book.staff.people
-  offered.count == crowd.size_of(people, offered.outcome.details(source))
+  is_reworded_draft(offered, book, before, source)
+    and loses_nobody(offered, book, before, source)
+    and every tally in before.tallies {
+      is_still_counted(tally, offered.outcome, offered.replacements)
+    }
+}
+
+// The outcome is the user's draft with the replacements made, as it would be read afresh, and the
+// promised count is the source's count there.
+spec fn is_reworded_draft(
+  offered: Suggestion,
+  book: Casebook,
+  before: Reading,
+  source: Source,
+) -> Bool {
+  offered.outcome.story == rewrite.apply(before.story, offered.replacements, source)
+    and offered.outcome.value == Reading.new(book, offered.outcome.story)
+    and offered.count == crowd.size_of(book.staff.people, offered.outcome.details(source))
     and (offered.outcome.tally(source)?.count else offered.count) == offered.count
-    and offered.count >= crowd.size_of(people, before.details(source))
+}
+
+// No source's count is lower than it was.
+spec fn loses_nobody(offered: Suggestion, book: Casebook, before: Reading, source: Source) -> Bool {
+  people = book.staff.people
+  offered.count >= crowd.size_of(people, before.details(source))
     and every after in offered.outcome.tallies {
       after.count >= crowd.size_of(people, before.details(after.source))
+    }
+}
+
+// A count only grows by what's taken out: a detail with any of its words left still counts.
+spec fn is_still_counted(tally: Tally, after: Reading, replacements: [Replacement]) -> Bool {
+  every mention in tally.mentions {
+    is_inside(mention.span, replacements) or after.details(tally.source).has(mention.detail)
+  }
+}
+
+spec fn is_inside(span: Span, replacements: [Replacement]) -> Bool {
+  any each in replacements { each.span.start <= span.start and span.end <= each.span.end }
+}
+
+// It writes no new words, and nothing that's left about its column rules anyone out.
+spec fn is_full_deletion(offered: Suggestion, book: Casebook, source: Source) -> Bool {
+  (every each in offered.replacements { each.wording == "" or each.wording == "…" })
+    and every detail in offered.outcome.details(source) {
+      if detail.column == offered.column {
+        every person in book.staff.people { crowd.is_true_of(person, detail) }
+      }
     }
 }
 
@@ -144,7 +188,9 @@ fn broadened(mention: Mention, column: Size, term: Term) -> Replacement? {
 // Deletes every mention of a column, since any that was left would still give the fact away. One
 // that fits everyone stays, as the "employee" of "long-serving employee" does when a role goes.
 fn deletion(book: Casebook, before: Reading, tally: Tally, column: Size) -> Suggestion? {
-  claim if result is some(offered) { is_sound(offered, book, before, tally.source) }
+  claim if result is some(offered) {
+    is_sound(offered, book, before, tally.source) and is_full_deletion(offered, book, tally.source)
+  }
 
   spans = tally.mentions
     .filter(mention => mention.detail.column == column)
@@ -162,7 +208,9 @@ fn cut(
   column: Size,
   spans: [Span],
 ) -> Suggestion? {
-  claim if result is some(offered) { is_sound(offered, book, before, source) }
+  claim if result is some(offered) {
+    is_sound(offered, book, before, source) and is_full_deletion(offered, book, source)
+  }
 
   rest = crowd.without_column(before.details(source), column)
   for wording in ["", "…"] {
@@ -245,11 +293,15 @@ fn garbles_another(before: Reading, after: Reading, replacements: [Replacement])
 // Whether the details that stay in the story still count for their source. One wouldn't if it lost
 // its only tagged word.
 fn keeps_counting(tally: Tally, after: Reading, replacements: [Replacement]) -> Bool {
+  claim if result { is_still_counted(tally, after, replacements) }
+
   details = after.details(tally.source)
   tally.mentions.all(mention => is_replaced(mention, replacements) or details.has(mention.detail))
 }
 
 fn is_replaced(mention: Mention, replacements: [Replacement]) -> Bool {
+  claim if result { is_inside(mention.span, replacements) }
+
   begun = replacements.partition_point(each => each.span.start <= mention.span.start)
   begun > 0 and mention.span.end <= replacements[begun - 1].span.end
 }

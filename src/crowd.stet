@@ -20,7 +20,7 @@ pub fn Person.fits(self, detail: Detail) -> Bool {
   detail.range.has(@facts[detail.column]) != detail.is_denied
 }
 
-spec fn is_true_of(person: Person, detail: Detail) -> Bool {
+pub spec fn is_true_of(person: Person, detail: Detail) -> Bool {
   detail.column < person.facts.size
     and (detail.range.low <= person.facts[detail.column] <= detail.range.high) != detail.is_denied
 }

@@ -28,6 +28,13 @@ pub fn Reading.new(book: Casebook, take story: Draft) -> Reading {
     is_exact(each, book.staff.people, result.story, result.mentions)
   }
 
+  claim every source: Source {
+    result.details(source)
+      == result.mentions
+        .filter(mention => is_tagged(result.story, mention, source))
+        .map(mention => mention.detail)
+  }
+
   mentions = book.recognizer.mentions(story.cells)
   tallies = story.sources().map(source => tally_for(source, book.staff.people, story, mentions))
   Reading { story, mentions, tallies }
