@@ -9,24 +9,74 @@ pub data Replacement { span: Span, wording: Text }
 
 // The replacements have to be in reading order. Their wordings are tagged with `source`.
 pub fn apply(story: Draft, replacements: [Replacement], source: Source) -> Draft {
-  var output = Draft {}, done = 0, seams = List<Seam>()
-  for replacement in replacements {
-    span = replacement.span
+  var seams = List<Seam>()
+  var output = splice(story, changes_for(story, replacements, source), source, edit seams)
+  for seam in reverse seams { mend(edit output, seam) }
+  output
+}
+
+// A replacement, as the cells that go in its span.
+type Change { span: Span, cells: List<Cell> }
+
+fn changes_for(story: Draft, replacements: [Replacement], source: Source) -> List<Change> {
+  replacements.map(each => Change {
+    span: each.span,
+    cells: cells_of(fitted(each.wording, story.text(each.span)), source),
+  })
+}
+
+// Makes the changes and tidies the spaces, but leaves capitals and articles to be mended.
+fn splice(story: Draft, changes: [Change], source: Source, edit seams: List<Seam>) -> Draft {
+  // Spaces aside, the spans are replaced, and every other character keeps its place and its tag.
+  claim without_spaces(result.cells) == without_spaces(
+    written(story.cells, changes) + between(story.cells, reached(changes), story.cells.size)
+  )
+
+  var output = Draft {}, done = 0
+  for at, change in changes {
+    invariant reached(changes[..at]) <= done
+    invariant every skipped in reached(changes[..at])..done {
+      skipped < story.cells.size and story.cells[skipped].char == ' '
+    }
+
+    invariant without_spaces(output.cells) == without_spaces(written(story.cells, changes[..at]))
+
+    span = change.span
     output.cells.extend(story.cells[done..max(span.start, done)])
     done = max(span.end, done)
-    if replacement.wording.is_empty() {
+    if change.cells.is_empty() {
       done += close_gap(edit output, story.cells.get(done)?.char)
-    } else if ends_in_word(output) and is_word_char(replacement.wording.char_list()[0]) {
+    } else if ends_in_word(output) and is_word_char(change.cells[0].char) {
       output.cells.push(Cell { char: ' ', source })
     }
 
     seams.push(Seam { position: output.size(), needs_capital: opens_sentence(story, span.start) })
-    output.cells.append(cells_of(fitted(replacement.wording, story.text(span)), source))
+    output.cells.extend(change.cells)
   }
 
   output.cells.extend(story.cells[done..])
-  for seam in reverse seams { mend(edit output, seam) }
   output
+}
+
+spec fn without_spaces(cells: [Cell]) -> [Cell] { cells.filter(cell => cell.char != ' ') }
+
+// How far into the story the changes go.
+spec fn reached(changes: [Change]) -> Int {
+  claim result >= 0
+
+  last = changes.last() else return 0
+  max(reached(changes[..changes.size - 1]), last.span.end)
+}
+
+// The story up to there, with the changes made.
+spec fn written(cells: [Cell], changes: [Change]) -> [Cell] {
+  last = changes.last() else return []
+  earlier = changes[..changes.size - 1]
+  written(cells, earlier) + between(cells, reached(earlier), last.span.start) + last.cells
+}
+
+spec fn between(cells: [Cell], start: Int, end: Int) -> [Cell] {
+  if 0 <= start <= end <= cells.size { cells[start..end] } else { [] }
 }
 
 // Where the words in the output stop being the ones that were there before.
@@ -43,6 +93,9 @@ pub fn fitted(wording: Str, original: Str) -> Str {
 
 // Removes the space that a deletion would leave over. If that's the `next` character, returns 1.
 fn close_gap(edit output: Draft, next: Char?) -> Size {
+  claim without_spaces(output.cells) == without_spaces(old output.cells)
+  claim result == 0 or (result == 1 and next == ' ')
+
   previous = output.cells.last()?.char
   if next == ' ' {
     return Int(previous is none | some(' ' | '\n' | '"' | '“' | '('))

@@ -1,3 +1,5 @@
+import unicode
+import ./fixtures { Speaker }
 import ./markup
 
 // Replaces each passage that's tagged B.
@@ -28,6 +30,7 @@ test "a and an follow the next word" {
   expect rewritten(`A {B: clerk}`, "hourly worker") == "An hourly worker"
   expect rewritten(`a {B: 42-year-old} accountant`, "") == "an accountant"
   expect rewritten(`the Plant A {B: clerk}`, "employee") == "the Plant A employee"
+  expect rewritten(`an {B: analyst}`, "union member") == "a union member"
 }
 
 test "a deletion leaves no spare space" {
@@ -64,4 +67,59 @@ test "the words between the phrases are never lost" (bits: List<Bit>, is_deletio
   output = rewritten(text, if is_deletion { "" } else { "egg" }).lower_ascii()
   expect output.count("z") == text.count("z") and output.count(".") == text.count(".")
   expect not output.contains("x")
+}
+
+table Token | text: Str {
+  a         | "a"
+  an        | "an"
+  capital_a | "A"
+  vowel     | "éclair"
+  consonant | "nun"
+  name      | "Ann"
+  stop      | "."
+}
+
+type Fate = kept | deleted | replaced(Token)
+
+// A word that the output should have, and whether a change came just before it.
+data Expected { text: Text, source: Source?, is_after_change: Bool }
+
+fn is_article(word: Str) -> Bool { word is "a" | "an" | "A" | "An" }
+
+test "tidying changes only a capital after a change, and an article before one" (
+  parts: List<(Token, Speaker, Fate)>,
+) {
+  story = markup.read(parts.map(((token, speaker, _)) => speaker.tagging(token.text)).join(" "))
+  var replacements = List<Replacement>(), expected = List<Expected>()
+  var start = 0, is_after_change = false
+  for (token, _, fate) in parts {
+    span = Span { start, end: start + token.text.char_count() }
+    start = span.end + 1
+    match fate {
+      :kept => expected.push(Expected {
+        text: token.text,
+        source: story.cells[span.start].source,
+        is_after_change,
+      })
+      :deleted => replacements.push(Replacement { span, wording: "" })
+      :replaced(other) => {
+        replacements.push(Replacement { span, wording: other.text })
+        expected.push(Expected { text: other.text, source: 'C', is_after_change: true })
+      }
+    }
+
+    is_after_change = fate is :deleted
+  }
+
+  output = apply(story, replacements, 'C')
+  found = output.cells.split_where(cell => cell.char.is_space()).filter(word => not word.is_empty())
+  expect found.size == expected.size
+  for at, wanted in expected {
+    word = found[at].map(cell => "{cell.char}").join("")
+    is_capitalized = wanted.is_after_change and unicode.lower(word) == wanted.text
+    is_refitted =
+      is_article(word) and is_article(wanted.text) and expected.get(at + 1)?.is_after_change == true
+    expect word == wanted.text or is_capitalized or is_refitted
+    expect found[at].all(cell => cell.source == wanted.source)
+  }
 }
