@@ -87,7 +87,7 @@ spec fn is_sound(offered: Suggestion, book: Casebook, before: Reading, source: S
 
 // The outcome is the user's draft with the replacements made, as it would be read afresh, and the
 // promised count is the source's count there.
-spec fn is_reworded_draft(
+pub spec fn is_reworded_draft(
   offered: Suggestion,
   book: Casebook,
   before: Reading,
@@ -97,6 +97,12 @@ spec fn is_reworded_draft(
     and offered.outcome.value == Reading.new(book, offered.outcome.story)
     and offered.count == crowd.size_of(book.staff.people, offered.outcome.details(source))
     and (offered.outcome.tally(source)?.count else offered.count) == offered.count
+}
+
+// Whether each of the suggestions was made for this draft and this source.
+pub spec fn is_about(advice: Advice, book: Casebook, before: Reading, source: Source) -> Bool {
+  (every offered in advice.broader { is_reworded_draft(offered, book, before, source) })
+    and if advice.deletion is some(offered) { is_reworded_draft(offered, book, before, source) }
 }
 
 // No source's count is lower than it was.

@@ -1,10 +1,12 @@
 // The editor's state, and what the user can do to it. It knows nothing of the screen or of files.
 import ./advice { Advice, Suggestion, advise }
 import ./casebook { Casebook }
+import ./crowd
 import ./draft { Draft, Source, Span }
 import ./history { History }
 import ./layout { next_char, previous_char }
 import ./reading { Reading, Tally }
+import ./rewrite
 import ./selection
 
 // The screen's library copies this at each key, so what's large is shared.
@@ -22,6 +24,14 @@ pub type App {
   steps: History,
   is_mid_word: Bool = false,  // Typing is undone a word at a time.
 }
+  // The counts and the advice are never out of date.
+  claim @reading.value == Reading.new(@book, @reading.story)
+  claim if @advice is some(offered) {
+    @source is some(about)
+      and @reading.tally(about) is some(tally)
+      and offered.value == advise(@book, @reading, tally)
+      and advice.is_about(offered, @book, @reading, about)
+  }
 
 pub fn App.new(take book: Casebook, take story: Draft) -> App {
   var app = App {
@@ -95,6 +105,8 @@ pub fn App.selected(self) -> Span? { selection.between(@story(), try @mark, @cur
 
 // Tags the selection, or else the sentence at the cursor.
 pub fn App.tag(edit self, source: Source) {
+  claim has_same_text(@reading.story, old @reading.story)
+
   span = @selected()
     else selection.sentence(@story(), @cursor)
     else return @notify("There's no sentence here to tag.")
@@ -104,10 +116,16 @@ pub fn App.tag(edit self, source: Source) {
 
 // Untags the selection, or else the passage at the cursor.
 pub fn App.untag(edit self) {
+  claim has_same_text(@reading.story, old @reading.story)
+
   span = @selected()
     else selection.passage(@story(), @cursor)
     else return @notify("There's no tag here to remove.")
   @retag(span, none)
+}
+
+spec fn has_same_text(a: Draft, b: Draft) -> Bool {
+  a.cells.size == b.cells.size and every at, cell in a.cells { cell.char == b.cells[at].char }
 }
 
 fn App.retag(edit self, span: Span, source: Source?) {
@@ -152,16 +170,33 @@ pub fn App.update_advice(edit self) {
 }
 
 pub fn App.take_broader(edit self, index: Size) {
+  claim if (old @advice)?.broader.get(index) is some(taken) { keeps_promise(taken, old self, self) }
+
   offered = copy (@advice else return)
   @accept(offered.broader.get(index) else return)
 }
 
 pub fn App.take_deletion(edit self) {
+  claim if (old @advice)?.deletion is some(taken) { keeps_promise(taken, old self, self) }
+
   offered = copy (@advice else return)
   @accept(offered.deletion else return)
 }
 
+// The user's story has the replacements made, and the source has the count that was promised.
+spec fn keeps_promise(taken: Suggestion, before: App, after: App) -> Bool {
+  before.source is some(source)
+    and after.reading.story == rewrite.apply(before.reading.story, taken.replacements, source)
+    and crowd.size_of(after.book.staff.people, after.reading.details(source)) == taken.count
+    and (after.reading.tally(source)?.count else taken.count) == taken.count
+}
+
 fn App.accept(edit self, suggestion: Suggestion) {
+  proved require @source is some(about)
+    and advice.is_reworded_draft(suggestion, @book, @reading, about)
+
+  claim keeps_promise(suggestion, old self, self)
+
   source = @source else panic("advice is about a source")
   @steps.record(@reading.story, @cursor, suggestion.outcome.story)
   @show_reading(
@@ -195,6 +230,10 @@ fn App.show(edit self, take story: Draft, cursor: Size) {
 
 // Every change to the story ends here.
 fn App.show_reading(edit self, take next: Frozen<Reading>, cursor: Size) {
+  proved require next.value == Reading.new(@book, next.story)
+
+  claim @reading == old next and @book == old @book
+
   @reading = next
   @advice = none
   @mark = none
