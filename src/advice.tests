@@ -1,6 +1,7 @@
 import ./exercise
 import ./fixtures { Phrase, Speaker, casebook_from, marked_up }
 import ./markup
+import ./worlds { Plan, World }
 
 fn advice_for(text: Str, book: Casebook = fixtures.book) -> Advice {
   before = Reading.new(book, markup.read(text))
@@ -180,6 +181,11 @@ test "so does each one for any three scraps in a row" {
 test "so does each one for scraps about several sources" (parts: List<(Scrap, Speaker)>) {
   text = parts.first_items(12).map(((scrap, speaker)) => speaker.tagging(scrap.text)).join(" ")
   expect_good_advice(fixtures.book, text)
+}
+
+test "so does each one for any hierarchy and roster" (plan: Plan) {
+  world = World(plan)
+  expect_good_advice(world.book, world.draft)
 }
 
 test "taking the first suggestion again and again ends with a large enough crowd" {

@@ -1,5 +1,7 @@
 import ./exercise
 import ./fixtures { Phrase, Speaker, marked_up, reading_of }
+import ./markup
+import ./worlds { Plan, World }
 
 fn counts(text: Str) -> List<(Char, List<Size>)> {
   reading_of(text).tallies.map(each => (Char(each.source), each.counts))
@@ -46,5 +48,20 @@ test "the counts match a plain search of the roster" (parts: List<(Phrase, Speak
     said = parts.filter(part => part.1 == speaker)
     fitting = exercise.roster.lines()[1..].count(line => said.all(part => is_true_of(part.0, line)))
     expect found.tally(source)?.count == if said.is_empty() { none } else { fitting }
+  }
+}
+
+test "so do the running counts, for any hierarchy and roster" (plan: Plan) {
+  world = World(plan)
+  found = Reading.new(world.book, markup.read(world.draft))
+  for (source, speaker) in [(Source('A'), Speaker.first), (Source('B'), Speaker.second)] {
+    var fitting = copy world.rows, expected = List<Size>()
+    for said in world.said.filter(each => each.speaker == speaker) {
+      fitting.retain(row => said.is_true_of(row))
+      expected.push(fitting.size)
+    }
+
+    expect (found.tally(source)?.counts else []) == expected
+    expect found.tally(source)?.count == expected.last()
   }
 }
