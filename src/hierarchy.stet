@@ -99,16 +99,28 @@ fn sections_of(text: Str) -> List<Section> {
 }
 
 fn read_column(section: Section) -> Column {
+  claim if succeeds and not result.is_numeric {
+    are_values_of(result.values, section.entries)
+      and result.terms.size == section.entries.size
+      and every at, term in result.terms { is_range_of(term.range, section.entries, at) }
+  }
+
   first = section.entries.first()
     else fail Mistake { line: section.line, message: "[{section.name}] has no phrases" }
   is_numeric = first.key is some(first_key) and first_key.contains("..")
   var column = Column { name: section.name, is_numeric, values: [], terms: [] }
   var seen = Set<List<Piece>>()
   for at, entry in section.entries {
+    invariant column.is_numeric == is_numeric and column.terms.size == at
+    invariant if not is_numeric {
+      are_values_of(column.values, section.entries[..at])
+        and every done, term in column.terms { is_range_of(term.range, section.entries, done) }
+    }
+
     range = if is_numeric {
       numbers_of(entry)
     } else {
-      values_of(section.entries[at..], column.values.size)
+      values_of(section.entries, at, column.values.size)
     }
 
     if not is_numeric and entry.key is some(value) {
@@ -135,6 +147,32 @@ fn read_column(section: Section) -> Column {
   column
 }
 
+spec fn value_count(entries: [Entry]) -> Int { entries.count(entry => entry.key is not none) }
+
+// The values are those of the VALUE: lines, in order.
+spec fn are_values_of(values: [Text], entries: [Entry]) -> Bool {
+  values.size == value_count(entries) and every at, entry in entries {
+    if entry.key is some(value) {
+      value_count(entries[..at]) < values.size and values[value_count(entries[..at])] == value
+    }
+  }
+}
+
+// The range has just the positions of the values that the entry at `at` stands for.
+spec fn is_range_of(range: Range, entries: [Entry], at: Int) -> Bool {
+  every other, entry in entries {
+    if entry.key is not none {
+      (range.low <= value_count(entries[..other]) <= range.high) == stands_for(entries, at, other)
+    }
+  }
+}
+
+// An entry stands for itself, and for those that are indented below it.
+spec fn stands_for(entries: [Entry], at: Int, other: Int) -> Bool {
+  0 <= at <= other < entries.size
+    and every between in at + 1..other + 1 { entries[between].indent > entries[at].indent }
+}
+
 fn numbers_of(entry: Entry) -> Range {
   if entry.key?.cut_text("..") is some((from, some(to)))
       and range_end(from, 0) is some(low)
@@ -150,10 +188,14 @@ fn range_end(text: Str, if_open: Int) -> Int? {
   if text.is_blank() { if_open } else { Int(try digits(text.trim())) }
 }
 
-// Returns the positions of the values that the first entry stands for, which begin at `next`.
-fn values_of(entries: [Entry], next: Size) -> Range {
-  entry = entries[0]
-  rest = entries[1..]
+// Returns the positions of the values that an entry stands for, which begin at `next`.
+fn values_of(entries: [Entry], at: Size, next: Size) -> Range {
+  proved require at < entries.size and next == value_count(entries[..at])
+
+  claim if succeeds { is_range_of(result, entries, at) }
+
+  entry = entries[at]
+  rest = entries[at + 1..]
   below = rest[..(rest.find_where(later => later.indent <= entry.indent) else rest.size)]
   if entry.key is some(value) {
     if not below.is_empty() {
