@@ -54,7 +54,7 @@ fn numbers_name(range: Range) -> Text {
 }
 
 // A line below a column's name. `key` is the value or the range before its colon.
-type Entry { line: Int, indent: Size, key: Str?, wordings: Str }
+type Entry { line: Int, indent: Str, key: Str?, wordings: Str }
 type Section { line: Int, name: Str, entries: List<Entry> = [] }
 
 pub fn read(text: Str) -> Hierarchy {
@@ -88,7 +88,7 @@ fn sections_of(text: Str) -> List<Section> {
       fail Mistake { line, message: "a column's [name] has to come first" }
     }
 
-    indent = whole_line.size - whole_line.trim_start().size
+    indent = whole_line[..whole_line.size - whole_line.trim_start().size]
     sections[sections.size - 1].entries.push(match content.cut(':') {
       (key, some(wordings)) => Entry { line, indent, key: key.trim(), wordings }
       else => Entry { line, indent, key: none, wordings: content }
@@ -108,6 +108,7 @@ fn read_column(section: Section) -> Column {
   first = section.entries.first()
     else fail Mistake { line: section.line, message: "[{section.name}] has no phrases" }
   is_numeric = first.key is some(first_key) and first_key.contains("..")
+  if not is_numeric { check_indents(section.entries) }
   var column = Column { name: section.name, is_numeric, values: [], terms: [] }
   var seen = Set<List<Piece>>()
   for at, entry in section.entries {
@@ -147,6 +148,16 @@ fn read_column(section: Section) -> Column {
   column
 }
 
+// A tab has no fixed width, so there's no telling whether it's deeper than some spaces.
+fn check_indents(entries: [Entry]) {
+  for at in 1..entries.size {
+    (above, entry) = (entries[at - 1], entries[at])
+    if not entry.indent.starts_with(above.indent) and not above.indent.starts_with(entry.indent) {
+      fail Mistake { line: entry.line, message: "its tabs and spaces don't match the line above" }
+    }
+  }
+}
+
 spec fn value_count(entries: [Entry]) -> Int { entries.count(entry => entry.key is not none) }
 
 // The values are those of the VALUE: lines, in order.
@@ -169,8 +180,9 @@ spec fn is_range_of(range: Range, entries: [Entry], at: Int) -> Bool {
 
 // An entry stands for itself, and for those that are indented below it.
 spec fn stands_for(entries: [Entry], at: Int, other: Int) -> Bool {
-  0 <= at <= other < entries.size
-    and every between in at + 1..other + 1 { entries[between].indent > entries[at].indent }
+  0 <= at <= other < entries.size and every between in at + 1..other + 1 {
+    entries[between].indent.size > entries[at].indent.size
+  }
 }
 
 fn numbers_of(entry: Entry) -> Range {
@@ -196,7 +208,7 @@ fn values_of(entries: [Entry], at: Size, next: Size) -> Range {
 
   entry = entries[at]
   rest = entries[at + 1..]
-  below = rest[..(rest.find_where(later => later.indent <= entry.indent) else rest.size)]
+  below = rest[..(rest.find_where(later => later.indent.size <= entry.indent.size) else rest.size)]
   if entry.key is some(value) {
     if not below.is_empty() {
       fail Mistake {

@@ -73,6 +73,12 @@ test "a mistake is refused, with its line" {
   }
 }
 
+test "a tab that only looks like its neighbor's spaces is refused" {
+  // It would leave b out of the group, and so give the group's phrase the wrong count.
+  expect read("[x]\n  group\n    a: a\n\tb: b") fails Mistake { line: 4, .. }
+  expect read("[x]\none\n    a: a\nother\n\tb: b").columns[0].values == ["a", "b"]
+}
+
 test "any text is read or refused" (text: Text) {
   _ = read("[x]\n{text}") catch Mistake(_) { return }
 }
