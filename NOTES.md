@@ -30,6 +30,9 @@ Suggesting
 - If the editor has no way to make the best deletion, it names that column and its count for the writer to delete by hand, and `d` does nothing.
 - Spaces, capitals, and "a" or "an" are tidied after a change. Other grammar is left to the writer.
 
+The title
+- It always shows each source whose crowd is too small. As room runs out, it drops its words, then the largest crowds ("+3 more"), and at last lists only the small crowds' letters after "Too few:".
+
 Editing and files
 - A selection takes in whole words. Text that's typed in a passage, or at either end of it, joins it.
 - A roster is refused if a described column has a blank, or a value that the hierarchy doesn't list. A draft is refused if a brace isn't part of a tag and isn't written `\{` or `\}`.

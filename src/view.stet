@@ -8,6 +8,7 @@ import ./panels
 import ./screen { Screen, min_columns, min_rows, viewport_in }
 import ./story_view
 import ./styles
+import ./title
 
 const caution = "Only recognized details are counted. A reader may know more than the roster."
 
@@ -17,7 +18,7 @@ pub fn show(edit screen: Screen) {
       else return ui.text("Make the window at least {min_columns} by {min_rows}.")
     ui.intercept_keys(event => keys.handle(edit screen, event, viewport))
 
-    title_bar(screen.app)
+    title_bar(screen.app, columns)
     if screen.page is some(page) {
       pages.show(screen.app, page)
     } else {
@@ -34,29 +35,19 @@ pub fn show(edit screen: Screen) {
 }
 
 // Gives each source's count for the whole draft.
-fn title_bar(app: App) {
-  tallies = app.reading.tallies
-  var runs: List<Run> = [
-    Run { text: " Of {app.book.staff.people.size} people, ", style: styles.strong },
-  ]
-  if tallies.is_empty() { runs.push(Run { text: "no source is tagged yet" }) }
-  for tally in tallies {
-    letter_style = Style { ..styles.for_source(tally.source), reverse: tally.source == app.source }
-    verb = if tallies.size <= 2 { " could be" } else { "" }
-    warning = if app.book.is_too_small(tally.count) { "!" } else { "" }
-    runs.push(Run { text: " {Char(tally.source)} ", style: letter_style })
-    runs.push(Run {
-      text: "{verb} {tally.count}{warning}  ",
-      style: styles.for_count(app.book, tally.count),
-    })
+fn title_bar(app: App, columns: Size) {
+  shown = title.fit(app.book, app.reading.tallies, app.reading.untagged_count(), columns)
+  var runs: List<Run> = [Run { text: shown.heading, style: styles.strong }]
+  for badge in shown.badges {
+    letter_style = Style { ..styles.for_source(badge.source), reverse: badge.source == app.source }
+    runs.push(Run { text: badge.letter, style: letter_style })
+    runs.push(Run { text: badge.count_text, style: styles.for_count(app.book, badge.count) })
   }
 
-  untagged = app.reading.untagged_count()
+  runs.push(Run { text: shown.remark })
   ui.row(() => {
     ui.styled_text(runs, wraps: false, width: :fill)
-    if untagged > 0 {
-      ui.label(untagged.with_noun("untagged detail", "untagged details"), style: styles.muted)
-    }
+    ui.label(shown.note, style: styles.muted)
   })
 }
 

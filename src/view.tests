@@ -62,6 +62,70 @@ test "the title has each source's count for the whole draft" {
     == " Of 120 people,  A  3!   B  5   C  120"
 }
 
+fn title_of(story: Str, columns: Int) -> Text {
+  copy Player(story, (columns, 20)).press("").lines()[0]
+}
+
+// The phrases in turn, each about the next source.
+fn sources(phrases: [Str]) -> Text {
+  List.filled_by(phrases.size, at => "\{{Char(u8('A' + at))}: {phrases[at]}}").join(". ")
+}
+
+test "a narrow title drops its words before a count" {
+  expect title_of(exercise.story, 60)
+    == " Of 120 people,  A  1!   B  3!            7 untagged details"
+}
+
+test "a crowded title tightens, then leaves out the largest crowds and says so" {
+  eight: List<Str> = ["she", "he", "Jo", "clerk", "driver", "Sales", "factory", "she he"]
+  expect title_of(sources(eight) + " she", 80)
+    == " A 63  B 57  C 120  D 14  E 9  F 9  G 73  H 0!                        1 untagged"
+  expect title_of(sources(eight + ["Finance", "lawyer"]) + " she", 60)
+    == " D 14  E 9  F 9  H 0!  I 18  J 3!   +4 more       1 untagged"
+}
+
+test "if the small crowds' counts don't all fit, their letters do" {
+  expect title_of(sources(List.filled(26, "lawyer")) + " she", 60)
+    == " Too few: ABCDEFGHIJKLMNOPQRSTUVWXYZ              1 untagged"
+}
+
+table Sketch | text: Str | is_too_small: Bool {
+  everyone   | "Jo"      | false
+  just_five  | "chemist" | false
+  only_three | "lawyer"  | true
+  nobody     | "she he"  | true
+}
+
+type Sketches = List<Sketch> where it.size <= 26
+type ExtraColumns = Int where 0 <= it <= 60
+
+test "at any width, the title warns of just the crowds that are too small" (
+  sketches: Sketches,
+  extra: ExtraColumns,
+  untagged: u8,
+) {
+  story = sources(sketches.map(sketch => sketch.text)) + " she".repeat(untagged)
+  line = title_of(story, 60 + extra)
+  expect not line.contains("…") and line.contains("{untagged} untagged") == (untagged > 0)
+
+  var shown = 0
+  words = line.replace("could be", "").words().list()
+  for at, sketch in sketches {
+    letter = "{Char(u8('A' + at))}"
+    if words[0] == "Too" {
+      expect words[2].contains(letter) == sketch.is_too_small
+      shown += Int(sketch.is_too_small)
+    } else if words.find(letter) is some(place) {
+      expect words[place + 1] == ["120", "5", "3!", "0!"][Int(sketch)]
+      shown += 1
+    } else {
+      expect not sketch.is_too_small
+    }
+  }
+
+  expect line.contains("+{sketches.size - shown} more") == (shown < sketches.size)
+}
+
 test "the story scrolls to keep the cursor in view" {
   var player = Player()
   expect not player.press("").contains("fears being fired")

@@ -1,0 +1,106 @@
+// What the title says about each source. When room is short, a crowd that's too small is the last
+// thing to give way.
+import ./casebook { Casebook }
+import ./draft { Source }
+import ./reading { Tally }
+import ./screen { min_columns }
+
+// The parts are drawn in this order, with the note at the right edge. They're all ASCII.
+pub data Title { heading: Text, badges: List<Badge>, remark: Text, note: Text }
+
+pub data Badge { source: Source, count: Size, letter: Text, count_text: Text }
+
+// From the widest to the narrowest.
+type Form = wordy | plain | tight | letters
+
+const most_sources = 26
+
+// Returns the fullest title that fits. `untagged` is how many details belong to no source.
+pub fn fit(book: Casebook, tallies: [Tally], untagged: Size, columns: Size) -> Title {
+  require tallies.size <= most_sources and columns >= min_columns
+
+  claim width_of(result) <= columns
+  claim every tally in tallies {
+    if tally.count < book.minimum { result.badges.any(each => is_badge_for(each, tally)) }
+  }
+
+  for form in [Form.wordy, :plain] {
+    if form is :wordy and tallies.size > 2 { continue }
+    title = title_in(form, book, tallies, Size.largest(), untagged)
+    if title.width() <= columns { return title }
+  }
+
+  // Leave out the largest crowds first.
+  for largest in reverse tallies.map(tally => tally.count).sorted() {
+    title = title_in(:tight, book, tallies, largest, untagged)
+    if title.width() <= columns { return title }
+  }
+
+  for form in [Form.tight, :letters] {
+    title = title_in(form, book, tallies, 0, untagged)
+    if title.width() <= columns { return title }
+  }
+
+  Title { ..title_in(:letters, book, tallies, 0, untagged), remark: "", note: "" }
+}
+
+spec fn width_of(title: Title) -> Int {
+  title.heading.size
+    + title.badges.sum(badge => badge.letter.size + badge.count_text.size)
+    + title.remark.size
+    + title.note.size
+}
+
+spec fn is_badge_for(badge: Badge, tally: Tally) -> Bool {
+  badge.source == tally.source
+    and badge.count == tally.count
+    and badge.letter.bytes.has(tally.source)
+}
+
+fn Title.width(self) -> Int {
+  claim result == width_of(self)
+
+  badges = @badges.sum(badge => badge.letter.size + badge.count_text.size)
+  @heading.size + badges + @remark.size + @note.size
+}
+
+// Shows the crowds that are too small, and any others that are no larger than `largest`.
+fn title_in(form: Form, book: Casebook, tallies: [Tally], largest: Size, untagged: Size) -> Title {
+  badges = tallies
+    .filter(tally => book.is_too_small(tally.count) or tally.count <= largest)
+    .map(tally => badge_in(form, book, tally))
+  heading = match form {
+    :wordy | :plain => " Of {book.staff.people.size} people, "
+    :tight => " "
+    :letters => " Too few: "
+  }
+
+  remark = if tallies.is_empty() {
+    "no source is tagged yet "
+  } else if badges.size < tallies.size {
+    " +{tallies.size - badges.size} more "
+  } else {
+    ""
+  }
+
+  note = match form {
+    _ if untagged == 0 => ""
+    :wordy | :plain => untagged.with_noun("untagged detail", "untagged details")
+    :tight | :letters => " {untagged} untagged"
+  }
+
+  Title { heading, badges, remark, note }
+}
+
+fn badge_in(form: Form, book: Casebook, tally: Tally) -> Badge {
+  Tally { source, count, .. } = tally
+  warning = if book.is_too_small(count) { "!" } else { "" }
+  (letter, count_text) = match form {
+    :wordy => (" {Char(source)} ", " could be {count}{warning}  ")
+    :plain => (" {Char(source)} ", " {count}{warning}  ")
+    :tight => ("{Char(source)}", " {count}{warning}  ")
+    :letters => ("{Char(source)}", "")
+  }
+
+  Badge { source, count, letter, count_text }
+}
