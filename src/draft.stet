@@ -19,6 +19,9 @@ pub fn cells_of(text: Str, source: Source?) -> List<Cell> {
   text.char_list().map(char => Cell { char, source })
 }
 
+// Text from outside comes through this, since a carriage return might not survive a save.
+pub fn with_line_feeds(text: Str) -> Text { text.replace("\r\n", "\n").replace("\r", "\n") }
+
 pub fn Draft.size(self) -> Size { @cells.size }
 
 pub fn Draft.whole(self) -> Span { Span { start: 0, end: @cells.size } }

@@ -2,7 +2,7 @@
 import io
 import system
 import ./casebook { Casebook, Minimum }
-import ./draft { Draft }
+import ./draft { Draft, with_line_feeds }
 import ./exercise
 import ./hierarchy
 import ./markup
@@ -38,8 +38,8 @@ pub fn load_draft(path: Path, if_missing: Str) -> Loaded {
 
 fn text_or(path: Path?, built_in: Str) -> Text { plain(io.read_text(path else return built_in)) }
 
-// Removes a byte-order mark, and Windows' line endings.
-fn plain(text: Str) -> Text { text.trim_prefix("\u{feff}").replace("\r\n", "\n") }
+// Removes a byte-order mark, and other systems' line endings.
+fn plain(text: Str) -> Text { with_line_feeds(text.trim_prefix("\u{feff}")) }
 
 fn unusable(file: Str, mistake: Mistake) -> Unusable {
   Unusable {

@@ -1,5 +1,6 @@
 import sim
 import system { FakeDisk }
+import ./draft { cells_of }
 
 with Fs, Disk, FileInfo, FileControl = FakeDisk.new()
 
@@ -13,4 +14,40 @@ test "whatever fails during a save, the file holds the old draft or the new one"
   }))
 
   expect Fs.files["d.txt"] == `{A: new}` or (Fs.files["d.txt"] == "old" and not is_saved)
+}
+
+fn saved_and_loaded(story: Draft) -> Draft {
+  var on_disk: Text? = none
+  save_draft("d.txt", story, edit on_disk, true)
+  load_draft("d.txt", "").story
+}
+
+test "a story that begins with the character of a byte-order mark keeps it" {
+  story = Draft { cells: cells_of("\u{feff}a", none) }
+  expect saved_and_loaded(story) == story
+  expect not Fs.files["d.txt"].starts_with("\u{feff}")
+}
+
+test "a carriage return ends a line, even with no line feed" {
+  Fs.files["d.txt"] = copy "a\rb\r\r\nc\r\n".bytes
+  expect load_draft("d.txt", "").story == Draft { cells: cells_of("a\nb\n\nc\n", none) }
+}
+
+// What reading a file treats specially.
+table Scrap       | text: Str {
+  mark            | "\u{feff}"
+  carriage_return | "\r"
+  line_feed       | "\n"
+  backslash       | `\`
+  tagged          | `x{A: a}`
+}
+
+test "a draft that was opened, and perhaps cut short, is the same after a save" (
+  scraps: List<Scrap>,
+  deleted: u8,
+) {
+  Fs.files["d.txt"] = copy scraps.map(scrap => scrap.text).join("").bytes
+  cells = load_draft("d.txt", "").story.cells
+  story = Draft { cells: cells[min(Int(deleted), cells.size)..] }
+  expect saved_and_loaded(story) == story and not Fs.files["d.txt"].has('\r')
 }

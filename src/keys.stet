@@ -1,7 +1,7 @@
 // What each key does.
 import extra/term_ui as ui
 import extra/tui { Event, Key }
-import ./draft { source_for }
+import ./draft { source_for, with_line_feeds }
 import ./layout { Layout, next_char, next_word, previous_char, previous_word }
 import ./screen { Question, SaveRequest, Screen, Viewport, most_phrases }
 
@@ -35,7 +35,7 @@ fn dispatch(edit screen: Screen, event: Event, viewport: Viewport) -> Bool {
   }
 
   if event is :paste(text) {
-    screen.app.insert(text.replace("\r\n", "\n").replace("\r", "\n"))
+    screen.app.insert(with_line_feeds(text))
     return true
   }
 

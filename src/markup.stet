@@ -58,4 +58,5 @@ pub fn write(story: Draft) -> Text {
   text
 }
 
-fn needs_backslash(char: Char) -> Bool { char is '{' | '}' | '\\' }
+// A U+FEFF that began the file would be taken for a byte-order mark, and dropped.
+fn needs_backslash(char: Char) -> Bool { char is '{' | '}' | '\\' | '\u{feff}' }
