@@ -173,6 +173,14 @@ test "a list that's too long for the panel says so, and l shows all of it" {
   expect player.press(escape).contains("and 4 more")
 }
 
+test "every detail that was counted can be reached, in the smallest window" {
+  ages = List.filled_by(60, step => "aged {20 + step}")
+  var player = Player("\{A: {ages.join(" ")}}", (60, 20))
+  var seen = player.press("l")
+  for _ in ages { seen.add(player.press(down)) }
+  expect ages.all(age => seen.contains("“{age}”"))
+}
+
 test "a crowd that's large enough is drawn, but isn't called safe" {
   shown = Player(`{A: a technician}`).press("")
   expect shown.contains("16 of 120 fit") and not shown.contains("!")
@@ -275,6 +283,21 @@ test "d makes the deletion that helps most" {
   expect player.press("").contains("│ d age “42-year-old”               10 │")
   expect player.press("d").contains("Changed 1 place. A could now be 10.")
   expect player.marked_up() == `{A: an accountant} {B: a clerk}`
+}
+
+test "the deletion shown is the best even if another detail has a word of its column" {
+  var player = Player(`{A: A lawyer and long-serving employee at headquarters said so.}`)
+  expect player.press("").contains("│ d role “lawyer”                   23 │")
+  expect player.press("d").contains("23 of 120 fit")
+}
+
+test "each suggestion's line has the count that its key leads to" {
+  key = each("1", "2", "3", "4", "5", "d")
+  var player = Player()
+  line = player.press("").lines().first_where(each => each.contains("││ {key} "))
+    else panic("the practice story has five broader phrases")
+  count = line.trim_suffix("│").words().last() else panic("it ends with a count")
+  expect player.press(key).contains("╭ {count} of 120 fit")
 }
 
 test "if the best deletion can't be made, it's named, and a worse one isn't offered" {
