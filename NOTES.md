@@ -3,6 +3,7 @@
 ## Open questions about the spec
 - **How small is too small?** The spec doesn't say. It's fewer than 5 people, unless `--crowd` gives another number.
 - **Is a deletion of one mention, or of a fact?** Deleting one of two mentions of an age hides nothing, so a deletion takes out all that the draft says about one roster column for that source. Words that fit the whole roster, such as "employee", say nothing, and stay.
+- **What if two facts share their words?** If one can't be deleted alone, as in "head office worker", both go, and the deletion is ranked by the count that this leaves. It's listed under one column's name, with all of its words.
 - **What if nobody fits?** The count is 0, which is a warning like any other small crowd: the details conflict, or one was misread.
 
 ## Rules that must always hold
@@ -12,6 +13,7 @@
 4. The deletion that's shown is the one that helps most.
 5. I can see every detail that was counted, and I'm never told that the story is safe.
 6. Tagging never changes my words, and what I save is what I get back.
+7. A source whose crowd is too small is always in the title.
 
 ## Other rules
 Recognizing
@@ -25,13 +27,13 @@ Recognizing
 Suggesting
 - Each column gets one broader phrase: the narrowest that makes the crowd large enough, or else the narrowest that adds anyone, or else the narrowest. The best six are shown. One replaces every narrower mention about that source, but never a denial.
 - A tie goes to the column whose details alone fit the fewest people.
-- A change isn't offered if it would leave part of another detail in the story, no longer recognized or no longer tagged. A deletion then takes the details that share its words too, as with "head office worker".
+- A change isn't offered if it would leave part of another detail in the story, no longer recognized or no longer tagged. A deletion then takes that detail's words too.
 - A deletion leaves "…" in each of its places if the words around one would join to say something new, as in "not her manager".
 - If the editor has no way to make the best deletion, it names that column and its count for the writer to delete by hand, and `d` does nothing.
 - Spaces, capitals, and "a" or "an" are tidied after a change. Other grammar is left to the writer.
 
 The title
-- It always shows each source whose crowd is too small. As room runs out, it drops its words, then the largest crowds ("+3 more"), and at last lists only the small crowds' letters after "Too few:".
+- As room runs out, it drops its words, then the largest crowds ("+3 more"), and at last lists only the small crowds' letters after "Too few:".
 
 Editing and files
 - A selection takes in whole words. Text that's typed in a passage, or at either end of it, joins it.
