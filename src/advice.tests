@@ -62,6 +62,18 @@ test "a phrase that would join its neighbor to say more isn't offered" {
   expect advice_for(`{A: bakery lead}`, book).broader.is_empty()
 }
 
+test "a phrase that would be lost in its neighbor isn't offered" {
+  // "Staff member of management" is read as "staff member", which fits everyone.
+  expect advice_for(`{A: a staff supervisor in Shipping}`).broader.map(each => each.summary())
+    == [(`{A: a staff employee in Shipping}`, 14), (`{A: a staff supervisor in logistics}`, 5)]
+}
+
+test "nor is one that would stop counting for a source who shares the detail" {
+  offered = advice_for(`{A: A clerk} and {B: a lawyer}, both {A: in} {B: Legal}`)
+  expect offered.broader.map(each => each.summary())
+    == [(`{A: An office worker} and {B: a lawyer}, both {A: in} {B: Legal}`, 5)]
+}
+
 test "a deletion that would hide another detail from the count, but not from a reader, isn't offered" {
   phrases = "[team]\nsales: sales\nlab: lab\n[role]\nrep: sales representative\nhand: hand"
   book = casebook_from(phrases, "team,role\nsales,rep\nlab,hand")
