@@ -27,7 +27,10 @@ pub data Advice {
 
 // The broader phrases are one for each column at most, best first.
 pub fn advise(book: Casebook, before: Reading, tally: Tally) -> Advice {
-  claim every offered in result.broader { is_sound(offered, book, before, tally.source) }
+  claim every offered in result.broader {
+    is_sound(offered, book, before, tally.source) and is_counted_phrase(offered, book, before)
+  }
+
   claim if result.deletion is some(offered) {
     is_sound(offered, book, before, tally.source) and is_full_deletion(offered, book, tally.source)
   }
@@ -125,6 +128,32 @@ spec fn is_inside(span: Span, replacements: [Replacement]) -> Bool {
   any each in replacements { each.span.start <= span.start and span.end <= each.span.end }
 }
 
+// It writes the wordings of one line of the hierarchy, and none of them goes uncounted.
+spec fn is_counted_phrase(offered: Suggestion, book: Casebook, before: Reading) -> Bool {
+  offered.column < book.phrases.columns.size
+    and any term in book.phrases.columns[offered.column].terms {
+      is_worded_from(term, offered.replacements) and every tally in before.tallies {
+        gains_detail(
+          tally.source,
+          Detail { column: offered.column, range: term.range },
+          offered,
+          before,
+        )
+      }
+    }
+}
+
+spec fn is_worded_from(term: Term, replacements: [Replacement]) -> Bool {
+  every each in replacements { term.wordings.any(wording => wording.text == each.wording) }
+}
+
+// The source has the detail once more for each replaced span that was tagged with it.
+spec fn gains_detail(source: Source, detail: Detail, offered: Suggestion, before: Reading) -> Bool {
+  offered.outcome.details(source).count(each => each == detail)
+    >= before.details(source).count(each => each == detail)
+      + offered.replacements.count(each => reading.is_tagged(before.story, each.span, source))
+}
+
 // It writes no new words, and nothing that's left about its column rules anyone out.
 spec fn is_full_deletion(offered: Suggestion, book: Casebook, source: Source) -> Bool {
   (every each in offered.replacements { each.wording == "" or each.wording == "…" })
@@ -168,7 +197,9 @@ fn most_telling_first(book: Casebook, tally: Tally) -> List<Size> {
 // Gives up as little as it can: the narrowest phrase that makes the crowd large enough, or else the
 // narrowest that adds anyone, or else the narrowest of all.
 fn broader_phrase(book: Casebook, before: Reading, tally: Tally, column: Size) -> Suggestion? {
-  claim if result is some(offered) { is_sound(offered, book, before, tally.source) }
+  claim if result is some(offered) {
+    is_sound(offered, book, before, tally.source) and is_counted_phrase(offered, book, before)
+  }
 
   var best: Suggestion? = none
   for term in book.phrases.columns[column].terms.sorted_by(

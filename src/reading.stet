@@ -1,7 +1,7 @@
 // What a draft gives away about each of its sources.
 import ./casebook { Casebook }
 import ./crowd { Detail, Person }
-import ./draft { Draft, Source }
+import ./draft { Draft, Source, Span }
 import ./recognize { Mention }
 
 // One source's mentions in reading order, how many people fit after each, and how many fit in all.
@@ -31,7 +31,7 @@ pub fn Reading.new(book: Casebook, take story: Draft) -> Reading {
   claim every source: Source {
     result.details(source)
       == result.mentions
-        .filter(mention => is_tagged(result.story, mention, source))
+        .filter(mention => is_tagged(result.story, mention.span, source))
         .map(mention => mention.detail)
   }
 
@@ -55,24 +55,22 @@ pub fn Reading.untagged_count(self) -> Size {
   )
 }
 
-spec fn is_tagged(story: Draft, mention: Mention, source: Source) -> Bool {
-  any at in mention.span.start..mention.span.end {
-    at < story.cells.size and story.cells[at].source == source
-  }
+pub spec fn is_tagged(story: Draft, span: Span, source: Source) -> Bool {
+  any at in span.start..span.end { at < story.cells.size and story.cells[at].source == source }
 }
 
 // The tally lists just the mentions that are tagged with its source, and counts just the people who
 // fit them.
 spec fn is_exact(tally: Tally, people: [Person], story: Draft, mentions: [Mention]) -> Bool {
   details = tally.mentions.map(mention => mention.detail)
-  tally.mentions == mentions.filter(mention => is_tagged(story, mention, tally.source))
+  tally.mentions == mentions.filter(mention => is_tagged(story, mention.span, tally.source))
     and tally.count == crowd.size_of(people, details)
     and every at, left in tally.counts { left == crowd.size_of(people, details[..at + 1]) }
 }
 
 // A mention counts even if only a part of it is tagged.
 fn is_about(story: Draft, mention: Mention, source: Source) -> Bool {
-  claim result == is_tagged(story, mention, source)
+  claim result == is_tagged(story, mention.span, source)
 
   story.cells[mention.span.start..mention.span.end].any(cell => cell.source == source)
 }
