@@ -28,6 +28,7 @@ Suggesting
 - Each column gets one broader phrase: the narrowest that makes the crowd large enough, or else the narrowest that adds anyone, or else the narrowest. The best six are shown. One replaces every narrower mention about that source, but never a denial.
 - A tie goes to the column whose details alone fit the fewest people.
 - A change isn't offered if it would leave part of another detail in the story, no longer recognized or no longer tagged. A deletion then takes that detail's words too.
+- A broader phrase isn't offered where it wouldn't be counted: if it would be lost in the word before it, or if the words that it replaces are tagged with two sources.
 - A deletion leaves "…" in each of its places if the words around one would join to say something new, as in "not her manager".
 - If the editor has no way to make the best deletion, it names that column and its count for the writer to delete by hand, and `d` does nothing.
 - Spaces, capitals, and "a" or "an" are tidied after a change. Other grammar is left to the writer.

@@ -207,11 +207,26 @@ fn broader_phrase(book: Casebook, before: Reading, tally: Tally, column: Size) -
   ) {
     replacements = tally.mentions.filter_map(mention => broadened(mention, column, term))
     found = attempt(book, before, tally.source, column, replacements) else continue
+    meant = Detail { column, range: term.range }
+    if not before.tallies.all(each => is_counted_for(each.source, meant, found, before)) {
+      continue
+    }
+
     if not book.is_too_small(found.count) { return found }
     if best is none or (best?.count == tally.count and found.count > tally.count) { best = found }
   }
 
   best
+}
+
+// A new phrase can be lost in its neighbor, as "member of management" is after "staff". It also has
+// only one tag, so it can't stand in for words that two sources share.
+fn is_counted_for(source: Source, meant: Detail, found: Suggestion, before: Reading) -> Bool {
+  claim result == gains_detail(source, meant, found, before)
+
+  places = found.replacements.count(each => reading.is_about(before.story, each.span, source))
+  found.outcome.details(source).count(each => each == meant)
+    >= before.details(source).count(each => each == meant) + places
 }
 
 // A denial is left alone, since to deny a broader phrase says more.

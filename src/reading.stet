@@ -69,16 +69,16 @@ spec fn is_exact(tally: Tally, people: [Person], story: Draft, mentions: [Mentio
 }
 
 // A mention counts even if only a part of it is tagged.
-fn is_about(story: Draft, mention: Mention, source: Source) -> Bool {
-  claim result == is_tagged(story, mention.span, source)
+pub fn is_about(story: Draft, span: Span, source: Source) -> Bool {
+  claim result == is_tagged(story, span, source)
 
-  story.cells[mention.span.start..mention.span.end].any(cell => cell.source == source)
+  story.cells[span.start..span.end].any(cell => cell.source == source)
 }
 
 fn tally_for(source: Source, people: [Person], story: Draft, all_mentions: [Mention]) -> Tally {
   claim result.source == source and is_exact(result, people, story, all_mentions)
 
-  mentions = all_mentions.filter(mention => is_about(story, mention, source))
+  mentions = all_mentions.filter(mention => is_about(story, mention.span, source))
   details = mentions.map(mention => mention.detail)
   Tally {
     source,
