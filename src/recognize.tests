@@ -51,6 +51,10 @@ test "a denial turns a detail around" {
   expect found("did not. A manager") == "manager = manager"
 }
 
+test "a denial doesn't reach across a dash" {
+  expect found("Scared or not {each("—", "–", "--", "-")} the lawyer spoke") == "lawyer = lawyer"
+}
+
 test "a pronoun isn't denied" {
   expect found("it wasn't her fault, and not his") == "her = woman; his = man"
 }
