@@ -12,6 +12,10 @@ fn found(text: Str) -> Text {
     .join("; ")
 }
 
+fn Recognizer.details(self, text: Str) -> List<Detail> {
+  @mentions(cells_of(text, none)).map(mention => mention.detail)
+}
+
 test "department, age and years of service are recognized" {
   expect found("A 42-year-old in Finance, there for twelve years")
     == "42-year-old = 42; in Finance = Finance; for twelve years = 12"
@@ -71,6 +75,22 @@ test "every wording in the exercise is read as its own line, in its own form" {
             .filter(each => each.detail.column == column)
             .map(each => (each.detail.range, each.form))
           == [(range, wording.form)]
+      }
+    }
+  }
+}
+
+test "a dash, however it's typed, parts any two words as an em dash does" {
+  dash = each(" - ", " – ", " -- ", "--", "---", "\n- ")
+  phrases = hierarchy.read(exercise.hierarchy)
+  recognizer = Recognizer.new(phrases)
+  for term in phrases.columns.flat_map(column => copy column.terms) {
+    for wording in term.wordings {
+      text = "not a {wording.text}".replace("#", "thirty three").replace("-", " ")
+      parts = text.words().list()
+      for at in 1..parts.size {
+        halves = [parts[..at].join(" "), parts[at..].join(" ")]
+        expect recognizer.details(halves.join(dash)) == recognizer.details(halves.join("—"))
       }
     }
   }
