@@ -82,6 +82,9 @@ fn Pattern.match_in(self, rest: [Word]) -> Match? {
     is_closing_comma = index > 0 and index == @pieces.size - 1 and piece is :word(",")
     if is_closing_comma and ends_clause(rest.get(size)?.key) { break }
 
+    // "Sales - East" may be written "Sales East".
+    if index > 0 and piece == :word(words.dash) and rest.get(size)?.key != words.dash { continue }
+
     word = try rest.get(size)
     match piece {
       :word(key) if word.key == key => size += 1

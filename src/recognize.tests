@@ -59,6 +59,17 @@ test "a denial doesn't reach across a dash" {
   expect found("Scared or not {each("—", "–", "--", "-")} the lawyer spoke") == "lawyer = lawyer"
 }
 
+test "a hyphen can end a line, hang, or be doubled in a range" {
+  expect found("forty-\ntwo years old") == "forty-\ntwo years old = 42"
+  expect found("3- to 5-year veteran") == "3- to 5-year veteran = 3–5"
+  expect found("for 3--5 years") == "for 3--5 years = 3–5"
+}
+
+test "a wording's own dash can be typed in any way, or left out" {
+  recognizer = Recognizer.new(hierarchy.read("[team]\neast: Sales - East"))
+  expect recognizer.details("Sales{each(" - ", "—", "--", "-", " ")}East").size == 1
+}
+
 test "a pronoun isn't denied" {
   expect found("it wasn't her fault, and not his") == "her = woman; his = man"
 }

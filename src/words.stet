@@ -21,6 +21,19 @@ pub fn is_word_char(char: Char) -> Bool {
 
 fn is_hyphen(char: Char) -> Bool { char is '-' | '\u{2010}'..='\u{2013}' }
 
+// The key of a dash, however it's typed.
+pub const dash = "—"
+
+// Hyphens stand for a dash if they follow a space, or are doubled anywhere but in a range: 3--5.
+fn dash_at(cells: [Cell], start: Size) -> Span? {
+  if not is_hyphen(cells[start].char) { return none }
+  size = cells[start..].find_where(cell => not is_hyphen(cell.char)) else cells.size - start
+  before = cells[..start].last()?.char else ' '
+  after = cells.get(start + size)?.char else ' '
+  is_dash = before.is_space() or (size > 1 and not (before.is_digit() and after.is_digit()))
+  if is_dash { Span { start, end: start + size } } else { none }
+}
+
 pub fn split(cells: [Cell]) -> List<Word> {
   var words = List<Word>(), at = 0, line_breaks = 0
   while at < cells.size {
@@ -31,6 +44,12 @@ pub fn split(cells: [Cell]) -> List<Word> {
       line_breaks
     } else {
       0
+    }
+
+    if dash_at(cells, at) is some(span) {
+      words.push(Word { key: dash, span })
+      at = span.end
+      continue
     }
 
     if is_hyphen(char) or (char.is_space() and line_breaks < 2) {
