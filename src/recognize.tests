@@ -43,6 +43,23 @@ test "an age can be an aside, but a year isn't one" {
   expect found("on March 3, 2024, and then, 42 cans") == ""
 }
 
+test "a piece of a number isn't taken for the number" {
+  expect found(
+    each(
+      "a 12 1/2-year veteran",
+      ".5 years of service",
+      "2,5 years of service",
+      "sixty-five years of service",
+      "not yet forty-five",
+      "a hundred and twenty-year-old firm",
+    )
+  ) == ""
+}
+
+test "nor is the end of a range taken for the range" {
+  expect found("15 to 25 years old") == "15 to 25 years old = 15–25"
+}
+
 test "a wording isn't matched across punctuation or paragraphs" {
   expect found("human. Resources") == "" and found("human\n\nresources") == ""
   expect found("human\nresources") == "human\nresources = Human Resources"

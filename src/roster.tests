@@ -16,7 +16,7 @@ test "two people with the same facts are two people" {
 }
 
 test "a row that can't be counted is refused, with its line" {
-  row = each("Legal,30", ",30", "Lab,", "Lab,-1", "Lab,3.5", "Lab", "\"Lab,30")
+  row = each("Legal,30", ",30", "Lab,", "Lab,-1", "Lab,3.5", "Lab,\"3,5\"", "Lab", "\"Lab,30")
   expect roster_from("team,age\nLab,30\n{row}\n") fails Mistake { line: 3, .. }
 }
 
