@@ -124,6 +124,53 @@ test "a dash, however it's typed, parts any two words as an em dash does" {
   }
 }
 
+type Tens = Int where 2 <= it <= 9
+type Ones = Int where 1 <= it <= 9
+
+// A way to write a number, and the whole years that it could mean.
+data Numeral { text: Text, years: List<Int>, is_supported: Bool = false }
+
+fn numerals(tens: Tens, ones: Ones) -> List<Numeral> {
+  number = 10 * tens + ones
+  round = ["twenty", "thirty", "forty", "fifty", "sixty", "seventy", "eighty", "ninety"][tens - 2]
+  unit = ["one", "two", "three", "four", "five", "six", "seven", "eight", "nine"][ones - 1]
+  [
+    Numeral { text: "{number}", years: [number], is_supported: true },
+    Numeral { text: "{round}-{unit}", years: [number], is_supported: true },
+    Numeral { text: "{ones} to {number}", years: [ones, number], is_supported: true },
+    Numeral {
+      text: "between {unit} and {round} {unit}",
+      years: [ones, number],
+      is_supported: true,
+    },
+    Numeral { text: "{tens}.{ones}", years: [tens] },
+    Numeral { text: "{tens},{ones}", years: [tens] },
+    Numeral { text: ".{ones}", years: [0] },
+    Numeral { text: "{number} 1/{tens}", years: [number] },
+    Numeral { text: "{unit} hundred {round}", years: [100 * ones + 10 * tens] },
+    Numeral { text: "a thousand and {round}-{unit}", years: [1000 + number] },
+  ]
+}
+
+test "a number is read as what it means, or not at all, whatever its line's range" (
+  tens: Tens,
+  ones: Ones,
+  low: u8,
+  width: u8,
+) {
+  high = Int(low) + width
+  recognizer = Recognizer.new(hierarchy.read("[age]\n{low}..{high}: aged # / # years old"))
+  for numeral in numerals(tens, ones) {
+    for text in ["aged {numeral.text}", "{numeral.text} years old"] {
+      details = recognizer.details(text)
+      expect details.all(detail => numeral.years.all(years => detail.range.has(years)))
+      if numeral.is_supported {
+        expect details.size == Int(numeral.years.any(years => low <= years <= high))
+      }
+    }
+  }
+}
+
 test "any text can be searched" (before: Text, after: Text) {
   expect found("{before} . chemist . {after}").contains("chemist = chemist")
 }
