@@ -11,6 +11,10 @@ pub data Amount {
   size: Size,      // in words
 }
 
+pub fn Amount.has_end_in(self, range: Range) -> Bool {
+  range.has(@written.low) or range.has(@written.high)
+}
+
 const below_twenty: List<Text> = "zero one two three four five six seven eight nine ten eleven twelve thirteen fourteen fifteen sixteen seventeen eighteen nineteen".words()
   .map(word => copy word)
 
@@ -100,4 +104,22 @@ fn whole_number(words: [Word]) -> (u32, Size)? {
   (u32(round), 1)
 }
 
-pub fn digits(text: Str) -> u32? { u32.of(try text.replace(",", "").parse_digits(10)) }
+// A comma can set off thousands, but 2,5 isn't a whole number.
+pub fn digits(text: Str) -> u32? {
+  if text.cut_last(',') is (_, some(last_group)) and last_group.size != 3 { return none }
+  u32.of(try text.replace(",", "").parse_digits(10))
+}
+
+// Whether the word at `at` carries on a number, as the last words of "forty-five", "two hundred"
+// and "a hundred and ten" do.
+pub fn continues_number(words: [Word], at: Size) -> Bool {
+  word = words.get(at) else return false
+  match words[..at].last_items(2).map(each => each.key[..]) {
+    [.., "hundred" | "thousand"] | ["hundred" | "thousand", "and"] => is_spelled(word.key)
+    [.., last] if word.key[..] is "hundred" | "thousand" => is_spelled(last)
+    [.., _] => whole_number(words[at - 1..]) is some((_, 2))
+    else => false
+  }
+}
+
+fn is_spelled(key: Str) -> Bool { below_twenty.has(key) or tens.has(key) }

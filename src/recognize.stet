@@ -44,6 +44,7 @@ pub fn Recognizer.mentions(self, cells: [Cell]) -> List<Mention> {
   for at in 0..all_words.size {
     for found in @matches(all_words[at..]) {
       if at < free_from[found.detail.column] { continue }
+      if [at, at + found.size].any(edge => amount.continues_number(all_words, edge)) { continue }
       free_from[found.detail.column] = at + found.size
 
       denial = if is_pronoun(all_words[at].key) { 0 } else { denial_size(all_words[..at]) }
@@ -89,7 +90,7 @@ fn Pattern.match_in(self, rest: [Word]) -> Match? {
     match piece {
       :word(key) if word.key == key => size += 1
       :capitals(key) if word.key == key and word.is_capitals => size += 1
-      :number if amount.read(rest[size..]) is some(number) and @range.covers(number.written) => {
+      :number if amount.read(rest[size..]) is some(number) and number.has_end_in(@range) => {
         meant = number.meant
         size += number.size
       }

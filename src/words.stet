@@ -57,7 +57,7 @@ pub fn split(cells: [Cell]) -> List<Word> {
       continue
     }
 
-    span = Span { start: at, end: if is_word_char(char) { word_end(cells, at) } else { at + 1 } }
+    span = Span { start: at, end: max(word_end(cells, at), at + 1) }
     word = word_at(cells, span)
     if not word.key.is_empty() { words.push(word) }
     at = span.end
@@ -68,14 +68,20 @@ pub fn split(cells: [Cell]) -> List<Word> {
 
 pub fn split_text(text: Str) -> List<Word> { split(cells_of(text, none)) }
 
-// A point or a comma between digits stays in its word, so that 2.5 is never read as 5.
+// The mark in 2.5, .5, 2,500 or 1/2 stays in its word, so that no piece is read as a number.
+fn is_in_number(cells: [Cell], at: Size) -> Bool {
+  before = cells[..at].last()?.char else ' '
+  after = cells.get(at + 1)?.char else ' '
+  match cells[at].char {
+    '.' => after.is_digit() and (before.is_digit() or before.is_space())
+    ',' | '/' | '\u{2044}' => after.is_digit() and before.is_digit()
+    else => false
+  }
+}
+
 fn word_end(cells: [Cell], start: Size) -> Size {
-  for at in start + 1..cells.size {
-    is_in_number = cells[at].char is '.' | ','
-      and cells[at - 1].char.is_digit()
-      and cells.get(at + 1) is some(next)
-      and next.char.is_digit()
-    if not is_word_char(cells[at].char) and not is_in_number { return at }
+  for at in start..cells.size {
+    if not is_word_char(cells[at].char) and not is_in_number(cells, at) { return at }
   }
 
   cells.size
