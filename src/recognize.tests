@@ -72,6 +72,13 @@ test "a denial turns a detail around" {
   expect found("did not. A manager") == "manager = manager"
 }
 
+test "a comparison after \"no\" isn't read as its opposite" {
+  expect found("no longer than 10 years at the company")
+    == "no longer than 10 years at the company = up to 10"
+  expect found("no less than a decade of service")
+    == "no less than a decade of service = not up to 9"
+}
+
 test "a denial doesn't reach across a dash" {
   expect found("Scared or not {each("—", "–", "--", "-")} the lawyer spoke") == "lawyer = lawyer"
 }
