@@ -131,6 +131,20 @@ test "a dash, however it's typed, parts any two words as an em dash does" {
   }
 }
 
+test "\"no\" turns around every comparison, in an amount or in a wording" {
+  comparison = each("more", "older", "longer", "less", "fewer", "younger")
+  recognizer = Recognizer.new(
+    hierarchy.read("[years]\n0..: for # years / # summers\n5..9: {comparison} than a decade")
+  )
+  (start, end) = each(("for", "ten years"), ("", "ten summers"), ("", "a decade"))
+  [plain] = recognizer.details("{start} {comparison} than {end}") else panic("one detail")
+  [turned] = recognizer.details("{start} no {comparison} than {end}") else panic("one detail")
+  for years in 0..20 {
+    person = crowd.Person { facts: [years] }
+    expect person.fits(plain) != person.fits(turned)
+  }
+}
+
 type Tens = Int where 2 <= it <= 9
 type Ones = Int where 1 <= it <= 9
 
