@@ -55,7 +55,7 @@ fn Qualifier.range(self, number: u32) -> Range {
 fn qualifier(words: [Word]) -> (Qualifier, Size)? {
   [first, second, ..] = words else return none
   if first.key == "no" and words.get(2)?.key == "than" {
-    if second.key[..] is "more" | "older" { return (:at_most, 3) }
+    if second.key[..] is "more" | "older" | "longer" { return (:at_most, 3) }
     if second.key[..] is "less" | "fewer" | "younger" { return (:at_least, 3) }
   }
 

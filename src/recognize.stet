@@ -47,7 +47,7 @@ pub fn Recognizer.mentions(self, cells: [Cell]) -> List<Mention> {
       if [at, at + found.size].any(edge => amount.continues_number(all_words, edge)) { continue }
       free_from[found.detail.column] = at + found.size
 
-      denial = if is_pronoun(all_words[at].key) { 0 } else { denial_size(all_words[..at]) }
+      denial = denial_size(all_words[..at], all_words[at..at + found.size])
       mentions.push(Mention {
         span: Span {
           start: all_words[at - denial].span.start,
@@ -110,8 +110,11 @@ fn is_pronoun(key: Str) -> Bool {
     | "their"
 }
 
-// Returns how many of the last words deny what follows them, as "not a" does, or else 0.
-fn denial_size(before: [Word]) -> Size {
+// Returns how many of the words before a phrase deny it, as "not a" does, or else 0.
+fn denial_size(before: [Word], phrase: [Word]) -> Size {
+  if is_pronoun(phrase[0].key) { return 0 }
+  if before.last()?.key == "no" and phrase.get(1)?.key == "than" { return 1 }
+
   article = Int(before.last()?.key is some("a" | "an" | "the"))
   match before[..before.size - article].last_items(3).map(word => word.key[..]) {
     [.., "not" | "never" | "non"] => article + 1
