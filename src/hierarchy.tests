@@ -79,6 +79,10 @@ test "a tab that only looks like its neighbor's spaces is refused" {
   expect read("[x]\none\n    a: a\nother\n\tb: b").columns[0].values == ["a", "b"]
 }
 
+test "so is a no-break space that only looks like its neighbor's spaces" {
+  expect read("[x]\ngroup\n  a: a\n\u{a0}\u{a0}b: b") fails Mistake { line: 4, .. }
+}
+
 test "any text is read or refused" (text: Text) {
   _ = read("[x]\n{text}") catch Mistake(_) { return }
 }
