@@ -40,7 +40,7 @@ The title
 Editing and files
 - A selection takes in whole words. Text that's typed in a passage, or at either end of it, joins it.
 - A roster is refused if a described column has a blank, or a value that the hierarchy doesn't list. A draft is refused if a brace isn't part of a tag and isn't written `\{` or `\}`.
-- A hierarchy is refused if a line is indented with tabs where the one above has spaces, or the other way around, unless the column is of numbers.
+- A hierarchy is refused if a line is indented with another kind of space than the one above, such as tabs or no-break spaces, unless the column is of numbers.
 - Files are UTF-8, and a line ends at LF, CR LF or CR. A draft is saved with LF line endings and no byte-order mark, so a U+FEFF in the story is written after a backslash.
 - A save asks before it overwrites a file that something else has changed, and `q` asks about unsaved changes.
 - After Ctrl-C or a signal, unsaved changes go to `unsaved-TIME.txt` in the working folder, which only its owner can read. If that fails, they're printed.

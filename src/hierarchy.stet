@@ -77,7 +77,7 @@ fn sections_of(text: Str) -> List<Section> {
   var sections = List<Section>()
   for index, whole_line in text.lines() {
     line = index + 1
-    content = whole_line.trim()
+    content = unicode.trim(whole_line)
     if content.is_empty() or content.starts_with("//") { continue }
     if content.strip_prefix("[")?.strip_suffix("]") is some(name) {
       sections.push(Section { line, name: name.trim() })
@@ -88,7 +88,7 @@ fn sections_of(text: Str) -> List<Section> {
       fail Mistake { line, message: "a column's [name] has to come first" }
     }
 
-    indent = whole_line[..whole_line.size - whole_line.trim_start().size]
+    (indent, _) = unicode.split_prefix_where(whole_line, char => char.is_space())
     sections[sections.size - 1].entries.push(match content.cut(':') {
       (key, some(wordings)) => Entry { line, indent, key: key.trim(), wordings }
       else => Entry { line, indent, key: none, wordings: content }
@@ -153,7 +153,10 @@ fn check_indents(entries: [Entry]) {
   for at in 1..entries.size {
     (above, entry) = (entries[at - 1], entries[at])
     if not entry.indent.starts_with(above.indent) and not above.indent.starts_with(entry.indent) {
-      fail Mistake { line: entry.line, message: "its tabs and spaces don't match the line above" }
+      fail Mistake {
+        line: entry.line,
+        message: "its indent has other kinds of tab or space than the line above",
+      }
     }
   }
 }

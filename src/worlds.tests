@@ -13,6 +13,7 @@ pub table Indent | text: Str {
   one            | " "
   four           | "    "
   tab            | "\t"
+  no_break       | "\u{a0}"
 }
 
 // A team or a role is picked by its position, which wraps around.
