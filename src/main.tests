@@ -139,6 +139,15 @@ test "a save that fails doesn't quit, and the story isn't lost" {
   expect Stdout.out.contains("Not saved") and Stdout.out.contains(`{A: A clerk.}`)
 }
 
+test "a story that has to be printed keeps its paragraphs" {
+  open_draft()
+  put("d.txt", "A clerk.\n\n\tA driver.")
+  Fs.free_bytes = 0
+  Stdin.after(1s, "A")
+  Stdin.after(2s, "\x03")
+  expect main() == 130 and Stdout.out.contains("\{A: A clerk.}\n\n\tA driver.")
+}
+
 test "changes survive Ctrl-C or a hangup, in a file of their own" {
   open_draft()
   Stdin.after(1s, "A")
