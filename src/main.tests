@@ -4,6 +4,7 @@ import system { FakeDisk, FakeEnv, FakeLog, FakeStdin, FakeStdout }
 import tasks
 import unix { FakeTerminal }
 import extra/tui
+import ./draft
 
 with Env = FakeEnv.new(),
   Fs, Disk, FileInfo, FileControl = FakeDisk.new(),
@@ -146,6 +147,23 @@ test "a story that has to be printed keeps its paragraphs" {
   Stdin.after(1s, "A")
   Stdin.after(2s, "\x03")
   expect main() == 130 and Stdout.out.contains("\{A: A clerk.}\n\n\tA driver.")
+}
+
+test "it's printed as it would be saved, but for what could control the terminal" {
+  open_draft()
+  text = List.filled_by(256, code => "{Char(u8(code))}").filter(char => char != "\r").join("")
+  written = markup.write(draft.Draft { cells: draft.cells_of(text + "“日本”", none) })
+  put("d.txt", written)
+  Fs.free_bytes = 0
+  Stdin.after(1s, "ix")
+  Stdin.after(2s, "\x03")
+  expected = written.char_list().map(char => match char {
+    '\n' | '\t' => "{char}"
+    '\0'..='\x1f' | '\x7f'..='\u{9f}' => "\u{fffd}"
+    else => "{char}"
+  })
+
+  expect main() == 130 and Stdout.out.contains("x{expected.join("")}")
 }
 
 test "changes survive Ctrl-C or a hangup, in a file of their own" {
