@@ -52,7 +52,10 @@ fn save_if_asked(path: Path, edit state: State) {
 fn rescue(app: App) {
   if not app.has_unsaved_changes() { return }
   name = as_cleanup(() => files.rescue(app.story())) catch e {
-    Console.print(printf.replace_control_chars(markup.write(app.story())))
+    for line in markup.write(app.story()).split('\n') {
+      Console.print(line.split('\t').map(part => printf.replace_control_chars(part)).join("\t"))
+    }
+
     return Log.line("unnamed: can't keep your unsaved draft, so it's printed above: {e}")
   }
 
