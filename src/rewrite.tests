@@ -41,6 +41,8 @@ test "a deletion leaves no spare space" {
   expect rewritten(`{B: she}`, "") == ""
 }
 
+test "nor does it run two words together" { expect rewritten(`Jo{B: , 42,}said`, "") == "Jo said" }
+
 test "an aside keeps its commas right" {
   expect rewritten(`Jo{B: , 42,} met Al{B: , 42}.`, ", in middle age,")
     == "Jo, in middle age, met Al, in middle age."
