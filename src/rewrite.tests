@@ -43,6 +43,12 @@ test "a deletion leaves no spare space" {
 
 test "nor does it run two words together" { expect rewritten(`Jo{B: , 42,}said`, "") == "Jo said" }
 
+test "the words around a change stay one space apart, however it was spaced" {
+  text = "Jo{each("", " ")}\{B: , 42,}{each("", " ")}said"
+  wording = each("", "older")
+  expect rewritten(text, wording) == "Jo {wording} said".words().list().join(" ")
+}
+
 test "an aside keeps its commas right" {
   expect rewritten(`Jo{B: , 42,} met Al{B: , 42}.`, ", in middle age,")
     == "Jo, in middle age, met Al, in middle age."
