@@ -52,6 +52,9 @@ fn splice(story: Draft, changes: [Change], source: Source, edit seams: List<Seam
 
     seams.push(Seam { position: output.size(), needs_capital: opens_sentence(story, span.start) })
     output.cells.extend(change.cells)
+    if ends_in_word(output) and story.cells.get(done) is some(next) and is_word_char(next.char) {
+      output.cells.push(Cell { char: ' ', source })
+    }
   }
 
   output.cells.extend(story.cells[done..])
