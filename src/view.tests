@@ -55,6 +55,10 @@ test "a crowded margin keeps its last counts" {
   expect shown.contains(" A 13›7›1›1!  │ female")
 }
 
+test "a margin with no room for every source keeps the smallest crowds" {
+  expect Player(`{A: clerk} {B: lawyer} {C: lawyer}`).press("").contains(" B 3! C 3! +  │ clerk")
+}
+
 test "the title has each source's count for the whole draft" {
   expect Player().press("").lines()[0]
     == " Of 120 people,  A  could be 1!   B  could be 3!              7 untagged details"
