@@ -130,6 +130,22 @@ test "at any width, the title warns of just the crowds that are too small" (
   expect line.contains("+{sketches.size - shown} more") == (shown < sketches.size)
 }
 
+test "however many sources share a row, its margin has the smallest count" (sketches: Sketches) {
+  story = sources(sketches.map(sketch => sketch.text))
+  margin =
+    Player(story, (300, 20)).press("").lines()[1].cut_text("│").0.words().map(word => copy word)
+  for (sketch, count) in [(Sketch.nobody, "0!"), (:only_three, "3!"), (:just_five, "5")] {
+    at = sketches.find(sketch) else continue
+    expect margin.find("{Char(u8('A' + at))}") is some(place)
+      and margin.get(place + 1) is some(counts)
+      and counts.ends_with(count)
+    break
+  }
+
+  letters = margin.count(word => word[0] is 'A'..='Z')
+  expect margin.has("+") == (letters < sketches.size)
+}
+
 test "the story scrolls to keep the cursor in view" {
   var player = Player()
   expect not player.press("").contains("fears being fired")
