@@ -34,8 +34,9 @@ Suggesting
 - If the editor has no way to make the best deletion, it names that column and its count for the writer to delete by hand, and `d` does nothing.
 - Spaces, capitals, and "a" or "an" are tidied after a change. Other grammar is left to the writer.
 
-The title
-- As room runs out, it drops its words, then the largest crowds ("+3 more"), and at last lists only the small crowds' letters after "Too few:".
+The title and the margin
+- As room runs out, the title drops its words, then the largest crowds ("+3 more"), and at last lists only the small crowds' letters after "Too few:".
+- The margin drops a row's earliest counts, and then its largest crowds, for which it puts "+".
 
 Editing and files
 - A selection takes in whole words. Text that's typed in a passage, or at either end of it, joins it.

@@ -56,23 +56,34 @@ fn draw_text(edit frame: Frame, line: Size, app: App, row: Span) {
   }
 }
 
-// Each source on the row has its letter, and then the count after each of its details there. If
-// they don't all fit, the earliest counts are left out.
+// Each source on the row has its letter, and then the count after each of its details there.
 fn draw_margin(edit frame: Frame, line: Size, app: App, row: Span) {
   cells = app.story().cells[row.start..row.end]
   tallies = app.reading.tallies.filter(
     tally => cells.any(cell => cell.source == tally.source) or not counts_in(tally, row).is_empty()
   )
-  var runs = List<Run>()
-  for most in reverse 0..margin_width / 2 {
+  var margin = Frame.new((margin_width, 1))
+  margin.put_row(0, 0, fitted_runs(app, tallies, row))
+  frame.put_frame(0, line, margin)
+}
+
+// Leaves out the earliest counts, and then the largest crowds, for which it puts a +.
+fn fitted_runs(app: App, tallies: [Tally], row: Span) -> List<Run> {
+  for most in reverse 1..margin_width / 2 {
     runs =
       tallies.flat_map(tally => margin_runs(app, tally, counts_in(tally, row).last_items(most)))
-    if tui.row_width(runs) <= margin_width { break }
+    if tui.row_width(runs) <= margin_width { return runs }
   }
 
-  var margin = Frame.new((margin_width, 1))
-  margin.put_row(0, 0, runs)
-  frame.put_frame(0, line, margin)
+  more = Run { text: " +", style: styles.muted }
+  var kept = List<Run>()
+  for tally in tallies.sorted_by(each => counts_in(each, row).last() else Size.largest()) {
+    longer = kept + margin_runs(app, tally, counts_in(tally, row).last_items(1))
+    if tui.row_width(longer + [more]) > margin_width { break }
+    kept = longer
+  }
+
+  kept + [more]
 }
 
 fn counts_in(tally: Tally, row: Span) -> List<Size> {
