@@ -273,6 +273,12 @@ test "a detail that's retyped at the start of a passage stays tagged" {
   expect player.marked_up() == `a {A: 57-year-old}`
 }
 
+test "a line that's pasted at the end of a passage is counted, as it is when typed" {
+  var player = Player(`{A: a clerk}`)
+  expect player.press("{end}\x1b[200~ in Legal\n\x1b[201~").contains("2 of 120 fit")
+  expect player.marked_up() == "\{A: a clerk in Legal}\n"
+}
+
 test "typing is undone a word at a time, and a paste all at once" {
   var player = Player("")
   _ = player.press("ione two\x1b[200~ 3\r\nq\x1b[201~{escape}")
