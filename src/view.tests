@@ -279,6 +279,20 @@ test "a line that's pasted at the end of a passage is counted, as it is when typ
   expect player.marked_up() == "\{A: a clerk in Legal}\n"
 }
 
+test "a paste joins the passages that its ends touch, however many lines it has" {
+  lines = "\nx".repeat(each(0..3)) + "\n"
+  (story, expected) = each(
+    (`ab`, "a1{lines}2b"),
+    (`{A: ab}`, "\{A: a1{lines}2b}"),
+    (`{A: a}b`, "\{A: a1}{lines}2b"),
+    (`a{B: b}`, "a1{lines}\{B: 2b}"),
+    (`{A: a}{B: b}`, "\{A: a1}{lines}\{B: 2b}"),
+  )
+  var player = Player(story)
+  _ = player.press("{right}\x1b[200~1{lines}2\x1b[201~")
+  expect player.marked_up() == expected
+}
+
 test "typing is undone a word at a time, and a paste all at once" {
   var player = Player("")
   _ = player.press("ione two\x1b[200~ 3\r\nq\x1b[201~{escape}")
