@@ -39,7 +39,7 @@ The title and the margin
 - The margin drops a row's earliest counts, and then its largest crowds, for which it puts "+".
 
 Editing and files
-- A selection takes in whole words. Text that's typed in a passage, or at either end of it, joins it.
+- A selection takes in whole words. Text that's typed in a passage, or at either end of it, joins it. Of several lines that are pasted at an end, only the one that touches it does.
 - A roster is refused if a described column has a blank, or a value that the hierarchy doesn't list. A draft is refused if a brace isn't part of a tag and isn't written `\{` or `\}`.
 - A hierarchy is refused if a line is indented with another kind of space than the one above, such as tabs or no-break spaces, unless the column is of numbers.
 - Files are UTF-8, and a line ends at LF, CR LF or CR. A draft is saved with LF line endings and no byte-order mark, so a U+FEFF in the story is written after a backslash.

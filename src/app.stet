@@ -149,7 +149,7 @@ pub fn App.delete_forward(edit self) {
 fn App.type_over(edit self, span: Span, text: Str) {
   if span.start == span.end and text.is_empty() { return }
   var story = copy @story()
-  story.replace(span, text, story.source_for_typing(span.start, text))
+  story.type_over(span, text)
 
   is_keystroke = @mark is none and text.char_count() <= 1
   if @is_mid_word and is_keystroke {

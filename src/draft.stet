@@ -77,8 +77,14 @@ pub fn Draft.replace(edit self, span: Span, text: Str, source: Source?) {
 
 // Text that's typed in a passage or at either end of it joins the passage, so that a detail that's
 // retyped there is still counted. A line break only joins it in the middle.
-pub fn Draft.source_for_typing(self, position: Size, text: Str) -> Source? {
-  before = @cells[..position].last()?.source
-  after = @cells.get(position)?.source
-  if text.has('\n') and before != after { none } else { before else after }
+pub fn Draft.type_over(edit self, span: Span, text: Str) {
+  before = @cells[..span.start].last()?.source
+  after = @cells.get(span.end)?.source
+  if before == after or not text.has('\n') { return @replace(span, text, before else after) }
+
+  first_line = text.cut('\n').0
+  last_line = text.cut_last('\n').1 else panic("it has a line break")
+  middle = text[first_line.size..text.size - last_line.size]
+  typed = cells_of(first_line, before) + cells_of(middle, none) + cells_of(last_line, after)
+  @cells.replace_range(span.start, span.end, typed)
 }
