@@ -106,6 +106,10 @@ pub fn App.selected(self) -> Span? { selection.between(@story(), try @mark, @cur
 // Tags the selection, or else the sentence at the cursor.
 pub fn App.tag(edit self, source: Source) {
   claim has_same_text(@reading.story, old @reading.story)
+  claim if ((old self).selected() else selection.sentence(old @reading.story, old @cursor))
+      is some(chosen) {
+    is_retagged(@reading.story, old @reading.story, chosen, source)
+  }
 
   span = @selected()
     else selection.sentence(@story(), @cursor)
@@ -117,6 +121,10 @@ pub fn App.tag(edit self, source: Source) {
 // Untags the selection, or else the passage at the cursor.
 pub fn App.untag(edit self) {
   claim has_same_text(@reading.story, old @reading.story)
+  claim if ((old self).selected() else selection.passage(old @reading.story, old @cursor))
+      is some(chosen) {
+    is_retagged(@reading.story, old @reading.story, chosen, none)
+  }
 
   span = @selected()
     else selection.passage(@story(), @cursor)
@@ -126,6 +134,13 @@ pub fn App.untag(edit self) {
 
 spec fn has_same_text(a: Draft, b: Draft) -> Bool {
   a.cells.size == b.cells.size and every at, cell in a.cells { cell.char == b.cells[at].char }
+}
+
+// The span has this source, and every other character has the one that it had.
+spec fn is_retagged(after: Draft, before: Draft, span: Span, source: Source?) -> Bool {
+  after.cells.size == before.cells.size and every at, cell in after.cells {
+    cell.source == if span.start <= at < span.end { source } else { before.cells[at].source }
+  }
 }
 
 fn App.retag(edit self, span: Span, source: Source?) {
