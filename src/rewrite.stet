@@ -46,15 +46,13 @@ fn splice(story: Draft, changes: [Change], source: Source, edit seams: List<Seam
     done = max(span.end, done)
     if change.cells.is_empty() {
       done += close_gap(edit output, story.cells.get(done)?.char)
-    } else if ends_in_word(output) and is_word_char(change.cells[0].char) {
-      output.cells.push(Cell { char: ' ', source })
+    } else {
+      keep_apart(edit output, change.cells[0].char, source)
     }
 
     seams.push(Seam { position: output.size(), needs_capital: opens_sentence(story, span.start) })
     output.cells.extend(change.cells)
-    if ends_in_word(output) and story.cells.get(done) is some(next) and is_word_char(next.char) {
-      output.cells.push(Cell { char: ' ', source })
-    }
+    keep_apart(edit output, story.cells.get(done)?.char, source)
   }
 
   output.cells.extend(story.cells[done..])
@@ -85,8 +83,12 @@ spec fn between(cells: [Cell], start: Int, end: Int) -> [Cell] {
 // Where the words in the output stop being the ones that were there before.
 type Seam { position: Size, needs_capital: Bool }
 
-fn ends_in_word(story: Draft) -> Bool {
-  story.cells.last() is some(last) and is_word_char(last.char)
+// Adds a space if the `next` character would run into the last word.
+fn keep_apart(edit output: Draft, next: Char?, source: Source) {
+  claim without_spaces(output.cells) == without_spaces(old output.cells)
+
+  (some(last), some(first)) = (output.cells.last()?.char, next) else return
+  if is_word_char(last) and is_word_char(first) { output.cells.push(Cell { char: ' ', source }) }
 }
 
 // An aside that ended its sentence had no closing comma, and nor does its replacement.
