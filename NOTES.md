@@ -1,9 +1,14 @@
 # Notes
 
 ## Open questions about the spec
+- **Should "not" turn a detail around?** It does, with no other grammar. So "whether or not the lawyer spoke" and "why didn't the lawyer speak" count the 117 who aren't lawyers, with no warning, though the list says "not lawyer". The alternative is to warn whenever either reading leaves too few.
+- **Should more ways to write a number be understood?** "Aged 50 or older" is read as exactly 50, and "a 12 1/2-year veteran" isn't recognized. The alternative is to read them as 50 or more, and 12.
+- **Should tagging a sentence take over another source's words in it?** It does, so those details stop counting for the other source. The alternative is to tag only what's untagged, unless there's a selection.
+- **Should a new draft be private?** It gets the system's usual permissions, so other users of the machine can often read it. The alternative is to make it owner-only, as a rescued one is.
+- **How much should be left for the writer to mend?** A change can leave "An and long-serving employee" or "they is", or a blank line where a phrase had a line to itself. The alternative for deletions is always to leave "…".
 - **How small is too small?** The spec doesn't say. It's fewer than 5 people, unless `--crowd` gives another number.
 - **Is a deletion of one mention, or of a fact?** Deleting one of two mentions of an age hides nothing, so a deletion takes out all that the draft says about one roster column for that source. Words that fit the whole roster, such as "employee", say nothing, and stay.
-- **What if two facts share their words?** If one can't be deleted alone, as in "head office worker", both go, and the deletion is ranked by the count that this leaves. It's listed under one column's name, with all of its words.
+- **What if two facts share their words?** If one can't be deleted alone, as in "head office worker", both go, and the deletion is ranked by the count that this leaves. That column's other shared phrases then go whole too, even those that could have been split. It's listed under one column's name, with as many of its words as fit. The alternative is to leave such a deletion to the writer.
 - **What if nobody fits?** The count is 0, which is a warning like any other small crowd: the details conflict, or one was misread.
 
 ## Rules that must always hold
