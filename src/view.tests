@@ -213,6 +213,11 @@ test "a crowd of nobody is a warning" {
   expect shown.contains("0 of 120 fit: details conflict!") and shown.contains("could be 0!")
 }
 
+test "\"whether or not\" doesn't hide a crowd that's too small" {
+  shown = Player(`{A: It is unclear whether or not the lawyer spoke.}`).press("")
+  expect shown.contains("could be 3!") and shown.contains("role: lawyer “lawyer”")
+}
+
 test "r shows just the people who fit" {
   shown = Player().press("\tr")
   expect shown.contains("Who could be B?") and shown.count("technician") == 3
