@@ -131,6 +131,19 @@ test "a dash, however it's typed, parts any two words as an em dash does" {
   }
 }
 
+test "every wording means the same after \"or not\" as it does alone" {
+  lead = each("whether or not", "Believe it OR NOT", "like it or\nnot", "whether-or-not")
+  article = each("", "a", "an", "the")
+  phrases = hierarchy.read(exercise.hierarchy)
+  recognizer = Recognizer.new(phrases)
+  for term in phrases.columns.flat_map(column => copy column.terms) {
+    for wording in term.wordings {
+      text = wording.text.replace("#", "33")
+      expect recognizer.details("{lead} {article} {text}") == recognizer.details(text)
+    }
+  }
+}
+
 test "\"no\" turns around every comparison, in an amount or in a wording" {
   comparison = each("more", "older", "longer", "less", "fewer", "younger")
   recognizer = Recognizer.new(
