@@ -1,7 +1,7 @@
 # Notes
 
 ## Open questions about the spec
-- **Should "not" turn a detail around?** It does, with no other grammar. So "whether or not the lawyer spoke" and "why didn't the lawyer speak" count the 117 who aren't lawyers, with no warning, though the list says "not lawyer". The alternative is to warn whenever either reading leaves too few.
+- **Should "not" turn a detail around?** It does, with no other grammar. So "why didn't the lawyer speak" counts the 117 who aren't lawyers, with no warning, though the list says "not lawyer". The alternative is to warn whenever either reading leaves too few.
 - **Should more ways to write a number be understood?** "Aged 50 or older" is read as exactly 50, and "a 12 1/2-year veteran" isn't recognized. The alternative is to read them as 50 or more, and 12.
 - **Should tagging a sentence take over another source's words in it?** It does, so those details stop counting for the other source. The alternative is to tag only what's untagged, unless there's a selection.
 - **Should a new draft be private?** It gets the system's usual permissions, so other users of the machine can often read it. The alternative is to make it owner-only, as a rescued one is.
@@ -27,7 +27,7 @@ Recognizing
 - A phrase can cross a hyphen or a line break, but not other punctuation or a blank line. A hyphen after a space is a dash, and so is "--", except in "3--5". A dash in a wording may be left out.
 - Numbers are whole, in digits or in English words up to ninety-nine. "More than 10" is 11 or more, "under 10" is up to 9, "about 10" is 9 to 11, and "nearly 10" is 9 or 10. "At least", "at most" and "3 to 5" include their ends.
 - A number that can't be read whole, such as "12 1/2", "2,5" or "a hundred and ten", gives no detail from its pieces, though "aged 42 1/2" is 42. "15 to 25" is recognized if either end is in its hierarchy line's range.
-- "Not", "n't", "never", "non" or "no longer" just before a phrase or its article turns it around, unless the phrase begins with a pronoun. So does "no" before a comparison, as in "no less than". No other grammar is understood.
+- "Not", "n't", "never", "non" or "no longer" just before a phrase or its article turns it around, unless the phrase begins with a pronoun. So does "no" before a comparison, as in "no less than". "Or not" never does. No other grammar is understood.
 - Roster columns that the hierarchy doesn't describe, such as names, are shown but never recognized.
 
 Suggesting

@@ -117,6 +117,7 @@ fn denial_size(before: [Word], phrase: [Word]) -> Size {
 
   article = Int(before.last()?.key is some("a" | "an" | "the"))
   match before[..before.size - article].last_items(3).map(word => word.key[..]) {
+    [.., "or", "not"] => 0
     [.., "not" | "never" | "non"] => article + 1
     [.., "no", "longer"] => article + 2
     [_, "'", "t"] => article + 3
