@@ -66,8 +66,8 @@ test "the title has each source's count for the whole draft" {
     == " Of 120 people,  A  3!   B  5   C  120"
 }
 
-fn title_of(story: Str, columns: Int) -> Text {
-  copy Player(story, (columns, 20)).press("").lines()[0]
+fn title_of(story: Str, columns: Int, casebook: Casebook = book) -> Text {
+  copy Player(story, (columns, 20), casebook).press("").lines()[0]
 }
 
 // The phrases in turn, each about the next source.
@@ -216,6 +216,34 @@ test "a crowd of nobody is a warning" {
 test "\"whether or not\" doesn't hide a crowd that's too small" {
   shown = Player(`{A: It is unclear whether or not the lawyer spoke.}`).press("")
   expect shown.contains("could be 3!") and shown.contains("role: lawyer “lawyer”")
+}
+
+// The text of the right-hand panel, on one line.
+fn crowd_panel(shown: Str) -> Text {
+  rows = shown.lines().filter_map(line => line.cut_text("││").1)
+  rows.join(" ").replace("│", "").words().list().join(" ")
+}
+
+test "a denial that may hide a crowd that's too small puts its source in doubt" {
+  (story, denial) = each(
+    (`{A: Why didn't the lawyer speak?}`, "didn't the lawyer"),
+    (`{A: The source is not a lawyer.}`, "not a lawyer"),
+  )
+  var player = Player(story, each((80, 24), (60, 20)))
+  shown = player.press("")
+  expect shown.contains("could be 117?") and shown.contains("117 of 120 fit")
+  expect crowd_panel(shown).contains("Only 3 would fit if this isn't a denial: “{denial}”")
+  expect player.press("1d") == shown and player.marked_up() == story
+
+  lenient = casebook_from(exercise.hierarchy, exercise.roster, 3)
+  expect title_of(story, 80, lenient) == " Of 120 people,  A  could be 117"
+}
+
+test "a denial raises no doubt if its plain reading leaves enough people, or nobody" {
+  (story, count) =
+    each((`{A: The source is not a manager.}`, 113), (`{A: An operator, not a lawyer, spoke.}`, 31))
+  shown = Player(story).press("")
+  expect shown.lines()[0] == " Of 120 people,  A  could be {count}" and not shown.contains("denial")
 }
 
 test "r shows just the people who fit" {
