@@ -6,6 +6,7 @@ import ./exercise
 import ./fixtures { book, casebook_from }
 import ./markup
 import ./reading { Reading }
+import ./worlds { Plan, Said, World }
 
 const escape = "\x1b"
 const backspace = "\x7f"
@@ -130,6 +131,30 @@ test "at any width, the title warns of just the crowds that are too small" (
   expect line.contains("+{sketches.size - shown} more") == (shown < sketches.size)
 }
 
+// None stands for a source in doubt.
+type Lineup = List<Sketch?> where it.size <= 26
+
+test "at any width, the title has each source in doubt, beside each whose crowd is too small" (
+  lineup: Lineup,
+  extra: ExtraColumns,
+  untagged: u8,
+) {
+  story = sources(lineup.map(sketch => sketch?.text else "not a lawyer")) + " she".repeat(untagged)
+  line = title_of(story, 60 + extra)
+  expect not line.contains("…")
+
+  words = line.replace("could be", "").words().list()
+  for at, sketch in lineup {
+    letter = "{Char(u8('A' + at))}"
+    is_listed = ["few:", "doubt:"].map(
+      heading => words.find(heading) is some(place) and words[place + 1].contains(letter)
+    )
+    count = words.find(letter).map(place => words.get(place + 1) else "") else ""
+    expect (is_listed[0] or count.ends_with("!")) == (sketch?.is_too_small else false)
+    expect (is_listed[1] or count == "117?") == (sketch is none)
+  }
+}
+
 test "however many sources share a row, its margin has the smallest count" (sketches: Sketches) {
   story = sources(sketches.map(sketch => sketch.text))
   margin =
@@ -244,6 +269,33 @@ test "a denial raises no doubt if its plain reading leaves enough people, or nob
     each((`{A: The source is not a manager.}`, 113), (`{A: An operator, not a lawyer, spoke.}`, 31))
   shown = Player(story).press("")
   expect shown.lines()[0] == " Of 120 people,  A  could be {count}" and not shown.contains("denial")
+}
+
+fn World.count(self, said: [Said]) -> Size {
+  @rows.count(row => said.all(each => each.is_true_of(row)))
+}
+
+test "a source is warned of just when a crowd is too small, as read or with one denial made plain" (
+  plan: Plan,
+) {
+  world = World(plan)
+  said = world.said.filter(each => each.speaker is :first)
+  count = world.count(said)
+  var doubt: (Text, Size)? = none
+  for at, denial in said {
+    var plainly = copy said
+    plainly[at].is_denied = false
+    left = world.count(plainly)
+    if count >= 5 and 0 < left < (doubt?.1 else 5) { doubt = (denial.text, left) }
+  }
+
+  shown = Player("\{A: Jo.} {world.draft}", casebook: world.book).press("")
+  mark = if count < 5 { "!" } else if doubt is none { "" } else { "?" }
+  expect "{shown.lines()[0]} ".contains(" A  could be {count}{mark} ")
+  expect shown.contains("denial") == (doubt is not none)
+  if doubt is some((words, left)) {
+    expect crowd_panel(shown).contains("Only {left} would fit if this isn't a denial: “{words}”")
+  }
 }
 
 test "r shows just the people who fit" {

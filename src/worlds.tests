@@ -37,7 +37,7 @@ pub data Plan {
 // A phrase, and the cells of one column of the roster that it's true of.
 data Phrase { text: Text, column: Size, cells: List<Text> }
 
-pub data Said { speaker: Speaker, column: Size, cells: List<Text>, is_denied: Bool }
+pub data Said { speaker: Speaker, text: Text, column: Size, cells: List<Text>, is_denied: Bool }
 
 pub fn Said.is_true_of(self, row: [Text]) -> Bool { @cells.has(row[@column]) != @is_denied }
 
@@ -150,8 +150,9 @@ pub fn World.new(plan: Plan) -> World {
     }
 
     Remark { speaker, is_denied, .. } = remark
-    said.push(Said { speaker, column: phrase.column, cells: phrase.cells, is_denied })
-    sentences.push(speaker.tagging(if is_denied { "not {phrase.text}" } else { phrase.text }))
+    text = if is_denied { "not {phrase.text}" } else { phrase.text }
+    said.push(Said { speaker, text, column: phrase.column, cells: phrase.cells, is_denied })
+    sentences.push(speaker.tagging(text))
   }
 
   // The roster's columns are in another order than the hierarchy's.
