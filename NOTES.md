@@ -30,6 +30,10 @@ Recognizing
 - "Not", "n't", "never", "non" or "no longer" just before a phrase or its article turns it around, unless the phrase begins with a pronoun. So does "no" before a comparison, as in "no less than". "Or not" never does. No other grammar is understood.
 - Roster columns that the hierarchy doesn't describe, such as names, are shown but never recognized.
 
+Doubts
+- A source is in doubt if its crowd is large enough, but reading one denied detail plainly, with the rest as they are, would leave someone but too few. Its panel gives the denial with the smallest such count, and the earliest on a tie.
+- A doubt changes no count and brings no suggestions.
+
 Suggesting
 - Each column gets one broader phrase: the narrowest that makes the crowd large enough, or else the narrowest that adds anyone, or else the narrowest. The best six are shown. One replaces every narrower mention about that source, but never a denial.
 - A tie goes to the column whose details alone fit the fewest people.

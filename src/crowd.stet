@@ -81,6 +81,18 @@ proof fn one_more_detail(people: [Person], details: [Detail], done: Int) {
   if people.size > 0 { one_more_detail(people[..people.size - 1], details, done) }
 }
 
+// For each detail, how many people fit all the others but not that one. For a denial, they're the
+// crowd that would be left if it were read plainly.
+pub fn near_misses(people: [Person], details: [Detail]) -> List<Size> {
+  var counts = List.filled(details.size, Size(0))
+  for person in people {
+    missed = details.find_where(detail => not person.fits(detail)) else continue
+    if person.fits_each(details[missed + 1..]) { counts[missed] += 1 }
+  }
+
+  counts
+}
+
 pub fn without_column(details: [Detail], column: Size) -> List<Detail> {
   details.filter(detail => detail.column != column)
 }

@@ -89,7 +89,7 @@ fn help() {
 
     ui.separator()
     ui.text(
-      "Tagged passages are in color, and recognized details are underlined. One that's underlined but not in color isn't counted. The margin has each source's letter, and how many people still fit after each detail. A ! marks a crowd that's too small, and a + that the row has more sources."
+      "Tagged passages are in color, and recognized details are underlined. One that's underlined but not in color isn't counted. The margin has each source's letter, and how many people still fit after each detail. A ! marks a crowd that's too small, and a + that the row has more sources. In the title, a ? marks one that would be too small if a denial was misread."
     )
   }))
 }

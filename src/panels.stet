@@ -77,6 +77,11 @@ pub fn detail_line(app: App, tally: Tally, index: Size, wraps: Bool = false) {
 
 fn crowd_left(app: App, tally: Tally, is_typing: Bool) {
   if not app.book.is_too_small(tally.count) {
+    if tally.doubt is some(doubt) {
+      ui.text("Only {doubt.count} would fit if this isn't a denial:", style: styles.alarm)
+      ui.text("“{app.story().quote(tally.mentions[doubt.at].span)}”")
+    }
+
     ui.text("That's only what was recognized. What a source saw or said can name them too.")
   } else if not is_typing and app.advice is some(offered) {
     return suggestions(app, tally, offered)

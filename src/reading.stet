@@ -5,8 +5,17 @@ import ./draft { Draft, Source, Span }
 import ./recognize { Mention }
 
 // One source's mentions in reading order, how many people fit after each, and how many fit in all.
-pub data Tally { source: Source, mentions: List<Mention>, counts: List<Size>, count: Size }
-  where counts.size == mentions.size
+pub data Tally {
+  source: Source,
+  mentions: List<Mention>,
+  counts: List<Size>,
+  count: Size,
+  doubt: Doubt?,
+} where counts.size == mentions.size
+
+// A crowd is large enough, but only `count` people would fit if the mention at `at`, which is
+// denied, were read plainly.
+pub data Doubt { at: Size, count: Size }
 
 pub fn Tally.details(self) -> List<Detail> { @mentions.map(mention => mention.detail) }
 
@@ -36,7 +45,7 @@ pub fn Reading.new(book: Casebook, take story: Draft) -> Reading {
   }
 
   mentions = book.recognizer.mentions(story.cells)
-  tallies = story.sources().map(source => tally_for(source, book.staff.people, story, mentions))
+  tallies = story.sources().map(source => tally_for(source, book, story, mentions))
   Reading { story, mentions, tallies }
 }
 
@@ -75,15 +84,31 @@ pub fn is_about(story: Draft, span: Span, source: Source) -> Bool {
   story.cells[span.start..span.end].any(cell => cell.source == source)
 }
 
-fn tally_for(source: Source, people: [Person], story: Draft, all_mentions: [Mention]) -> Tally {
-  claim result.source == source and is_exact(result, people, story, all_mentions)
+fn tally_for(source: Source, book: Casebook, story: Draft, all_mentions: [Mention]) -> Tally {
+  claim result.source == source and is_exact(result, book.staff.people, story, all_mentions)
 
   mentions = all_mentions.filter(mention => is_about(story, mention.span, source))
   details = mentions.map(mention => mention.detail)
+  count = crowd.count(book.staff.people, details)
   Tally {
     source,
     mentions,
-    counts: crowd.running_counts(people, details),
-    count: crowd.count(people, details),
+    counts: crowd.running_counts(book.staff.people, details),
+    count,
+    doubt: if book.is_too_small(count) { none } else { worst_doubt(book, details) },
   }
+}
+
+// The denial whose plain reading leaves the fewest people, if that's someone but too few. The first
+// wins a tie.
+fn worst_doubt(book: Casebook, details: [Detail]) -> Doubt? {
+  if not details.any(detail => detail.is_denied) { return none }
+  var worst: Doubt? = none
+  for at, count in crowd.near_misses(book.staff.people, details) {
+    if details[at].is_denied and 0 < count < (worst?.count else book.minimum) {
+      worst = Doubt { at, count }
+    }
+  }
+
+  worst
 }

@@ -94,7 +94,7 @@ fn title_in(form: Form, book: Casebook, tallies: [Tally], largest: Size, untagge
 
 fn badge_in(form: Form, book: Casebook, tally: Tally) -> Badge {
   Tally { source, count, .. } = tally
-  warning = if book.is_too_small(count) { "!" } else { "" }
+  warning = if book.is_too_small(count) { "!" } else if tally.doubt is none { "" } else { "?" }
   (letter, count_text) = match form {
     :wordy => (" {Char(source)} ", " could be {count}{warning}  ")
     :plain => (" {Char(source)} ", " {count}{warning}  ")

@@ -271,6 +271,17 @@ test "a denial raises no doubt if its plain reading leaves enough people, or nob
   expect shown.lines()[0] == " Of 120 people,  A  could be {count}" and not shown.contains("denial")
 }
 
+test "the doubt that's shown is the one with the smallest count, and the earliest of those" {
+  casebook = casebook_from(exercise.hierarchy, exercise.roster, 10)
+  for (story, expected) in [
+    (`{A: not a chemist, not a lawyer}`, "Only 3 would fit if this isn't a denial: “not a lawyer”"),
+    (`{A: not aged 64, not aged 61}`, "Only 2 would fit if this isn't a denial: “not aged 64”"),
+    (`{A: not aged 61, not aged 64}`, "Only 2 would fit if this isn't a denial: “not aged 61”"),
+  ] {
+    expect crowd_panel(Player(story, casebook: casebook).press("")).contains(expected)
+  }
+}
+
 fn World.count(self, said: [Said]) -> Size {
   @rows.count(row => said.all(each => each.is_true_of(row)))
 }
