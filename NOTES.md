@@ -1,7 +1,7 @@
 # Notes
 
 ## Open questions about the spec
-- **Should "not" turn a detail around?** It does, with no other grammar. So "why didn't the lawyer speak" counts the 117 who aren't lawyers, with no warning, though the list says "not lawyer". The alternative is to warn whenever either reading leaves too few.
+- **Should several denied details be doubted together?** Each is read plainly by itself. So "Why didn't the lawyer speak? Why didn't the lawyer resign?" shows 117 with no "?", since either one read plainly conflicts with the other. The same goes for one "not" that denies two columns, which another hierarchy could allow. The alternative is also to try a repeated denial, or one "not", as a whole.
 - **Should more ways to write a number be understood?** "Aged 50 or older" is read as exactly 50, and "a 12 1/2-year veteran" isn't recognized. The alternative is to read them as 50 or more, and 12.
 - **Should tagging a sentence take over another source's words in it?** It does, so those details stop counting for the other source. The alternative is to tag only what's untagged, unless there's a selection.
 - **Should a new draft be private?** It gets the system's usual permissions, so other users of the machine can often read it. The alternative is to make it owner-only, as a rescued one is.
@@ -19,6 +19,7 @@
 5. I can see every detail that was counted, and I'm never told that the story is safe.
 6. Tagging never changes my words, and what I save is what I get back.
 7. A source whose crowd is too small is always in the title.
+8. If reading one denial plainly would leave someone, but too few, I'm warned about that source.
 
 ## Other rules
 Recognizing
@@ -44,7 +45,7 @@ Suggesting
 - Spaces, capitals, and "a" or "an" are tidied after a change. Other grammar is left to the writer.
 
 The title and the margin
-- As room runs out, the title drops its words, then the largest crowds ("+3 more"), and at last lists only the small crowds' letters after "Too few:".
+- As room runs out, the title drops its words, then the largest crowds that aren't in doubt ("+3 more"). Then it lists only the letters of those that are, after "In doubt:", and at last only the small crowds' letters, after "Too few:".
 - The margin drops a row's earliest counts, and then its largest crowds, for which it puts "+".
 
 Editing and files

@@ -44,6 +44,7 @@ fn title_bar(app: App, columns: Size) {
     runs.push(Run { text: badge.count_text, style: styles.for_count(app.book, badge.count) })
   }
 
+  runs.push(Run { text: shown.doubts, style: styles.strong })
   runs.push(Run { text: shown.remark })
   ui.row(() => {
     ui.styled_text(runs, wraps: false, width: :fill)

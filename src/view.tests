@@ -94,6 +94,16 @@ test "if the small crowds' counts don't all fit, their letters do" {
     == " Too few: ABCDEFGHIJKLMNOPQRSTUVWXYZ              1 untagged"
 }
 
+test "a doubt outlasts smaller crowds in the title, but loses its count before one that's too small" {
+  doubt: List<Str> = ["not a lawyer"]
+  expect title_of(sources(doubt + List.filled(10, "Sales") + ["lawyer"]), 60)
+    == " A 117?  L 3!   +10 more"
+  expect title_of(sources(List.filled(24, doubt[0]) + ["lawyer", "Jo"]), 60)
+    == " Y 3!   In doubt: ABCDEFGHIJKLMNOPQRSTUVWX +1 more"
+  expect title_of(sources(doubt + List.filled(25, "lawyer")), 60)
+    == " Too few: BCDEFGHIJKLMNOPQRSTUVWXYZ In doubt: A"
+}
+
 table Sketch | text: Str | is_too_small: Bool {
   everyone   | "Jo"      | false
   just_five  | "chemist" | false
