@@ -81,11 +81,32 @@ proof fn one_more_detail(people: [Person], details: [Detail], done: Int) {
   if people.size > 0 { one_more_detail(people[..people.size - 1], details, done) }
 }
 
+// How many of the people would fit if the detail at `at` weren't denied.
+pub spec fn size_if_plain(people: [Person], details: [Detail], at: Int) -> Int {
+  people.count(person => fits_if_plain(person, details, at))
+}
+
+spec fn fits_if_plain(person: Person, details: [Detail], at: Int) -> Bool {
+  every other, detail in details {
+    is_true_of(person, Detail { ..detail, is_denied: detail.is_denied and other != at })
+  }
+}
+
 // For each detail, how many people fit all the others but not that one. For a denial, they're the
 // crowd that would be left if it were read plainly.
 pub fn near_misses(people: [Person], details: [Detail]) -> List<Size> {
+  claim result.size == details.size
+  claim every at, detail in details {
+    if detail.is_denied { result[at] == size_if_plain(people, details, at) }
+  }
+
   var counts = List.filled(details.size, Size(0))
-  for person in people {
+  for done, person in people {
+    invariant counts.size == details.size
+    invariant every at, detail in details {
+      if detail.is_denied { counts[at] == size_if_plain(people[..done], details, at) }
+    }
+
     missed = details.find_where(detail => not person.fits(detail)) else continue
     if person.fits_each(details[missed + 1..]) { counts[missed] += 1 }
   }

@@ -37,6 +37,14 @@ pub fn Reading.new(book: Casebook, take story: Draft) -> Reading {
     is_exact(each, book.staff.people, result.story, result.mentions)
   }
 
+  claim every each in result.tallies {
+    if each.count < book.minimum {
+      each.doubt is none
+    } else {
+      is_worst_doubt(each.doubt, book, each.mentions.map(mention => mention.detail))
+    }
+  }
+
   claim every source: Source {
     result.details(source)
       == result.mentions
@@ -77,6 +85,26 @@ spec fn is_exact(tally: Tally, people: [Person], story: Draft, mentions: [Mentio
     and every at, left in tally.counts { left == crowd.size_of(people, details[..at + 1]) }
 }
 
+// Whether reading the detail at `at` plainly would leave someone, but too few.
+spec fn may_expose(book: Casebook, details: [Detail], at: Int) -> Bool {
+  0 <= at < details.size
+    and details[at].is_denied
+    and 0 < crowd.size_if_plain(book.staff.people, details, at) < book.minimum
+}
+
+// No denial that may expose the source goes without a doubt, and the doubt is about the worst.
+spec fn is_worst_doubt(doubt: Doubt?, book: Casebook, details: [Detail]) -> Bool {
+  worst = doubt else return every at in 0..details.size { not may_expose(book, details, at) }
+  may_expose(book, details, worst.at)
+    and worst.count == crowd.size_if_plain(book.staff.people, details, worst.at)
+    and every at in 0..details.size {
+      left = crowd.size_if_plain(book.staff.people, details, at)
+      if may_expose(book, details, at) {
+        left > worst.count or (left == worst.count and at >= worst.at)
+      }
+    }
+}
+
 // A mention counts even if only a part of it is tagged.
 pub fn is_about(story: Draft, span: Span, source: Source) -> Bool {
   claim result == is_tagged(story, span, source)
@@ -86,6 +114,11 @@ pub fn is_about(story: Draft, span: Span, source: Source) -> Bool {
 
 fn tally_for(source: Source, book: Casebook, story: Draft, all_mentions: [Mention]) -> Tally {
   claim result.source == source and is_exact(result, book.staff.people, story, all_mentions)
+  claim if result.count < book.minimum {
+    result.doubt is none
+  } else {
+    is_worst_doubt(result.doubt, book, result.mentions.map(mention => mention.detail))
+  }
 
   mentions = all_mentions.filter(mention => is_about(story, mention.span, source))
   details = mentions.map(mention => mention.detail)
@@ -102,6 +135,8 @@ fn tally_for(source: Source, book: Casebook, story: Draft, all_mentions: [Mentio
 // The denial whose plain reading leaves the fewest people, if that's someone but too few. The first
 // wins a tie.
 fn worst_doubt(book: Casebook, details: [Detail]) -> Doubt? {
+  claim is_worst_doubt(result, book, details)
+
   if not details.any(detail => detail.is_denied) { return none }
   var worst: Doubt? = none
   for at, count in crowd.near_misses(book.staff.people, details) {

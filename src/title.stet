@@ -24,6 +24,10 @@ pub fn fit(book: Casebook, tallies: [Tally], untagged: Size, columns: Size) -> T
     if tally.count < book.minimum { result.badges.any(each => is_badge_for(each, tally)) }
   }
 
+  claim every tally in tallies {
+    if tally.count >= book.minimum and tally.doubt is not none { shows_doubt(result, tally) }
+  }
+
   for form in [Form.wordy, :plain] {
     if form is :wordy and tallies.size > 2 { continue }
     title = title_in(form, book, tallies, Size.largest(), untagged)
@@ -58,6 +62,11 @@ spec fn is_badge_for(badge: Badge, tally: Tally) -> Bool {
     and badge.letter.bytes.has(tally.source)
 }
 
+spec fn shows_doubt(title: Title, tally: Tally) -> Bool {
+  title.badges.any(each => is_badge_for(each, tally) and each.count_text.bytes.has('?'))
+    or title.doubts.bytes.has(tally.source)
+}
+
 fn Title.width(self) -> Int {
   claim result == width_of(self)
 
@@ -68,29 +77,43 @@ fn Title.width(self) -> Int {
 // Shows the crowds that are too small or in doubt, and any others that are no larger than
 // `largest`.
 fn title_in(form: Form, book: Casebook, tallies: [Tally], largest: Size, untagged: Size) -> Title {
-  shown = tallies.filter(
-    tally => book.is_too_small(tally.count) or tally.doubt is not none or tally.count <= largest
-  )
-  badges = shown
-    .filter(tally => not is_listed_apart(form, book, tally))
+  claim every tally in tallies {
+    if tally.count < book.minimum { result.badges.any(each => is_badge_for(each, tally)) }
+  }
+
+  claim every tally in tallies {
+    if tally.count >= book.minimum and tally.doubt is not none { shows_doubt(result, tally) }
+  }
+
+  claim if form is :letters {
+    width_of(Title { ..result, remark: "", note: "" }) <= 21 + tallies.size
+  }
+
+  badges = tallies
+    .filter(tally => has_badge(form, book, tally, largest))
     .map(tally => badge_in(form, book, tally))
+  doubted =
+    tallies.filter(tally => tally.doubt is not none and not has_badge(form, book, tally, largest))
+  left_out = tallies.size - badges.size - doubted.size
+  prove left_out >= 0
+  prove if form is :letters {
+    every badge in badges { badge.letter.size + badge.count_text.size == 1 }
+  }
+
+  prove if form is :letters {
+    badges.sum(badge => badge.letter.size + badge.count_text.size) <= badges.size
+  }
+
   heading = match form {
     :wordy | :plain => " Of {book.staff.people.size} people, "
     :letters if not badges.is_empty() => " Too few: "
     :tight | :brief | :letters => " "
   }
 
-  var doubts = ""
-  for tally in shown {
-    if not is_listed_apart(form, book, tally) { continue }
-    if doubts.is_empty() { doubts.add(" In doubt: ") }
-    doubts.push(tally.source)
-  }
-
   remark = if tallies.is_empty() {
     "no source is tagged yet "
-  } else if shown.size < tallies.size {
-    " +{tallies.size - shown.size} more "
+  } else if left_out > 0 {
+    " +{left_out} more "
   } else {
     ""
   }
@@ -101,14 +124,32 @@ fn title_in(form: Form, book: Casebook, tallies: [Tally], largest: Size, untagge
     :tight | :brief | :letters => " {untagged} untagged"
   }
 
-  Title { heading, badges, doubts, remark, note }
+  Title { heading, badges, doubts: in_doubt(doubted), remark, note }
 }
 
-fn is_listed_apart(form: Form, book: Casebook, tally: Tally) -> Bool {
-  form is :brief | :letters and not book.is_too_small(tally.count)
+fn has_badge(form: Form, book: Casebook, tally: Tally, largest: Size) -> Bool {
+  if book.is_too_small(tally.count) { return true }
+  form is not :brief | :letters and (tally.doubt is not none or tally.count <= largest)
+}
+
+fn in_doubt(tallies: [Tally]) -> Text {
+  claim result.size <= 11 + tallies.size
+  claim every tally in tallies { result.bytes.has(tally.source) }
+
+  if tallies.is_empty() { return "" }
+  var text = " In doubt: "
+  for tally in tallies { text.push(tally.source) }
+  text
 }
 
 fn badge_in(form: Form, book: Casebook, tally: Tally) -> Badge {
+  claim is_badge_for(result, tally)
+  claim if form is :letters {
+    result.letter.size + result.count_text.size == 1
+  } else if tally.count >= book.minimum and tally.doubt is not none {
+    result.count_text.bytes.has('?')
+  }
+
   Tally { source, count, .. } = tally
   warning = if book.is_too_small(count) { "!" } else if tally.doubt is none { "" } else { "?" }
   (letter, count_text) = match form {
