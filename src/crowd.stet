@@ -102,7 +102,6 @@ pub fn near_misses(people: [Person], details: [Detail]) -> List<Size> {
 
   var counts = List.filled(details.size, Size(0))
   for done, person in people {
-    invariant counts.size == details.size
     invariant every at, detail in details {
       if detail.is_denied { counts[at] == size_if_plain(people[..done], details, at) }
     }

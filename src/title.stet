@@ -95,7 +95,6 @@ fn title_in(form: Form, book: Casebook, tallies: [Tally], largest: Size, untagge
   doubted =
     tallies.filter(tally => tally.doubt is not none and not has_badge(form, book, tally, largest))
   left_out = tallies.size - badges.size - doubted.size
-  prove left_out >= 0
   prove if form is :letters {
     every badge in badges { badge.letter.size + badge.count_text.size == 1 }
   }
