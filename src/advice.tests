@@ -33,6 +33,14 @@ test "every mention of a fact is broadened or deleted together" {
     == (`{A: An accountant ran.} Later {A: the accountant hid.}`, 10)
 }
 
+test "\"or younger\" is replaced or deleted with its number" {
+  age = advice_for(`{A: A chemist aged 30 or younger spoke.}`).broader
+    .first_where(each => each.column == 4)
+  expect age?.summary() == (`{A: A chemist not yet forty spoke.}`, 4)
+  expect advice_for(`{A: A clerk aged 21 or younger spoke.}`).deletion?.summary()
+    == (`{A: A clerk spoke.}`, 14)
+}
+
 test "other sources and untagged words are left alone" {
   expect advice_for(`{A: a lawyer}, {B: a lawyer}, a lawyer`).broader[0].summary().0
     == `{A: an office worker}, {B: a lawyer}, a lawyer`

@@ -24,6 +24,19 @@ test "conflicting details leave nobody" {
   expect counts(`{A: in Finance} and {A: in Sales}`) == [('A', [18, 0])]
 }
 
+test "a number that's blurred by hand isn't counted as exact" {
+  (text, count) = each(
+    ("A supervisor aged 50 or older spoke.", 5),
+    ("A supervisor aged 50-plus spoke.", 5),
+    ("An accountant there for 10 years or more spoke.", 8),
+    ("An accountant there for 10 or more years spoke.", 8),
+    ("An accountant there with 10+ years of service spoke.", 8),
+    ("An accountant there for 10 years and over that time spoke.", 1),
+    ("A chemist aged 30 or younger spoke.", 3),
+  )
+  expect reading_of("\{A: {text}}").tallies[0].count == count
+}
+
 // What each phrase means for a line of the roster, without the hierarchy or the program's code.
 fn is_true_of(phrase: Phrase, line: Str) -> Bool {
   [_, department, role, site, gender, age, service] = line.split(',').list() else panic("7 cells")
