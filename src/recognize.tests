@@ -1,6 +1,7 @@
 import ./draft { Draft, cells_of }
 import ./exercise
 import ./hierarchy
+import ./worlds { Ending }
 
 // Lists each mention in the text, as its words and their meaning.
 fn found(text: Str) -> Text {
@@ -156,6 +157,57 @@ test "\"no\" turns around every comparison, in an amount or in a wording" {
     person = crowd.Person { facts: [years] }
     expect person.fits(plain) != person.fits(turned)
   }
+}
+
+// Each of the exercise's wordings that holds a number.
+const numbered: List<Text> = hierarchy.read(exercise.hierarchy).columns
+  .flat_map(column => copy column.terms)
+  .flat_map(term => copy term.wordings)
+  .filter(wording => wording.has_number())
+  .map(wording => wording.text)
+
+test "an ending opens a plain number in any wording, and is a part of the detail" {
+  number = each("33", "thirty-three")
+  ending = each(Ending.all)
+  meaning = if ending.is_upward { "33 or more" } else { "up to 33" }
+  for wording in numbered {
+    for text in [
+      wording.replace("#", "{number} {ending.text}"),
+      wording.replace("#", number) + " {ending.text}",
+    ] {
+      expect found("Jo {text} left") == "{text} = {meaning}"
+    }
+  }
+}
+
+test "so does a plus that's joined to the number" {
+  number = each("33", "thirty-three") + each("+", "-plus", "-\nplus")
+  for wording in numbered {
+    text = wording.replace("#", number)
+    expect found("Jo {text} left") == "{text} = 33 or more"
+  }
+}
+
+test "other words after a number, or an ending after any other amount, add nothing" {
+  (number, ending) = each(
+    ("33", each("and over", "and older", "or so", "plus", "+", ": or more", "— or more")),
+    (each("about 33", "more than 33", "23 to 33", "between twenty-three and 33"), "or more"),
+  )
+  for wording in numbered {
+    plain = found("Jo {wording.replace("#", number)} left")
+    expect found("Jo {wording.replace("#", number)} {ending} left") == plain
+
+    // In the middle of a wording, they keep it from being recognized.
+    inside = found("Jo {wording.replace("#", "{number} {ending}")} left")
+    expect inside == if wording.ends_with("#") { plain } else { "" }
+  }
+}
+
+test "a wording can spell out an ending itself" {
+  ending = each(" or older", "+", "-plus")
+  recognizer = Recognizer.new(hierarchy.read("[age]\n0..: #{ending} crowd"))
+  expect recognizer.details("the 33{ending} crowd").map(detail => detail.range)
+    == [Range { low: 33, high: amount.unlimited }]
 }
 
 type Tens = Int where 2 <= it <= 9

@@ -19,7 +19,30 @@ pub table Indent | text: Str {
 // A team or a role is picked by its position, which wraps around.
 pub data Worker { team: u8, role: u8, years: Number }
 
-pub type Amount = exactly | more_than | at_least | under | at_most | about | nearly | to(Number)
+pub table Ending | text: Str    | is_upward: Bool {
+  more           | "or more"    | true
+  older          | "or older"   | true
+  longer         | "or longer"  | true
+  over           | "or over"    | true
+  less           | "or less"    | false
+  fewer          | "or fewer"   | false
+  younger        | "or younger" | false
+  under          | "or under"   | false
+}
+
+pub type Place = after_number | after_wording
+
+pub type Amount =
+  | exactly
+  | more_than
+  | at_least
+  | under
+  | at_most
+  | about
+  | nearly
+  | to(Number)
+  | open(Ending, Place)
+  | plus
 
 pub type Topic = team(u8) | role(u8) | band(u8) | years(Amount, Number)
 
@@ -96,9 +119,15 @@ fn years_phrase(amount: Amount, number: Int) -> Phrase {
     :at_most => ("at most {number}", years_where(each => each <= number))
     :about => ("about {number}", years_where(each => (each - number).abs() <= 1))
     :nearly => ("nearly {number}", years_where(each => each == number or each == number - 1))
+    :plus => ("{number}+", years_where(each => each >= number))
+    :open(ending, place) => (
+      if place is :after_number { "{number} {ending.text}" } else { "{number}" },
+      years_where(each => if ending.is_upward { each >= number } else { each <= number }),
+    )
   }
 
-  Phrase { text: "for {words} years", column: years_column, cells }
+  end = if amount is :open(ending, :after_wording) { " {ending.text}" } else { "" }
+  Phrase { text: "for {words} years{end}", column: years_column, cells }
 }
 
 fn years_outline(bands: [(Number?, Number?)]) -> Outline {
