@@ -2,7 +2,7 @@
 
 ## Open questions about the spec
 - **Should several denied details be doubted together?** Each is read plainly by itself. So "Why didn't the lawyer speak? Why didn't the lawyer resign?" shows 117 with no "?", since either one read plainly conflicts with the other. The same goes for one "not" that denies two columns, which another hierarchy could allow. The alternative is also to try a repeated denial, or one "not", as a whole.
-- **Should more ways to write a number be understood?** "Aged 50 or older" is read as exactly 50, and "a 12 1/2-year veteran" isn't recognized. The alternative is to read them as 50 or more, and 12.
+- **Should "or older" count further from its number?** It has to come straight after the number or its wording, so "aged 50 years or older" is read as "aged 50", and so exactly 50. The alternative is to look past a word such as "years".
 - **Should tagging a sentence take over another source's words in it?** It does, so those details stop counting for the other source. The alternative is to tag only what's untagged, unless there's a selection.
 - **Should a new draft be private?** It gets the system's usual permissions, so other users of the machine can often read it. The alternative is to make it owner-only, as a rescued one is.
 - **How much should be left for the writer to mend?** A change can leave "An and long-serving employee" or "they is", or a blank line where a phrase had a line to itself. The alternative for deletions is always to leave "…".
@@ -27,6 +27,8 @@ Recognizing
 - Within a column, the earliest and then the longest wording wins. The same words can give details in several columns.
 - A phrase can cross a hyphen or a line break, but not other punctuation or a blank line. A hyphen after a space is a dash, and so is "--", except in "3--5". A dash in a wording may be left out.
 - Numbers are whole, in digits or in English words up to ninety-nine. "More than 10" is 11 or more, "under 10" is up to 9, "about 10" is 9 to 11, and "nearly 10" is 9 or 10. "At least", "at most" and "3 to 5" include their ends.
+- "Or more", "or older", "or longer" and "or over" mean at least, and "or less", "or fewer", "or younger" and "or under" mean at most, straight after a plain number or the wording that holds it. "10+" and "10-plus" are at least 10. These words are listed, replaced and deleted with the detail.
+- "And over", "10 plus" and the like add nothing to a number, and nor does "or more" after "about 10" or "3 to 5".
 - A number that can't be read whole, such as "12 1/2", "2,5" or "a hundred and ten", gives no detail from its pieces, though "aged 42 1/2" is 42. "15 to 25" is recognized if either end is in its hierarchy line's range.
 - "Not", "n't", "never", "non" or "no longer" just before a phrase or its article turns it around, unless the phrase begins with a pronoun. So does "no" before a comparison, as in "no less than". "Or not" never does. No other grammar is understood.
 - Roster columns that the hierarchy doesn't describe, such as names, are shown but never recognized.

@@ -1,4 +1,4 @@
-// Reads an amount as a reporter writes it: 42, forty-two, more than ten, 3 to 5.
+// Reads an amount as a reporter writes it: 42, forty-two, more than ten, 3 to 5, 10 or more.
 import ./crowd { Range }
 import ./words { Word }
 
@@ -6,9 +6,11 @@ import ./words { Word }
 pub const unlimited = Int.max_value()
 
 pub data Amount {
-  written: Range,  // the numbers in the text
-  meant: Range,    // the values that they allow
-  size: Size,      // in words
+  written: Range,         // the numbers in the text
+  meant: Range,           // the values that they allow
+  size: Size,             // in words
+  plain: u32? = none,     // the number, if no other word qualifies it
+  ending_size: Size = 0,  // how many of the words are an ending, such as "or more"
 }
 
 pub fn Amount.has_end_in(self, range: Range) -> Bool {
@@ -32,7 +34,51 @@ pub fn read(words: [Word]) -> Amount? {
   if words.first()?.key == "between" { return span_of_numbers(words, 1) }
   if span_of_numbers(words, 0) is some(amount) { return amount }
   (number, size) = try whole_number(words)
-  Amount { written: exactly(number), meant: exactly(number), size }
+  bare = Amount { written: exactly(number), meant: exactly(number), size, plain: number }
+  if words.get(size) is some(next) and is_joined_plus(words[size - 1], next) {
+    return ended(number, size, :at_least, 1)
+  }
+
+  bare.with_ending(words[size..]) else bare
+}
+
+// The plus of "10+" or "10-plus", but not of "aged 42 plus a bonus".
+fn is_joined_plus(last: Word, next: Word) -> Bool {
+  (next.key == "+" and next.span.start == last.span.end)
+    or (next.key == "plus" and next.follows_hyphen)
+}
+
+// Adds the "or more" or the like that `next` begins with, if this is a plain number.
+pub fn Amount.with_ending(self, next: [Word]) -> Amount? {
+  kind: Qualifier = match next.first_items(2).map(word => word.key[..]) {
+    ["or", "more" | "older" | "longer" | "over"] => :at_least
+    ["or", "less" | "fewer" | "younger" | "under"] => :at_most
+    else => return none
+  }
+
+  ended(try @plain, @size, kind, 2)
+}
+
+fn ended(number: u32, size: Size, kind: Qualifier, ending_size: Size) -> Amount {
+  Amount {
+    written: exactly(number),
+    meant: kind.range(number),
+    size: size + ending_size,
+    ending_size,
+  }
+}
+
+// In words, as in "between twenty-three and".
+const longest_lead = 4
+
+// Whether the number at `at` has an ending though it isn't plain, as in "3 to 5 or more".
+pub fn has_stray_ending(words: [Word], at: Size) -> Bool {
+  if (read(words[at..])?.ending_size else 0) == 0 { return false }
+  for start in max(at - longest_lead, 0)..at {
+    if read(words[start..]) is some(longer) and start + longer.size > at { return true }
+  }
+
+  false
 }
 
 fn exactly(number: Int) -> Range { Range { low: number, high: number } }

@@ -1,5 +1,5 @@
 // Finds the hierarchy's wordings in a draft.
-import ./amount
+import ./amount { Amount }
 import ./crowd { Detail, Range }
 import ./draft { Cell, Span }
 import ./hierarchy { Hierarchy, Piece }
@@ -45,6 +45,7 @@ pub fn Recognizer.mentions(self, cells: [Cell]) -> List<Mention> {
     for found in @matches(all_words[at..]) {
       if at < free_from[found.detail.column] { continue }
       if [at, at + found.size].any(edge => amount.continues_number(all_words, edge)) { continue }
+      if found.has_number and amount.has_stray_ending(all_words, at) { continue }
       free_from[found.detail.column] = at + found.size
 
       denial = denial_size(all_words[..at], all_words[at..at + found.size])
@@ -77,7 +78,7 @@ fn Recognizer.matches(self, rest: [Word]) -> List<Match> {
 }
 
 fn Pattern.match_in(self, rest: [Word]) -> Match? {
-  var size = 0, meant: Range? = none
+  var size = 0, held: Amount? = none
   for index, piece in @pieces {
     // An aside such as ", 42," has no second comma at the end of a sentence.
     is_closing_comma = index > 0 and index == @pieces.size - 1 and piece is :word(",")
@@ -91,15 +92,23 @@ fn Pattern.match_in(self, rest: [Word]) -> Match? {
       :word(key) if word.key == key => size += 1
       :capitals(key) if word.key == key and word.is_capitals => size += 1
       :number if amount.read(rest[size..]) is some(number) and number.has_end_in(@range) => {
-        meant = number.meant
+        held = number
         size += number.size
+
+        // A wording such as "#-plus" has the ending's words in it already.
+        if @pieces.get(index + 1) is some(:word("or" | "plus" | "+")) { size -= number.ending_size }
       }
       else => return none
     }
   }
 
-  detail = Detail { column: @column, range: meant else @range }
-  Match { detail, form: @form, size, has_number: meant is not none }
+  if held?.with_ending(rest[size..]) is some(number) {
+    held = number
+    size += number.ending_size
+  }
+
+  detail = Detail { column: @column, range: held?.meant else @range }
+  Match { detail, form: @form, size, has_number: held is not none }
 }
 
 fn ends_clause(next: Str?) -> Bool { next is none | some("." | ";" | ")" | "!" | "?" | "\n") }

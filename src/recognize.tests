@@ -86,6 +86,7 @@ test "a denial doesn't reach across a dash" {
 
 test "a hyphen can end a line, hang, or be doubled in a range" {
   expect found("forty-\ntwo years old") == "forty-\ntwo years old = 42"
+  expect found("3-\n5 years of service") == "3-\n5 years of service = 3–5"
   expect found("3- to 5-year veteran") == "3- to 5-year veteran = 3–5"
   expect found("for 3--5 years") == "for 3--5 years = 3–5"
 }

@@ -8,7 +8,7 @@ pub data Word {
   key: Text,  // in lower case, and in one normal form
   span: Span,
   is_capitals: Bool = false,
-  follows_hyphen: Bool = false,
+  follows_hyphen: Bool = false,  // which may have ended the line before
 }
 
 pub fn is_word_char(char: Char) -> Bool {
@@ -103,9 +103,10 @@ fn word_at(cells: [Cell], span: Span) -> Word {
     unicode.name_key(unicode.nfkc(text))
   }
 
+  before = cells[..span.start].last_items(2).last_where(cell => cell.char != '\n')
   Word {
     is_capitals: text.size > 1 and text.bytes.all(byte => byte is 'A'..='Z'),
-    follows_hyphen: span.start > 0 and is_hyphen(cells[span.start - 1].char),
+    follows_hyphen: before is some(cell) and is_hyphen(cell.char),
     key,
     span,
   }
