@@ -338,6 +338,32 @@ test "a capital letter tags the sentence, and its details are counted" {
   expect player.marked_up() == `{C: A clerk in Legal spoke.} A driver left.`
 }
 
+test "tagging a sentence leaves another source's words, and says whose they are" {
+  story = `A woman in Finance told {B: a lawyer who is 64 years old} about it.`
+  var player = Player(story, (60, 20))
+  shown = player.press("wA")
+  expect shown.lines()[0] == " Of 120 people,  A  could be 13   B  could be 1!"
+  expect shown.contains("Words tagged B stay so. A selection can retag them.")
+  expect player.marked_up()
+    == `{A: A woman in Finance told} {B: a lawyer who is 64 years old} {A: about it.}`
+
+  _ = player.press("u")
+  expect player.marked_up() == story
+}
+
+test "only a selection retags a sentence that's all another source's" {
+  story = each(`{B: A lawyer spoke.}`, `"{B: A lawyer} {B: spoke}."`)
+  var player = Player(story)
+  expect player.press("A").contains("Words tagged B stay so. A selection can retag them.")
+  expect player.marked_up() == story and player.press("u").contains("nothing to undo")
+  expect player.press(" {end}A").lines()[0] == " Of 120 people,  A  could be 3!"
+}
+
+test "a sentence's tag stays off the comma of another source's aside" {
+  var player = Player(`A woman told {B: Jo, 42}, about it.`)
+  expect player.press("A").lines()[0].starts_with(" Of 120 people,  A  could be 63 ")
+}
+
 test "a selection is shown, and then tagged or untagged" {
   var player = Player("said a clerk about her manager")
   _ = player.press("w w")
