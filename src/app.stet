@@ -106,6 +106,7 @@ pub fn App.selected(self) -> Span? { selection.between(@story(), try @mark, @cur
 // Tags the selection, or else the sentence at the cursor.
 pub fn App.tag(edit self, source: Source) {
   claim has_same_text(@reading.story, old @reading.story)
+  claim if (old self).selected() is none { keeps_tags(@reading.story, old @reading.story) }
   claim if ((old self).selected() else selection.sentence(old @reading.story, old @cursor))
       is some(chosen) {
     is_retagged(@reading.story, old @reading.story, chosen, source)
@@ -134,6 +135,13 @@ pub fn App.untag(edit self) {
 
 spec fn has_same_text(a: Draft, b: Draft) -> Bool {
   a.cells.size == b.cells.size and every at, cell in a.cells { cell.char == b.cells[at].char }
+}
+
+// Every character that had a source still has that one.
+spec fn keeps_tags(after: Draft, before: Draft) -> Bool {
+  after.cells.size == before.cells.size and every at, cell in before.cells {
+    cell.source is none or after.cells[at].source == cell.source
+  }
 }
 
 // The span has this source, and every other character has the one that it had.

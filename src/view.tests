@@ -3,7 +3,7 @@ import extra/tui { Frame }
 import ./advice
 import ./casebook { Casebook }
 import ./exercise
-import ./fixtures { book, casebook_from }
+import ./fixtures { Phrase, Speaker, book, casebook_from }
 import ./markup
 import ./reading { Reading }
 import ./worlds { Plan, Said, World }
@@ -362,6 +362,27 @@ test "only a selection retags a sentence that's all another source's" {
 test "a sentence's tag stays off the comma of another source's aside" {
   var player = Player(`A woman told {B: Jo, 42}, about it.`)
   expect player.press("A").lines()[0].starts_with(" Of 120 people,  A  could be 63 ")
+}
+
+test "a letter with no selection takes no word or detail from another source, and names each" (
+  parts: List<(Phrase, Speaker)>,
+  words_in: u8,
+) {
+  letter = each("A", "C")
+  var player = Player(fixtures.marked_up(parts.first_items(12)))
+  before = copy player.screen.app.reading
+  shown = player.press("w".repeat(words_in % 16) + letter)
+  after = player.screen.app.reading
+  for at, cell in before.story.cells {
+    if cell.source is not none or not cell.char.is_space() {
+      expect after.story.cells[at].source == (cell.source else letter[0])
+    }
+  }
+
+  others = before.tallies.filter(tally => tally.source != letter[0])
+  expect others.all(tally => after.tallies.has(tally))
+  names = others.map(tally => "{Char(tally.source)}").join(", ")
+  expect shown.contains("Words tagged {names}") == not others.is_empty()
 }
 
 test "a selection is shown, and then tagged or untagged" {
