@@ -3,7 +3,6 @@
 ## Open questions about the spec
 - **Should several denied details be doubted together?** Each is read plainly by itself. So "Why didn't the lawyer speak? Why didn't the lawyer resign?" shows 117 with no "?", since either one read plainly conflicts with the other. The same goes for one "not" that denies two columns, which another hierarchy could allow. The alternative is also to try a repeated denial, or one "not", as a whole.
 - **Should "or older" count further from its number?** It has to come straight after the number or its wording, so "aged 50 years or older" is read as "aged 50", and so exactly 50. The alternative is to look past a word such as "years".
-- **Should tagging a sentence take over another source's words in it?** It does, so those details stop counting for the other source. The alternative is to tag only what's untagged, unless there's a selection.
 - **Should a new draft be private?** It gets the system's usual permissions, so other users of the machine can often read it. The alternative is to make it owner-only, as a rescued one is.
 - **How much should be left for the writer to mend?** A change can leave "An and long-serving employee" or "they is", or a blank line where a phrase had a line to itself. The alternative for deletions is always to leave "…".
 - **How small is too small?** The spec doesn't say. It's fewer than 5 people, unless `--crowd` gives another number.
@@ -20,6 +19,7 @@
 6. Tagging never changes my words, and what I save is what I get back.
 7. A source whose crowd is too small is always in the title.
 8. If reading one denial plainly would leave someone, but too few, I'm warned about that source.
+9. Tagging without a selection never takes a word or a detail from another source.
 
 ## Other rules
 Recognizing
@@ -52,6 +52,7 @@ The title and the margin
 
 Editing and files
 - A selection takes in whole words. Text that's typed in a passage, or at either end of it, joins it. Of several lines that are pasted at an end, only the one that touches it does.
+- With no selection, a letter leaves another source's words in the sentence, and the spaces and punctuation beside them, and the bottom line says whose they are. A detail that has both untagged words and theirs then counts for both sources. A selection retags all that it covers.
 - A roster is refused if a described column has a blank, or a value that the hierarchy doesn't list. A draft is refused if a brace isn't part of a tag and isn't written `\{` or `\}`.
 - A hierarchy is refused if a line is indented with another kind of space than the one above, such as tabs or no-break spaces, unless the column is of numbers.
 - Files are UTF-8, and a line ends at LF, CR LF or CR. A draft is saved with LF line endings and no byte-order mark, so a U+FEFF in the story is written after a backslash.

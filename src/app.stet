@@ -8,6 +8,7 @@ import ./layout { next_char, previous_char }
 import ./reading { Reading, Tally }
 import ./rewrite
 import ./selection
+import ./words { is_word_char }
 
 // The screen's library copies this at each key, so what's large is shared.
 pub type App {
@@ -103,20 +104,35 @@ pub fn App.clear_mark(edit self) { @mark = none }
 
 pub fn App.selected(self) -> Span? { selection.between(@story(), try @mark, @cursor) }
 
-// Tags the selection, or else the sentence at the cursor.
+// Tags the selection, or else the untagged words of the sentence at the cursor.
 pub fn App.tag(edit self, source: Source) {
   claim has_same_text(@reading.story, old @reading.story)
-  claim if (old self).selected() is none { keeps_tags(@reading.story, old @reading.story) }
-  claim if ((old self).selected() else selection.sentence(old @reading.story, old @cursor))
-      is some(chosen) {
+  claim if (old self).selected() is some(chosen) {
     is_retagged(@reading.story, old @reading.story, chosen, source)
+  } else {
+    keeps_tags(@reading.story, old @reading.story)
+      and if selection.sentence(old @reading.story, old @cursor) is some(sentence) {
+        is_filled_in(@reading.story, old @reading.story, sentence, source)
+      }
   }
 
-  span = @selected()
-    else selection.sentence(@story(), @cursor)
-    else return @notify("There's no sentence here to tag.")
-  @retag(span, source)
-  @prefer(source)
+  if @selected() is some(span) {
+    @retag(span, source)
+    return @prefer(source)
+  }
+
+  sentence =
+    selection.sentence(@story(), @cursor) else return @notify("There's no sentence here to tag.")
+  var story = copy @story()
+  story.tag_untagged(sentence, source, selection.borders(story, sentence, source))
+  owners = Draft { cells: story.cells[sentence.start..sentence.end] }.sources()
+  @change_tags(story)
+  if owners.has(source) { @prefer(source) }
+
+  others = owners.filter(owner => owner != source).map(owner => "{Char(owner)}")
+  if not others.is_empty() {
+    @notify("Words tagged {others.join(", ")} stay so. A selection can retag them.")
+  }
 }
 
 // Untags the selection, or else the passage at the cursor.
@@ -144,6 +160,19 @@ spec fn keeps_tags(after: Draft, before: Draft) -> Bool {
   }
 }
 
+// The span's untagged words have this source, and nothing outside it has changed. If no other
+// source has a part of the span, this one has all of it.
+spec fn is_filled_in(after: Draft, before: Draft, span: Span, source: Source) -> Bool {
+  after.cells.size == before.cells.size and every at, cell in before.cells {
+    is_free = span.start <= at < span.end and cell.source is none
+    if is_free and (is_word_char(cell.char) or not selection.is_shared(before, span, source)) {
+      after.cells[at].source == source
+    } else {
+      after.cells[at].source == cell.source or (is_free and after.cells[at].source == source)
+    }
+  }
+}
+
 // The span has this source, and every other character has the one that it had.
 spec fn is_retagged(after: Draft, before: Draft, span: Span, source: Source?) -> Bool {
   after.cells.size == before.cells.size and every at, cell in after.cells {
@@ -154,6 +183,12 @@ spec fn is_retagged(after: Draft, before: Draft, span: Span, source: Source?) ->
 fn App.retag(edit self, span: Span, source: Source?) {
   var story = copy @story()
   story.tag(span, source)
+  @change_tags(story)
+}
+
+fn App.change_tags(edit self, take story: Draft) {
+  claim @reading.story == old story
+
   if story != @reading.story { @steps.record(@reading.story, @cursor, story) }
   @show(story, @cursor)
 }

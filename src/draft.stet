@@ -71,6 +71,18 @@ pub fn Draft.tag(edit self, span: Span, source: Source?) {
   for at in span.start..span.end { @cells[at].source = source }
 }
 
+pub fn Draft.tag_untagged(edit self, span: Span, source: Source, spared: Set<Size>) {
+  claim @cells.size == old @cells.size
+  claim every at, cell in old @cells {
+    is_free = span.start <= at < span.end and cell.source is none and not spared.has(at)
+    @cells[at].char == cell.char and @cells[at].source == if is_free { source } else { cell.source }
+  }
+
+  for at in span.start..span.end {
+    if @cells[at].source is none and not spared.has(at) { @cells[at].source = source }
+  }
+}
+
 pub fn Draft.replace(edit self, span: Span, text: Str, source: Source?) {
   @cells.replace_range(span.start, span.end, cells_of(text, source))
 }

@@ -111,7 +111,7 @@ test "quitting with changes asks whether to save them" {
     ("Aqy", `{A: A clerk.}`),
     ("Aqqn", "A clerk."),
     ("Auq", "A clerk."),
-    ("AsBsq", `{B: A clerk.}`),
+    ("As \x1b[FBsq", `{B: A clerk.}`),
   )
   Stdin.after(1s, keys)
   expect main() == 0 and contents("d.txt") == expected and Fs.files.size == 1

@@ -13,7 +13,7 @@ const key_guide: List<(Text, Text)> = [
   ("n, p", "Go to the next or the previous recognized detail"),
   ("Tab", "Go to the next source"),
   ("Space", "Start a selection, or drop it"),
-  ("A to Z", "Tag the selection, or else the sentence, as about that source"),
+  ("A to Z", "Tag the selection, or else the sentence's untagged words, as about that source"),
   ("x", "Untag the selection, or else the passage"),
   ("1 to 6", "Use that broader phrase, when the crowd is too small"),
   ("d", "Make the deletion that helps most"),

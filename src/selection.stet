@@ -1,6 +1,6 @@
 // The stretch of a draft that a key acts on.
 import unicode
-import ./draft { Draft, Span }
+import ./draft { Cell, Draft, Source, Span }
 import ./words { is_word_char }
 
 // From one position through the character at the other, widened to whole words.
@@ -44,6 +44,34 @@ pub fn sentence(story: Draft, cursor: Size) -> Span? {
   while end < story.size() and not begins_sentence(story, end) { end += 1 }
   Span { start, end: story.run_start(end, cell => cell.char.is_space()) }
 }
+
+// The positions of the other sources' passages in a span, with the untagged spaces and punctuation
+// beside them. A comma there may be a part of their detail, and what's typed there should join
+// them.
+pub fn borders(story: Draft, span: Span, source: Source) -> Set<Size> {
+  claim result.is_empty() or is_shared(story, span, source)
+  claim every at in result {
+    at < story.cells.size and (story.cells[at].source is not none or is_gap(story.cells[at]))
+  }
+
+  var found = Set<Size>()
+  for at in span.start..span.end {
+    if story.cells[at].source is some(owner) and owner != source {
+      for near in story.run_start(at, is_gap)..story.run_end(at + 1, is_gap) { found.add(near) }
+    }
+  }
+
+  found
+}
+
+// Whether another source has a part of the span.
+pub spec fn is_shared(story: Draft, span: Span, source: Source) -> Bool {
+  any at, cell in story.cells {
+    span.start <= at < span.end and cell.source is some(owner) and owner != source
+  }
+}
+
+fn is_gap(cell: Cell) -> Bool { cell.source is none and not is_word_char(cell.char) }
 
 // Whether the first character of a sentence is at this position.
 pub fn begins_sentence(story: Draft, position: Size) -> Bool {

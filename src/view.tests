@@ -14,6 +14,7 @@ const delete = "\x1b[3~"
 const up = "\x1b[A"
 const down = "\x1b[B"
 const right = "\x1b[C"
+const home = "\x1b[H"
 const end = "\x1b[F"
 const page_down = "\x1b[6~"
 
@@ -398,11 +399,11 @@ test "a selection is shown, and then tagged or untagged" {
 
 test "undo and redo bring back tags and counts" {
   var player = Player("A clerk.")
-  expect player.press("AABu").contains("Recognized about A")
+  expect player.press("AA {end}Bu").contains("Recognized about A")
   expect player.press("u").contains("No source yet")
   expect player.press("u").contains("nothing to undo")
   expect player.press("yy").contains("Recognized about B")
-  expect player.press("uCy").contains("nothing to redo")
+  expect player.press("u {home}Cy").contains("nothing to redo")
 }
 
 test "there's nothing to tag in an empty draft" {
