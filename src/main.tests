@@ -1,4 +1,5 @@
 // These tests run the real main on a fake terminal. Time is simulated, so waiting takes no time.
+import file_details
 import sockets { FakeSignals }
 import system { FakeDisk, FakeEnv, FakeLog, FakeStdin, FakeStdout }
 import tasks
@@ -103,6 +104,25 @@ test "the practice story is saved, and is there the next time" {
   Stdout.out.clear()
   Stdin.after(1s, "q")
   expect main() == 0 and last_screen().contains("Recognized about Z")
+}
+
+fn permissions(path: Path) -> Int? { file_details.metadata(path, true)?.mode }
+
+test "a new draft is its owner's alone, whatever the umask" {
+  run_as_written()
+  Fs.default_umask = each(0o022, 0)
+  is_practice = each(true, false)
+  if not is_practice { Env.arguments = ["new.txt"] }
+  Stdin.after(1s, "sq")
+  expect main() == 0 and permissions(if is_practice { "practice.txt" } else { "new.txt" }) == 0o600
+}
+
+test "a draft that's already there keeps its permissions" {
+  open_draft()
+  mode = each(0o660, 0o644, 0o600)
+  file_details.chmod("d.txt", mode)
+  Stdin.after(1s, "Asq")
+  expect main() == 0 and contents("d.txt") == `{A: A clerk.}` and permissions("d.txt") == mode
 }
 
 test "quitting with changes asks whether to save them" {

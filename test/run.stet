@@ -1,6 +1,7 @@
 // Types into the built program, PROGRAM, on a terminal of its own, and checks what it draws and
 // saves.
 import exec
+import file_details
 import io
 import net
 import settings
@@ -54,6 +55,10 @@ fn main() {
     130,
   )
   if not io.read_text("practice.txt").contains("in middle age") { panic("the change wasn't saved") }
+  if file_details.metadata("practice.txt", true)?.mode != 0o600 {
+    panic("the new draft isn't private")
+  }
+
   if not io.list_names(".").any(name => name.starts_with("unsaved-")) {
     panic("the last change was lost")
   }
