@@ -3,12 +3,6 @@
 ## Open questions about the spec
 - **Should several denied details be doubted together?** Each is read plainly by itself. So "Why didn't the lawyer speak? Why didn't the lawyer resign?" shows 117 with no "?", since either one read plainly conflicts with the other. The same goes for one "not" that denies two columns, which another hierarchy could allow. The alternative is also to try a repeated denial, or one "not", as a whole.
 - **Should "or older" count further from its number?** It has to come straight after the number or its wording, so "aged 50 years or older" is read as "aged 50", and so exactly 50. The alternative is to look past a word such as "years".
-- **Should a new draft be private?** It gets the system's usual permissions, so other users of the machine can often read it. The alternative is to make it owner-only, as a rescued one is.
-- **How much should be left for the writer to mend?** A change can leave "An and long-serving employee" or "they is", or a blank line where a phrase had a line to itself. The alternative for deletions is always to leave "…".
-- **How small is too small?** The spec doesn't say. It's fewer than 5 people, unless `--crowd` gives another number.
-- **Is a deletion of one mention, or of a fact?** Deleting one of two mentions of an age hides nothing, so a deletion takes out all that the draft says about one roster column for that source. Words that fit the whole roster, such as "employee", say nothing, and stay.
-- **What if two facts share their words?** If one can't be deleted alone, as in "head office worker", both go, and the deletion is ranked by the count that this leaves. That column's other shared phrases then go whole too, even those that could have been split. It's listed under one column's name, with as many of its words as fit. The alternative is to leave such a deletion to the writer.
-- **What if nobody fits?** The count is 0, which is a warning like any other small crowd: the details conflict, or one was misread.
 
 ## Rules that must always hold
 1. The count is exactly the people on the roster who fit every detail recognized about that source, anywhere in the draft.
@@ -33,18 +27,21 @@ Recognizing
 - "Not", "n't", "never", "non" or "no longer" just before a phrase or its article turns it around, unless the phrase begins with a pronoun. So does "no" before a comparison, as in "no less than". "Or not" never does. No other grammar is understood.
 - Roster columns that the hierarchy doesn't describe, such as names, are shown but never recognized.
 
-Doubts
+Warnings
+- A crowd is too small if it's fewer than 5 people, unless `--crowd` gives another number. A count of 0 is a warning too: the details conflict, or one was misread.
 - A source is in doubt if its crowd is large enough, but reading one denied detail plainly, with the rest as they are, would leave someone but too few. Its panel gives the denial with the smallest such count, and the earliest on a tie.
 - A doubt changes no count and brings no suggestions.
 
 Suggesting
 - Each column gets one broader phrase: the narrowest that makes the crowd large enough, or else the narrowest that adds anyone, or else the narrowest. The best six are shown. One replaces every narrower mention about that source, but never a denial.
+- A deletion is of a fact: it takes out all that the draft says about one roster column for that source. Words that fit the whole roster, such as "employee", stay.
+- Two facts that share words go together if one can't go alone, as in "head office worker", and that column's other shared phrases then go whole too. The deletion is listed under one column's name, and ranked by the count that it leaves.
 - A tie goes to the column whose details alone fit the fewest people.
 - A change isn't offered if it would leave part of another detail in the story, no longer recognized or no longer tagged. A deletion then takes that detail's words too.
 - A broader phrase isn't offered where it wouldn't be counted: if it would be lost in the word before it, or if the words that it replaces are tagged with two sources.
 - A deletion leaves "…" in each of its places if the words around one would join to say something new, as in "not her manager".
 - If the editor has no way to make the best deletion, it names that column and its count for the writer to delete by hand, and `d` does nothing.
-- Spaces, capitals, and "a" or "an" are tidied after a change. Other grammar is left to the writer.
+- Spaces, capitals, and "a" or "an" are tidied after a change. Other grammar, and any blank line that's left, are the writer's to mend.
 
 The title and the margin
 - As room runs out, the title drops its words, then the largest crowds that aren't in doubt ("+3 more"). Then it lists only the letters of those that are, after "In doubt:", and at last only the small crowds' letters, after "Too few:".
@@ -56,5 +53,6 @@ Editing and files
 - A roster is refused if a described column has a blank, or a value that the hierarchy doesn't list. A draft is refused if a brace isn't part of a tag and isn't written `\{` or `\}`.
 - A hierarchy is refused if a line is indented with another kind of space than the one above, such as tabs or no-break spaces, unless the column is of numbers.
 - Files are UTF-8, and a line ends at LF, CR LF or CR. A draft is saved with LF line endings and no byte-order mark, so a U+FEFF in the story is written after a backslash.
+- A new draft, practice.txt included, is its owner's alone from the moment that it exists. One that's already there keeps its permissions.
 - A save asks before it overwrites a file that something else has changed, and `q` asks about unsaved changes.
 - After Ctrl-C or a signal, unsaved changes go to `unsaved-TIME.txt` in the working folder, which only its owner can read. If that fails, they're printed.

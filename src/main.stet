@@ -5,6 +5,7 @@ import cli
 import io
 import printf
 import screen_io { ScreenIo }
+import system
 import terminal
 import extra/term_ui as ui
 import ./app { App }
@@ -97,6 +98,7 @@ fn run(options: Options) -> u8 {
 }
 
 fn main() -> u8 {
+  system.private_file_modes()  // A draft holds every detail about its sources.
   options = cli.read<Options>("unnamed") catch e { return cli.report(e) }
   run(options) catch e {
     match e {
