@@ -50,7 +50,7 @@ fn main() {
   :started(practice) = exec.start(program, on_terminal()) else panic("it didn't start")
   play(
     practice,
-    [("", "1 of 120 fits"), ("111", "6 of 120 fit"), ("s", "Saved in"), ("Z", "about Z")],
+    [("", "1 of 120 fits"), ("111", "6 of 120 fit"), ("s", "Saved in"), (" Z", "about Z")],
     "\x03",
     130,
   )
