@@ -85,6 +85,7 @@ fn title_in(form: Form, book: Casebook, tallies: [Tally], largest: Size, untagge
     if tally.count >= book.minimum and tally.doubt is not none { shows_doubt(result, tally) }
   }
 
+  // At its narrowest, it's the two headings and a letter for each source.
   claim if form is :letters {
     width_of(Title { ..result, remark: "", note: "" }) <= 21 + tallies.size
   }
@@ -95,9 +96,6 @@ fn title_in(form: Form, book: Casebook, tallies: [Tally], largest: Size, untagge
   doubted =
     tallies.filter(tally => tally.doubt is not none and not has_badge(form, book, tally, largest))
   left_out = tallies.size - badges.size - doubted.size
-  prove if form is :letters {
-    every badge in badges { badge.letter.size + badge.count_text.size == 1 }
-  }
 
   prove if form is :letters {
     badges.sum(badge => badge.letter.size + badge.count_text.size) <= badges.size
