@@ -1,11 +1,10 @@
 # Notes
 
 ## Open questions about the spec
-- **Should several denied details be doubted together?** Each is read plainly by itself. So "Why didn't the lawyer speak? Why didn't the lawyer resign?" shows 117 with no "?", since either one read plainly conflicts with the other. The same goes for one "not" that denies two columns, which another hierarchy could allow. The alternative is also to try a repeated denial, or one "not", as a whole.
-- **Should "or older" count further from its number?** It has to come straight after the number or its wording, so "aged 50 years or older" is read as "aged 50", and so exactly 50. The alternative is to look past a word such as "years".
+- **Should "or older" also count after "years old"?** Only "year" or "years" may come between it and the number, so "aged 50 years old or older" is read as "aged 50", and so exactly 50. The alternative is to look past "old" and "of age" too.
 
 ## Rules that must always hold
-1. The count is exactly the people on the roster who fit every detail recognized about that source, anywhere in the draft.
+1. A source's count is exactly the people on the roster who fit all of its pins, and every detail recognized about it that I haven't dismissed, anywhere in the draft.
 2. A broader phrase never shrinks the count.
 3. The count that a suggestion promises is the count that I get when I take it.
 4. The deletion that's shown is the one that helps most.
@@ -14,6 +13,9 @@
 7. A source whose crowd is too small is always in the title.
 8. If reading one denial plainly would leave someone, but too few, I'm warned about that source.
 9. Tagging without a selection never takes a word or a detail from another source.
+10. A dismissal hides just that one detail, in those words, from that one source.
+11. Pinning and dismissing never change my words, and I get both back after a save.
+12. `--plain` prints no tag, pin or dismissal.
 
 ## Other rules
 Recognizing
@@ -21,23 +23,39 @@ Recognizing
 - Within a column, the earliest and then the longest wording wins. The same words can give details in several columns.
 - A phrase can cross a hyphen or a line break, but not other punctuation or a blank line. A hyphen after a space is a dash, and so is "--", except in "3--5". A dash in a wording may be left out.
 - Numbers are whole, in digits or in English words up to ninety-nine. "More than 10" is 11 or more, "under 10" is up to 9, "about 10" is 9 to 11, and "nearly 10" is 9 or 10. "At least", "at most" and "3 to 5" include their ends.
-- "Or more", "or older", "or longer" and "or over" mean at least, and "or less", "or fewer", "or younger" and "or under" mean at most, straight after a plain number or the wording that holds it. "10+" and "10-plus" are at least 10. These words are listed, replaced and deleted with the detail.
+- "Or more", "or older", "or longer" and "or over" mean at least, and "or less", "or fewer", "or younger" and "or under" mean at most, straight after a plain number, after that number and "year" or "years", or after the wording that holds it. "10+" and "10-plus" are at least 10. These words are listed, replaced and deleted with the detail.
 - "And over", "10 plus" and the like add nothing to a number, and nor does "or more" after "about 10" or "3 to 5".
 - A number that can't be read whole, such as "12 1/2", "2,5" or "a hundred and ten", gives no detail from its pieces, though "aged 42 1/2" is 42. "15 to 25" is recognized if either end is in its hierarchy line's range.
 - "Not", "n't", "never", "non" or "no longer" just before a phrase or its article turns it around, unless the phrase begins with a pronoun. So does "no" before a comparison, as in "no less than". "Or not" never does. No other grammar is understood.
 - Roster columns that the hierarchy doesn't describe, such as names, are shown but never recognized.
 
+Pinning
+- A pin is a detail like any other, and counts besides what's recognized in its words. It's on whole words, without the spaces and punctuation at a selection's ends. Untagged words can be pinned, and count once they're tagged.
+- A number is pinned as `12`, `10..19`, `60..` or `..39`. It needn't be inside any of the hierarchy's ranges.
+- The same words can have a pin in each column, and pinning a column again replaces that pin. A pin that would share only some words with another, in any column, is refused.
+- Text that's typed inside a pin joins it, and so does a broader phrase for some of its words. Text at either end doesn't, except for letters while they're a part of its first or last word.
+- A pin goes when the last of its words does. Retagging or untagging keeps it, and removing it takes it from every source.
+
+Dismissing
+- A dismissed detail isn't counted and raises no doubt, but it's still listed, and `n` and `p` stop at it.
+- A dismissal ends when its words are changed, retagged or read differently, and only undo brings it back. Spaces between its words, or a capital that a suggestion gives them, aren't a change.
+- Nor does a word that's typed just before them end it, though the detail may be lost or counted until that word is finished.
+
 Warnings
 - A crowd is too small if it's fewer than 5 people, unless `--crowd` gives another number. A count of 0 is a warning too: the details conflict, or one was misread.
 - A source is in doubt if its crowd is large enough, but reading one denied detail plainly, with the rest as they are, would leave someone but too few. Its panel gives the denial with the smallest such count, and the earliest on a tie.
+- Denials are doubted one at a time, even if they deny the same thing.
 - A doubt changes no count and brings no suggestions.
 
 Suggesting
 - Each column gets one broader phrase: the narrowest that makes the crowd large enough, or else the narrowest that adds anyone, or else the narrowest. The best six are shown. One replaces every narrower mention about that source, but never a denial.
+- A pin's words are replaced by a broader phrase's first wording. If they overlap a recognized mention that's replaced too, one wording replaces both: that of the earlier, then the longer, and then the pin.
+- A broader phrase isn't offered if it would change no word, and only drop a pin.
+- Suggestions leave a dismissed detail's words alone, unless a counted detail shares them. They aren't offered if that would make it count again, and so shrink the crowd.
 - A deletion is of a fact: it takes out all that the draft says about one roster column for that source. Words that fit the whole roster, such as "employee", stay.
 - Two facts that share words go together if one can't go alone, as in "head office worker", and that column's other shared phrases then go whole too. The deletion is listed under one column's name, and ranked by the count that it leaves.
 - A tie goes to the column whose details alone fit the fewest people.
-- A change isn't offered if it would leave part of another detail in the story, no longer recognized or no longer tagged. A deletion then takes that detail's words too.
+- A change isn't offered if it would leave part of another detail in the story, no longer recognized or no longer tagged, unless that detail is dismissed. A deletion then takes that detail's words too.
 - A broader phrase isn't offered where it wouldn't be counted: if it would be lost in the word before it, or if the words that it replaces are tagged with two sources.
 - A deletion leaves "…" in each of its places if the words around one would join to say something new, as in "not her manager".
 - If the editor has no way to make the best deletion, it names that column and its count for the writer to delete by hand, and `d` does nothing.
@@ -51,6 +69,8 @@ Editing and files
 - A selection takes in whole words. Text that's typed in a passage, or at either end of it, joins it. Of several lines that are pasted at an end, only the one that touches it does.
 - With no selection, a letter leaves another source's words in the sentence, and the spaces and punctuation beside them, and the bottom line says whose they are. A detail that has both untagged words and theirs then counts for both sources. A selection retags all that it covers.
 - A roster is refused if a described column has a blank, or a value that the hierarchy doesn't list. A draft is refused if a brace isn't part of a tag and isn't written `\{` or `\}`.
+- A draft is refused if it pins a column or a phrase that the hierarchy lacks. A saved dismissal that matches nothing recognized is dropped, which isn't an unsaved change.
+- `--plain` reads no roster or hierarchy, so it prints a draft whatever that pins. It adds no line break, refuses a draft that's named but missing, and replaces control characters only on a terminal.
 - A hierarchy is refused if a line is indented with another kind of space than the one above, such as tabs or no-break spaces, unless the column is of numbers.
 - Files are UTF-8, and a line ends at LF, CR LF or CR. A draft is saved with LF line endings and no byte-order mark, so a U+FEFF in the story is written after a backslash.
 - A new draft, practice.txt included, is its owner's alone from the moment that it exists. One that's already there keeps its permissions.
