@@ -42,6 +42,17 @@ pub fn read(words: [Word]) -> Amount? {
   bare.with_ending(words[size..]) else bare
 }
 
+// Also takes in an ending that comes after "year" or "years", as in "50 years or older".
+pub fn read_past_years(words: [Word]) -> Amount? {
+  amount = try read(words)
+  if words.get(amount.size)?.key is some("year" | "years")
+      and amount.with_ending(words[amount.size + 1..]) is some(open) {
+    return Amount { ..open, size: open.size + 1, ending_size: open.ending_size + 1 }
+  }
+
+  amount
+}
+
 // The plus of "10+" or "10-plus", but not of "aged 42 plus a bonus".
 fn is_joined_plus(last: Word, next: Word) -> Bool {
   (next.key == "+" and next.span.start == last.span.end)
@@ -73,7 +84,7 @@ const longest_lead = 4
 
 // Whether the number at `at` has an ending though it isn't plain, as in "3 to 5 or more".
 pub fn has_stray_ending(words: [Word], at: Size) -> Bool {
-  if (read(words[at..])?.ending_size else 0) == 0 { return false }
+  if (read_past_years(words[at..])?.ending_size else 0) == 0 { return false }
   for start in max(at - longest_lead, 0)..at {
     if read(words[start..]) is some(longer) and start + longer.size > at { return true }
   }

@@ -78,8 +78,10 @@ fn Recognizer.matches(self, rest: [Word]) -> List<Match> {
 }
 
 fn Pattern.match_in(self, rest: [Word]) -> Match? {
-  var size = 0, held: Amount? = none
+  var size = 0, held: Amount? = none, next_piece = 0
   for index, piece in @pieces {
+    if index < next_piece { continue }
+
     // An aside such as ", 42," has no second comma at the end of a sentence.
     is_closing_comma = index > 0 and index == @pieces.size - 1 and piece is :word(",")
     if is_closing_comma and ends_clause(rest.get(size)?.key) { break }
@@ -91,12 +93,17 @@ fn Pattern.match_in(self, rest: [Word]) -> Match? {
     match piece {
       :word(key) if word.key == key => size += 1
       :capitals(key) if word.key == key and word.is_capitals => size += 1
-      :number if amount.read(rest[size..]) is some(number) and number.has_end_in(@range) => {
+      :number
+          if amount.read_past_years(rest[size..]) is some(number) and number.has_end_in(@range) => {
         held = number
         size += number.size
 
-        // A wording such as "#-plus" has the ending's words in it already.
-        if @pieces.get(index + 1) is some(:word("or" | "plus" | "+")) { size -= number.ending_size }
+        // A wording such as "#-plus" or "for # years" has some of the ending's words in it already.
+        next_piece = index + 1
+        for taken in rest[size - number.ending_size..size] {
+          if @pieces.get(next_piece) != :word(taken.key) { break }
+          next_piece += 1
+        }
       }
       else => return none
     }

@@ -181,6 +181,21 @@ test "an ending opens a plain number in any wording, and is a part of the detail
   }
 }
 
+test "so does one that follows the number's \"year\" or \"years\"" {
+  ending = each(Ending.all)
+  meaning = if ending.is_upward { "33 or more" } else { "up to 33" }
+  for (start, end) in [
+    ("aged 33 years", ""),
+    ("age thirty-three year", ""),
+    (", 33 years", ","),
+    ("33 years", " of service"),
+    ("joined 33 years", " ago"),
+  ] {
+    text = "{start} {ending.text}{end}"
+    expect found("Jo {text} left") == "{text} = {meaning}"
+  }
+}
+
 test "so does a plus that's joined to the number" {
   number = each("33", "thirty-three") + each("+", "-plus", "-\nplus")
   for wording in numbered {
@@ -204,8 +219,14 @@ test "other words after a number, or an ending after any other amount, add nothi
   }
 }
 
+test "\"years\" adds nothing without an ending, or after any other amount" {
+  expect found("aged 33 years{each("", " or so", ", or more")}") == "aged 33 = 33"
+  expect found("aged about 33 years or older") == "aged about 33 = 32–34"
+  expect found("{each("about", "23 to")} 33 years or more of service") == ""
+}
+
 test "a wording can spell out an ending itself" {
-  ending = each(" or older", "+", "-plus")
+  ending = each(" or older", " years or older", "+", "-plus")
   recognizer = Recognizer.new(hierarchy.read("[age]\n0..: #{ending} crowd"))
   expect recognizer.details("the 33{ending} crowd").map(detail => detail.range)
     == [Range { low: 33, high: amount.unlimited }]

@@ -254,6 +254,12 @@ test "\"whether or not\" doesn't hide a crowd that's too small" {
   expect shown.contains("could be 3!") and shown.contains("role: lawyer “lawyer”")
 }
 
+test "\"years or older\" is counted and listed with its number" {
+  var player = Player(`{A: A supervisor aged 50 years or older spoke.}`)
+  expect player.press("").contains("could be 5")
+  expect player.press("l").contains("5 age: 50 or more “aged 50 years or older”")
+}
+
 // The text of the right-hand panel, on one line.
 fn crowd_panel(shown: Str) -> Text {
   rows = shown.lines().filter_map(line => line.cut_text("││").1)
