@@ -1,12 +1,25 @@
 // The story's text, and the source that each part of it is tagged with.
+import ./crowd { Detail }
 
 // An unnamed speaker, known by a capital letter.
 pub type Source = u8 where 'A' <= it <= 'Z'
 
 pub fn source_for(letter: Char) -> Source? { Source.of(Int(letter)) }
 
-// Each character carries its own tag, so no edit can move a tag off its words.
-pub data Cell { char: Char, source: Source? = none }
+// Each character carries its own tag and notes, so no edit can move either off its words. Few have
+// notes, so those are behind a pointer, which keeps a long story quick to copy.
+pub data Cell { char: Char, source: Source? = none, notes: Frozen<Notes>? = none }
+
+// What the writer has told the editor about a character's words.
+pub data Notes { pins: List<Detail> }
+
+pub fn Cell.pins(self) -> [Detail] {
+  if @notes is some(notes) { notes.pins } else { [] }
+}
+
+pub fn Cell.set_pins(edit self, take pins: List<Detail>) {
+  @notes = if pins.is_empty() { none } else { Frozen.of(Notes { pins }) }
+}
 
 // The cells from `start` up to, but not including, `end`.
 pub data Span { start: Size, end: Size } where start <= end

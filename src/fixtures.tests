@@ -1,5 +1,7 @@
 // What the tests of several modules share.
 import ./casebook { Casebook, usual_minimum }
+import ./crowd { Detail }
+import ./draft { Draft, Span, cells_of }
 import ./exercise
 import ./hierarchy
 import ./markup
@@ -19,6 +21,17 @@ pub fn casebook_from(
 pub const book: Casebook = casebook_from(exercise.hierarchy, exercise.roster)
 
 pub fn reading_of(marked_up: Str) -> Reading { Reading.new(book, markup.read(marked_up)) }
+
+// What one of the exercise's wordings means.
+pub fn detail_of(wording: Str) -> Detail {
+  book.recognizer.mentions(cells_of(wording, none))[0].detail
+}
+
+// Where the words first are in a story.
+pub fn span_of(story: Draft, words: Str) -> Span {
+  (before, some(_)) = story.text(story.whole()).cut_text(words) else panic("{words} isn't there")
+  Span { start: before.char_count(), end: before.char_count() + words.char_count() }
+}
 
 // Phrases for generated drafts.
 pub table Phrase | text: Str {

@@ -18,7 +18,10 @@ test "a mistyped tag is refused, with its line" {
   expect read("\n\{A: one\ntwo") fails Mistake { line: 2, message: "a tag is never closed" }
 }
 
-test "any draft reads back as it was written" (story: Draft) { expect read(write(story)) == story }
+test "any words and tags read back as they were written" (parts: List<(Char, Source?)>) {
+  story = Draft { cells: parts.map(((char, source)) => Cell { char, source }) }
+  expect read(write(story)) == story
+}
 
 table Awkward | char: Char {
   open        | '{'

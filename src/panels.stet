@@ -64,6 +64,7 @@ pub fn detail_line(app: App, tally: Tally, index: Size, wraps: Bool = false) {
     [
       Run { text: if mention.span.has(app.cursor) { "›" } else { " " } },
       Run { text: "{count}".pad_start(3), style: styles.for_count(app.book, count) },
+      Run { text: if mention.is_pinned { " pinned" } else { "" }, style: styles.strong },
       Run { text: " {column.name}: " },
       Run {
         text: app.book.phrases.meaning(mention.detail),

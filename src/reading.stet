@@ -2,6 +2,7 @@
 import ./casebook { Casebook }
 import ./crowd { Detail, Person }
 import ./draft { Draft, Source, Span }
+import ./pins
 import ./recognize { Mention }
 
 // One source's mentions in reading order, how many people fit after each, and how many fit in all.
@@ -22,13 +23,17 @@ pub fn Tally.details(self) -> List<Detail> { @mentions.map(mention => mention.de
 // The story can't be changed apart from its counts, so they're never out of date.
 pub type Reading {
   pub readonly story: Draft,
-  pub readonly mentions: List<Mention>,  // including those that aren't tagged
+  pub readonly mentions: List<Mention>,  // recognized or pinned, including those that aren't tagged
   pub readonly tallies: List<Tally>,
 }
 
 pub fn Reading.new(book: Casebook, take story: Draft) -> Reading {
   claim result.story == old story
-  claim result.mentions == book.recognizer.mentions(result.story.cells)
+  claim is_permutation(
+    result.mentions,
+    book.recognizer.mentions(result.story.cells) + pins.mentions(result.story),
+  )
+
   claim every cell in result.story.cells {
     if cell.source is some(source) { result.tallies.any(each => each.source == source) }
   }
@@ -52,7 +57,9 @@ pub fn Reading.new(book: Casebook, take story: Draft) -> Reading {
         .map(mention => mention.detail)
   }
 
-  mentions = book.recognizer.mentions(story.cells)
+  mentions = (book.recognizer.mentions(story.cells) + pins.mentions(story)).sorted_by(
+    mention => mention.span.start
+  )
   tallies = story.sources().map(source => tally_for(source, book, story, mentions))
   Reading { story, mentions, tallies }
 }
@@ -65,7 +72,7 @@ pub fn Reading.details(self, source: Source) -> List<Detail> {
   if @tally(source) is some(found) { found.details() } else { [] }
 }
 
-// How many details were recognized but belong to no source, and so aren't counted.
+// How many details were recognized or pinned but belong to no source, and so aren't counted.
 pub fn Reading.untagged_count(self) -> Size {
   @mentions.count(
     mention => @story.cells[mention.span.start..mention.span.end].all(cell => cell.source is none)

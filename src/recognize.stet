@@ -6,7 +6,7 @@ import ./hierarchy { Hierarchy, Piece }
 import ./words { Word }
 
 // A detail, the words that give it, and their form in the hierarchy.
-pub data Mention { span: Span, detail: Detail, form: Size }
+pub data Mention { span: Span, detail: Detail, form: Size, is_pinned: Bool = false }
 
 type Pattern { column: Size, range: Range, form: Size, pieces: List<Piece> }
 

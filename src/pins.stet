@@ -1,0 +1,41 @@
+// The meanings that the writer has given to words. Each character carries its own pins, and a pin
+// is a run of characters that have the same one.
+import ./crowd { Detail }
+import ./draft { Draft, Span }
+import ./recognize { Mention }
+import ./selection
+
+pub data Pin { span: Span, detail: Detail }
+
+// Returns the pins in reading order.
+pub fn find(story: Draft) -> List<Pin> {
+  var found = List<Pin>()
+  for start, cell in story.cells {
+    for detail in cell.pins() {
+      if start > 0 and story.cells[start - 1].pins().has(detail) { continue }
+      end = story.run_end(start, next => next.pins().has(detail))
+      found.push(Pin { span: Span { start, end }, detail })
+    }
+  }
+
+  found
+}
+
+// A mention is of whole words, so it takes in letters that were typed onto a pin's ends. Its form
+// is the first, since nothing says how the words fit their sentence.
+pub fn mentions(story: Draft) -> List<Mention> {
+  find(story).map(pin => Mention {
+    span: selection.between(story, pin.span.start, pin.span.end - 1),
+    detail: pin.detail,
+    form: 0,
+    is_pinned: true,
+  })
+}
+
+// Takes the place of any pin that the words have in the same column.
+pub fn add(edit story: Draft, span: Span, detail: Detail) {
+  for edit cell in story.cells[span.start..span.end] {
+    others = cell.pins().filter(other => other.column != detail.column)
+    cell.set_pins((others + [detail]).sorted_by(each => each.column))
+  }
+}
