@@ -5,8 +5,8 @@ import ./casebook { Casebook, Minimum }
 import ./draft { Draft, with_line_feeds }
 import ./exercise
 import ./hierarchy
-import ./markup
 import ./mistake { Mistake }
+import ./notes
 import ./roster
 
 pub data Unusable { message: LogLine }
@@ -27,9 +27,9 @@ pub fn load_casebook(roster_path: Path?, hierarchy_path: Path?, minimum: Minimum
 // missing.
 pub data Loaded { story: Draft, on_disk: Text? }
 
-pub fn load_draft(path: Path, if_missing: Str) -> Loaded {
+pub fn load_draft(path: Path, if_missing: Str, book: Casebook) -> Loaded {
   on_disk: Text? = io.read_text(path) catch io.Error { reason: :missing, .. } { none }
-  story = markup.read(plain(on_disk else if_missing)) catch mistake {
+  story = notes.read(book, plain(on_disk else if_missing)) catch mistake {
     fail unusable("draft", mistake)
   }
 
@@ -50,8 +50,7 @@ fn unusable(file: Str, mistake: Mistake) -> Unusable {
 // Something else has written to the draft's file.
 pub data ChangedOnDisk {}
 
-pub fn save_draft(path: Path, story: Draft, edit on_disk: Text?, overwrites: Bool) {
-  text = markup.write(story)
+pub fn save_draft(path: Path, text: Str, edit on_disk: Text?, overwrites: Bool) {
   io.update(path, found => {
     // The file may already hold the text, if a save was reported as failed but reached the disk.
     if found is some(bytes) and not overwrites and bytes != on_disk?.bytes and bytes != text.bytes {
@@ -64,9 +63,9 @@ pub fn save_draft(path: Path, story: Draft, edit on_disk: Text?, overwrites: Boo
   on_disk = text
 }
 
-// Keeps a story that the user had no chance to save, in a file of its own, and returns its name.
-pub fn rescue(story: Draft) -> Text {
+// Keeps a draft that the user had no chance to save, in a file of its own, and returns its name.
+pub fn rescue(text: Str) -> Text {
   name = "unsaved-{Clock.now().ms()}.txt"
-  io.save_private("./{name}", markup.write(story))
+  io.save_private("./{name}", text)
   name
 }

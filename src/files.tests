@@ -1,15 +1,16 @@
 import sim
 import system { FakeDisk }
 import ./draft { cells_of }
+import ./fixtures { book }
+import ./reading { Reading }
 
 with Fs, Disk, FileInfo, FileControl = FakeDisk.new()
 
 test "whatever fails during a save, the file holds the old draft or the new one" {
   Fs.files["d.txt"] = copy "old".bytes
-  story = markup.read(`{A: new}`)
   is_saved = simulate(() => sim.with_crashes(() => {
     var on_disk: Text? = "old"
-    save_draft("d.txt", story, edit on_disk, false) catch _ { return false }
+    save_draft("d.txt", `{A: new}`, edit on_disk, false) catch _ { return false }
     true
   }))
 
@@ -18,8 +19,8 @@ test "whatever fails during a save, the file holds the old draft or the new one"
 
 fn saved_and_loaded(story: Draft) -> Draft {
   var on_disk: Text? = none
-  save_draft("d.txt", story, edit on_disk, true)
-  load_draft("d.txt", "").story
+  save_draft("d.txt", notes.write(book, Reading.new(book, story)), edit on_disk, true)
+  load_draft("d.txt", "", book).story
 }
 
 test "a story that begins with the character of a byte-order mark keeps it" {
@@ -30,7 +31,7 @@ test "a story that begins with the character of a byte-order mark keeps it" {
 
 test "a carriage return ends a line, even with no line feed" {
   Fs.files["d.txt"] = copy "a\rb\r\r\nc\r\n".bytes
-  expect load_draft("d.txt", "").story == Draft { cells: cells_of("a\nb\n\nc\n", none) }
+  expect load_draft("d.txt", "", book).story == Draft { cells: cells_of("a\nb\n\nc\n", none) }
 }
 
 // What reading a file treats specially.
@@ -47,7 +48,7 @@ test "a draft that was opened, and perhaps cut short, is the same after a save" 
   deleted: u8,
 ) {
   Fs.files["d.txt"] = copy scraps.map(scrap => scrap.text).join("").bytes
-  cells = load_draft("d.txt", "").story.cells
+  cells = load_draft("d.txt", "", book).story.cells
   story = Draft { cells: cells[min(Int(deleted), cells.size)..] }
   expect saved_and_loaded(story) == story and not Fs.files["d.txt"].has('\r')
 }

@@ -4,7 +4,7 @@ import ./crowd { Detail }
 import ./draft { Draft, Span, cells_of }
 import ./exercise
 import ./hierarchy
-import ./markup
+import ./notes
 import ./reading { Reading }
 import ./roster
 
@@ -20,7 +20,7 @@ pub fn casebook_from(
 
 pub const book: Casebook = casebook_from(exercise.hierarchy, exercise.roster)
 
-pub fn reading_of(marked_up: Str) -> Reading { Reading.new(book, markup.read(marked_up)) }
+pub fn reading_of(marked_up: Str) -> Reading { Reading.new(book, notes.read(book, marked_up)) }
 
 // What one of the exercise's wordings means.
 pub fn detail_of(wording: Str) -> Detail {

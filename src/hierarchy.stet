@@ -53,6 +53,50 @@ fn numbers_name(range: Range) -> Text {
   if range.low <= 0 { "up to {range.high}" } else { "{range.low}–{range.high}" }
 }
 
+// Follows the name of a broader phrase that's also the name of a value, which can't have a colon.
+const broader_suffix = ": any"
+
+// Writes a pin's range so that `range_named` reads it back.
+pub fn Column.name_of(self, range: Range) -> Text {
+  if @is_numeric {
+    if range.low == range.high { return "{range.low}" }
+    return if range.high == unlimited { "{range.low}.." } else { "{range.low}..{range.high}" }
+  }
+
+  if range.low == range.high { return @values[range.low] }
+  term = @terms.last_where(each => each.range == range) else panic("a pin has the range of a term")
+  is_ambiguous = @values.any(value => is_same_name(value, term.name))
+  if is_ambiguous { term.name + broader_suffix } else { term.name }
+}
+
+// Why some text names nothing in a column.
+pub data Unknown { message: Text }
+
+// Reads the name of a value or a broader phrase, or in a column of numbers, a number or a range.
+pub fn Column.range_named(self, text: Str) -> Range {
+  if @is_numeric { return numbers_named(text) }
+  if @values.find_where(value => is_same_name(value, text)) is some(at) {
+    return Range { low: at, high: at }
+  }
+
+  name = text.trim_suffix(broader_suffix)
+  named = @terms.filter(term => is_same_name(term.name, name))
+  closest = named.min_by(term => (term.range.low == term.range.high, term.name != name))
+    else fail Unknown { message: "the hierarchy has no {@name} \"{text}\"" }
+  closest.range
+}
+
+fn numbers_named(text: Str) -> Range {
+  if digits(text.trim()) is some(number) { return Range { low: number, high: number } }
+  range = range_in(text)
+    else fail Unknown { message: "\"{text}\" isn't a whole number or a range such as 10..19" }
+  if range.low > range.high {
+    fail Unknown { message: "\"{text}\" has its higher number first" }
+  }
+
+  range
+}
+
 // A line below a column's name. `key` is the value or the range before its colon.
 type Entry { line: Int, indent: Str, key: Str?, wordings: Str }
 type Section { line: Int, name: Str, entries: List<Entry> = [] }
@@ -189,14 +233,16 @@ spec fn stands_for(entries: [Entry], at: Int, other: Int) -> Bool {
 }
 
 fn numbers_of(entry: Entry) -> Range {
-  if entry.key?.cut_text("..") is some((from, some(to)))
-      and range_end(from, 0) is some(low)
-      and range_end(to, unlimited) is some(high)
-      and low <= high {
-    return Range { low, high }
+  if entry.key is some(key) and range_in(key) is some(range) and range.low <= range.high {
+    return range
   }
 
   fail Mistake { line: entry.line, message: "expected a range such as 40..49, and then a colon" }
+}
+
+fn range_in(text: Str) -> Range? {
+  (from, to) = text.cut_text("..")
+  Range { low: try range_end(from, 0), high: try range_end(try to, unlimited) }
 }
 
 fn range_end(text: Str, if_open: Int) -> Int? {

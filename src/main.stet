@@ -12,7 +12,7 @@ import ./app { App }
 import ./casebook { Minimum, usual_minimum }
 import ./exercise
 import ./files
-import ./markup
+import ./notes
 import ./screen { Screen }
 import ./view
 
@@ -34,7 +34,8 @@ type State { screen: Screen, on_disk: Text? }
 
 fn save_if_asked(path: Path, edit state: State) {
   request = state.screen.save_request.take() else return
-  files.save_draft(path, state.screen.app.story(), edit state.on_disk, request.overwrites) catch e {
+  text = notes.write(state.screen.app.book, state.screen.app.reading)
+  files.save_draft(path, text, edit state.on_disk, request.overwrites) catch e {
     match e {
       files.ChangedOnDisk(_) => state.screen.question = :overwrite(request)
       io.Error(problem) => state.screen.app.notice = "Not saved: {problem}"
@@ -52,8 +53,9 @@ fn save_if_asked(path: Path, edit state: State) {
 // printed.
 fn rescue(app: App) {
   if not app.has_unsaved_changes() { return }
-  name = as_cleanup(() => files.rescue(app.story())) catch e {
-    for line in markup.write(app.story()).split('\n') {
+  text = notes.write(app.book, app.reading)
+  name = as_cleanup(() => files.rescue(text)) catch e {
+    for line in text.split('\n') {
       Console.print(line.split('\t').map(part => printf.replace_control_chars(part)).join("\t"))
     }
 
@@ -84,7 +86,7 @@ fn run_on_screen(path: Path, edit state: State) -> ui.Ending {
 fn run(options: Options) -> u8 {
   book = files.load_casebook(options.roster?.path(), options.hierarchy?.path(), options.crowd)
   path: Path = if options.draft is some(file) { file.path() } else { "practice.txt" }
-  loaded = files.load_draft(path, if options.draft is none { exercise.story } else { "" })
+  loaded = files.load_draft(path, if options.draft is none { exercise.story } else { "" }, book)
 
   var state = State { screen: Screen { app: App.new(book, loaded.story) }, on_disk: loaded.on_disk }
   ending = run_on_screen(path, edit state) catch e {

@@ -6,6 +6,7 @@ import tasks
 import unix { FakeTerminal }
 import extra/tui
 import ./draft
+import ./markup
 
 with Env = FakeEnv.new(),
   Fs, Disk, FileInfo, FileControl = FakeDisk.new(),
@@ -193,4 +194,26 @@ test "changes survive Ctrl-C or a hangup, in a file of their own" {
   _ = main()
   expect contents("d.txt") == "A clerk."
   expect Fs.files.any((name, bytes) => name.contains("unsaved-") and bytes == `{A: A clerk.}`)
+}
+
+const pinned = `A {+gender: woman}mother{/+gender} spoke.`
+
+test "pins are saved, and kept after Ctrl-C" {
+  open_draft()
+  put("d.txt", pinned)
+  (keys, file) = each(("Asq", "d.txt"), ("A\x03", "unsaved-"))
+  Stdin.after(1s, keys[..1])
+  Stdin.after(2s, keys[1..])
+  _ = main()
+  expect last_screen().contains("63 pinned gender: woman “mother”")
+  expect Fs.files.any((name, bytes) => name.contains(file) and bytes == "\{A: {pinned}}")
+}
+
+test "a draft that pins a column that the hierarchy lacks is refused, with its line" {
+  open_draft()
+  put("d.txt", "Title\n\n{pinned}")
+  put("h.txt", "[age]\n0..: aged #")
+  Env.arguments = ["d.txt", "--hierarchy", "h.txt"]
+  expect main() == 1
+  expect Log.lines.any(line => line.contains("line 3 of the draft: the hierarchy has no [gender]"))
 }

@@ -1,12 +1,23 @@
 // A draft as a text file, in which a tagged passage is written {A: like this}. A backslash comes
 // before a brace or a backslash that's part of the story.
-import ./draft { Cell, Draft, Source, source_for }
+import ./draft { Cell, Draft, Source, Span, source_for }
 import ./mistake { Mistake }
 
-// Fails at a brace that isn't part of a tag, since a mistyped tag would leave details uncounted.
-pub fn read(text: Str) -> Draft {
+// A note is written {+label: meaning}like this{/+label}. It has a marker at each end so that it can
+// overlap tags and other notes. `line` is where it opens, in a file that was read.
+pub data Note { span: Span, label: Text, meaning: Text, line: Int = 0 }
+
+pub data Marked { story: Draft, notes: List<Note> }
+
+// Returns just the words and their tags.
+pub fn read(text: Str) -> Draft { read_with_notes(text).story }
+
+// Fails at a brace that isn't part of a tag or a note, since a mistyped one would leave details
+// uncounted.
+pub fn read_with_notes(text: Str) -> Marked {
   chars = text.char_list()
   var cells = List<Cell>(), source: Source? = none, at = 0, line = 1, opened_on = 1
+  var notes = List<Note>(), unclosed = List<Size>()
   while at < chars.size {
     match chars[at..] {
       ['\\', char, ..] if needs_backslash(char) => {
@@ -18,6 +29,21 @@ pub fn read(text: Str) -> Draft {
         source = source_for(letter)
         opened_on = line
         at += 4
+      }
+      ['{', '+', ..] => {
+        at += 1
+        label = read_field(chars, edit at, ':', line)
+        meaning = read_field(chars, edit at, '}', line)
+        unclosed.push(notes.size)
+        notes.push(Note { span: Span { start: cells.size, end: cells.size }, label, meaning, line })
+      }
+      ['{', '/', ..] => {
+        at += 2
+        label = read_field(chars, edit at, '}', line)
+        open = unclosed.find_where(index => notes[index].label == label)
+          else fail Mistake { line, message: "\{/{label}} has nothing to close" }
+        edit note = notes[unclosed.remove(open)]
+        note.span = Span { start: note.span.start, end: cells.size }
       }
       ['{', ..] => fail Mistake { line, message: `a tag is written {A: like this}, and a brace \{` }
       ['}', ..] => {
@@ -40,16 +66,55 @@ pub fn read(text: Str) -> Draft {
     fail Mistake { line: opened_on, message: "a tag is never closed" }
   }
 
-  Draft { cells }
+  if unclosed.first() is some(index) {
+    fail Mistake { line: notes[index].line, message: "\{{notes[index].label}} is never closed" }
+  }
+
+  Marked { story: Draft { cells }, notes }
 }
 
-pub fn write(story: Draft) -> Text {
-  var text = ""
+// Reads a part of a note's marker, and goes past the character that ends it.
+fn read_field(chars: [Char], edit at: Int, ending: Char, line: Int) -> Text {
+  var field = ""
+  while chars.get(at) != ending {
+    is_escaped = chars.get(at) == '\\'
+    at += Int(is_escaped)
+    char = chars.get(at) else '\n'
+    if char == '\n' or (char is '{' | '}' and not is_escaped) {
+      fail Mistake { line, message: `a pin is written {+role: clerk}like this{/+role}` }
+    }
+
+    field.push_char(char)
+    at += 1
+  }
+
+  at += 1
+  copy field.trim()
+}
+
+fn escaped(field: Str) -> Text {
+  field.char_list()
+    .map(char => if char == ':' or needs_backslash(char) { "\\{char}" } else { "{char}" })
+    .join("")
+}
+
+pub fn write(story: Draft, notes: [Note] = []) -> Text {
+  var openers = Map<Int, Text>(), closers = Map<Int, Text>()
+  for note in notes {
+    label = escaped(note.label)
+    openers.get_or_insert(note.span.start, "").add("\{{label}: {escaped(note.meaning)}}")
+    closers.get_or_insert(note.span.end, "").insert(0, "\{/{label}}")
+  }
+
+  var text = "", at = 0
   for passage in story.cells.chunks_by(cell => cell.source) {
     if passage[0].source is some(source) { text.add("\{{Char(source)}: ") }
     for cell in passage {
+      if openers.get(at) is some(markers) { text.add(markers) }
       if needs_backslash(cell.char) { text.push('\\') }
       text.push_char(cell.char)
+      at += 1
+      if closers.get(at) is some(markers) { text.add(markers) }
     }
 
     if passage[0].source is not none { text.push('}') }

@@ -18,6 +18,20 @@ test "a mistyped tag is refused, with its line" {
   expect read("\n\{A: one\ntwo") fails Mistake { line: 2, message: "a tag is never closed" }
 }
 
+test "so is a mistyped note" {
+  expect read(
+    "one\n" + each(
+      `{+role: clerk}two`,
+      `{+role: clerk}two{/+site}`,
+      `two{/+role}`,
+      `{+role}two{/+role}`,
+      `{+role: clerk`,
+      "\{+role: cl\nerk}two\{/+role}",
+      `{+role: clerk}two{/+role\`,
+    )
+  ) fails Mistake { line: 2, .. }
+}
+
 test "any words and tags read back as they were written" (parts: List<(Char, Source?)>) {
   story = Draft { cells: parts.map(((char, source)) => Cell { char, source }) }
   expect read(write(story)) == story

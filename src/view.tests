@@ -4,7 +4,7 @@ import ./advice
 import ./casebook { Casebook }
 import ./exercise
 import ./fixtures { Phrase, Speaker, book, casebook_from }
-import ./markup
+import ./notes
 import ./reading { Reading }
 import ./worlds { Plan, Said, World }
 
@@ -26,12 +26,12 @@ fn Player.new(
   casebook: Casebook = book,
 ) -> Player {
   Player {
-    screen: Screen { app: App.new(casebook, markup.read(story)) },
+    screen: Screen { app: App.new(casebook, notes.read(casebook, story)) },
     session: ui.Session.new(size),
   }
 }
 
-fn Player.marked_up(self) -> Text { markup.write(@screen.app.story()) }
+fn Player.marked_up(self) -> Text { notes.write(@screen.app.book, @screen.app.reading) }
 
 fn Player.frame(edit self) -> Frame {
   @session.render((edit provider) => with ui.View = edit provider { show(edit @screen) })

@@ -1,0 +1,71 @@
+import ./amount { unlimited }
+import ./crowd { Range }
+import ./fixtures { book, casebook_from, detail_of, span_of }
+
+fn saved(story: Draft, casebook: Casebook = book) -> Text {
+  write(casebook, Reading.new(casebook, story))
+}
+
+test "pins are saved around their words, whatever those are tagged with" {
+  var story = markup.read(`{A: A grandfather who keeps} the books`)
+  for (words, wording) in [
+    ("grandfather", "aged 60 or older"),
+    ("grandfather", "man"),
+    ("keeps the books", "office worker"),
+  ] {
+    pins.add(edit story, span_of(story, words), detail_of(wording))
+  }
+
+  expect saved(story)
+    == `{A: A {+gender: man}{+age: 60..}grandfather{/+age}{/+gender} who {+role: office worker}keeps} the books{/+role}`
+  expect read(book, saved(story)) == story
+}
+
+fn expect_kept(casebook: Casebook, detail: Detail) {
+  var story = markup.read("Jo")
+  pins.add(edit story, story.whole(), detail)
+  expect read(casebook, saved(story, casebook)) == story
+}
+
+test "every line of a hierarchy can be pinned and saved, however it's named" {
+  awkward = casebook_from(
+    """
+      [a: \{b}\\]
+      Sales
+        one
+          sales: desk
+        \{x}\\: field
+      IT
+        c: c
+        d: d
+      it
+        e: e
+        f: f
+      [n]
+      ..: any
+      """,
+    "a: \{b}\\,n\nc,1",
+  )
+  for casebook in [book, awkward] {
+    for column, described in casebook.phrases.columns {
+      for term in described.terms { expect_kept(casebook, Detail { column, range: term.range }) }
+    }
+  }
+}
+
+test "so can any range of numbers" (one: u32, other: u32?) {
+  high = if other is some(number) { Int(max(one, number)) } else { unlimited }
+  expect_kept(book, Detail { column: 4, range: Range { low: min(one, other else one), high } })
+}
+
+test "a pin that the hierarchy has no meaning for is refused, with its line" {
+  (label, meaning, message) = each(
+    ("+rank", "major", "the hierarchy has no [rank] for this pin"),
+    ("+role", "major", `the hierarchy has no role "major"`),
+    ("+age", "old", `"old" isn't a whole number or a range such as 10..19`),
+  )
+  expect read(book, "One\n\{{label}: {meaning}}two\nthree\{/{label}}") fails Mistake {
+    line: 2,
+    message,
+  }
+}
