@@ -5,6 +5,7 @@ import ./crowd
 import ./draft { Draft, Source, Span }
 import ./history { History }
 import ./layout { next_char, previous_char }
+import ./pins
 import ./reading { Reading, Tally }
 import ./rewrite
 import ./selection
@@ -208,6 +209,7 @@ fn App.type_over(edit self, span: Span, text: Str) {
   if span.start == span.end and text.is_empty() { return }
   var story = copy @story()
   story.type_over(span, text)
+  pins.trim(edit story)
 
   is_keystroke = @mark is none and text.char_count() <= 1
   if @is_mid_word and is_keystroke {

@@ -97,7 +97,23 @@ pub fn Draft.tag_untagged(edit self, span: Span, source: Source, spared: Set<Siz
 }
 
 pub fn Draft.replace(edit self, span: Span, text: Str, source: Source?) {
-  @cells.replace_range(span.start, span.end, cells_of(text, source))
+  @cells.replace_range(span.start, span.end, @with_pins_around(span, cells_of(text, source)))
+}
+
+// Gives the cells that will replace a span the pins that it's inside, so that none is cut in two.
+pub fn Draft.with_pins_around(self, span: Span, take cells: List<Cell>) -> List<Cell> {
+  around = @cells.get(span.start).map(first => first.pins().filter(pin => @is_inside(span, pin)))
+  for edit cell in cells { cell.set_pins(around else []) }
+  cells
+}
+
+// Whether a span is a part of a pin but not all of it. An empty one mustn't be at either end.
+fn Draft.is_inside(self, span: Span, pin: Detail) -> Bool {
+  has_more_before = @cells[..span.start].last() is some(cell) and cell.pins().has(pin)
+  has_more_after = @cells.get(span.end) is some(cell) and cell.pins().has(pin)
+  if span.start == span.end { return has_more_before and has_more_after }
+  (has_more_before or has_more_after)
+    and @cells[span.start..span.end].all(cell => cell.pins().has(pin))
 }
 
 // Text that's typed in a passage or at either end of it joins the passage, so that a detail that's
@@ -111,5 +127,5 @@ pub fn Draft.type_over(edit self, span: Span, text: Str) {
   last_line = text.cut_last('\n').1 else panic("it has a line break")
   middle = text[first_line.size..text.size - last_line.size]
   typed = cells_of(first_line, before) + cells_of(middle, none) + cells_of(last_line, after)
-  @cells.replace_range(span.start, span.end, typed)
+  @cells.replace_range(span.start, span.end, @with_pins_around(span, typed))
 }

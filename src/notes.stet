@@ -26,6 +26,7 @@ pub fn read(book: Casebook, text: Str) -> Draft {
     pins.add(edit story, note.span, pinned_by(note, book.phrases))
   }
 
+  pins.trim(edit story)
   story
 }
 

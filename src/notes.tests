@@ -69,3 +69,8 @@ test "a pin that the hierarchy has no meaning for is refused, with its line" {
     message,
   }
 }
+
+test "a pin that's written by hand is drawn in to its words" {
+  expect saved(read(book, `{+Role:Clerk} Jo, {/+Role}{+age: 30}-{/+age}{+age: 40}{/+age}`))
+    == ` {+role: clerk}Jo{/+role}, -`
+}

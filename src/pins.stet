@@ -4,6 +4,7 @@ import ./crowd { Detail }
 import ./draft { Draft, Span }
 import ./recognize { Mention }
 import ./selection
+import ./words { is_word_char }
 
 pub data Pin { span: Span, detail: Detail }
 
@@ -37,5 +38,29 @@ pub fn add(edit story: Draft, span: Span, detail: Detail) {
   for edit cell in story.cells[span.start..span.end] {
     others = cell.pins().filter(other => other.column != detail.column)
     cell.set_pins((others + [detail]).sorted_by(each => each.column))
+  }
+}
+
+pub fn remove(edit story: Draft, span: Span, detail: Detail) {
+  for edit cell in story.cells[span.start..span.end] {
+    cell.set_pins(cell.pins().filter(other => other != detail))
+  }
+}
+
+// A span without the spaces and punctuation at its ends, or none if it has no words.
+pub fn words_in(story: Draft, span: Span) -> Span? {
+  cells = story.cells[span.start..span.end]
+  first = try cells.find_where(cell => is_word_char(cell.char))
+  last = try cells.find_last_where(cell => is_word_char(cell.char))
+  Span { start: span.start + first, end: span.start + last + 1 }
+}
+
+// Draws each pin in to the words that it has left after an edit, and drops one that has none.
+pub fn trim(edit story: Draft) {
+  for pin in find(story) {
+    left = words_in(story, pin.span)
+    if left == pin.span { continue }
+    remove(edit story, pin.span, pin.detail)
+    if left is some(span) { add(edit story, span, pin.detail) }
   }
 }

@@ -567,3 +567,36 @@ test "after any keys, the counts are current, nothing is called safe, and undo w
 test "the rows after a changed phrase stay in view" {
   expect Player().press("1").contains("Somebody had to")
 }
+
+fn accountant(words: Str) -> Text { "\{+role: accountant}{words}\{/+role}" }
+
+test "text that's typed or pasted inside a pin joins it, and text at its ends doesn't" {
+  (keys, expected) = each(
+    ("wwicompany's ", accountant("keeps the company's books")),
+    ("ww\x1b[200~big\nold \x1b[201~", accountant("keeps the big\nold books")),
+    ("iJo ", "Jo " + accountant("keeps the books")),
+    ("{end}i well", accountant("keeps the books") + " well"),
+  )
+  var player = Player("\{A: {accountant("keeps the books")}}")
+  expect player.press(keys).contains("10 of 120 fit") and player.marked_up() == "\{A: {expected}}"
+}
+
+test "a pin is on whole words, even while letters are typed onto it" {
+  var player = Player("\{A: {accountant("count")}}")
+  expect player.press("iac{end}s{escape}l").contains("pinned role: accountant “accounts”")
+}
+
+test "a pin goes when the last of its words does" {
+  var player = Player("\{A: Jo {accountant("keeps, books")}.}")
+  expect player.press("w {delete}").contains("10 of 120 fit")
+  expect player.marked_up() == "\{A: Jo , {accountant("books")}.}"
+  expect player.press("w {delete}").contains("120 of 120 fit")
+  expect player.marked_up() == `{A: Jo , .}`
+  expect player.press("u").contains("10 of 120 fit")
+}
+
+test "retagging or untagging keeps a pin" {
+  var player = Player("\{A: {accountant("Jo")}}")
+  expect player.press(" B").lines()[0] == " Of 120 people,  B  could be 10"
+  expect player.press("x").contains("1 untagged") and player.marked_up() == accountant("Jo")
+}
