@@ -3,7 +3,7 @@
 import ./casebook { Casebook }
 import ./crowd { Detail }
 import ./draft { Source, Span }
-import ./hierarchy { Term }
+import ./hierarchy { Term, is_same_name }
 import ./reading { Reading, Tally }
 import ./recognize { Mention }
 import ./rewrite { Replacement }
@@ -133,12 +133,7 @@ spec fn is_counted_phrase(offered: Suggestion, book: Casebook, before: Reading) 
   offered.column < book.phrases.columns.size
     and any term in book.phrases.columns[offered.column].terms {
       is_worded_from(term, offered.replacements) and every tally in before.tallies {
-        gains_detail(
-          tally.source,
-          Detail { column: offered.column, range: term.range },
-          offered,
-          before,
-        )
+        gains_detail(tally, Detail { column: offered.column, range: term.range }, offered, before)
       }
     }
 }
@@ -147,11 +142,13 @@ spec fn is_worded_from(term: Term, replacements: [Replacement]) -> Bool {
   every each in replacements { term.wordings.any(wording => wording.text == each.wording) }
 }
 
-// The source has the detail once more for each replaced span that was tagged with it.
-spec fn gains_detail(source: Source, detail: Detail, offered: Suggestion, before: Reading) -> Bool {
-  offered.outcome.details(source).count(each => each == detail)
-    >= before.details(source).count(each => each == detail)
-      + offered.replacements.count(each => reading.is_tagged(before.story, each.span, source))
+// The source has the detail once for each replaced span that was tagged with it, besides wherever
+// else it had it. A pin's words may have held it already, as "factory by the river" does.
+spec fn gains_detail(tally: Tally, detail: Detail, offered: Suggestion, before: Reading) -> Bool {
+  offered.outcome.details(tally.source).count(each => each == detail)
+    >= tally.mentions.count(
+      each => each.detail == detail and not is_inside(each.span, offered.replacements)
+    ) + offered.replacements.count(each => reading.is_tagged(before.story, each.span, tally.source))
 }
 
 // It writes no new words, and nothing that's left about its column rules anyone out.
@@ -205,12 +202,12 @@ fn broader_phrase(book: Casebook, before: Reading, tally: Tally, column: Size) -
   for term in book.phrases.columns[column].terms.sorted_by(
     each => each.range.high - each.range.low
   ) {
-    replacements = tally.mentions.filter_map(mention => broadened(mention, column, term))
+    narrower = tally.mentions.filter(mention => broadened(mention, column, term) is not none)
+    replacements = merged(narrower).filter_map(mention => broadened(mention, column, term))
+    if changes_no_word(before, replacements) { continue }
     found = attempt(book, before, tally.source, column, replacements) else continue
     meant = Detail { column, range: term.range }
-    if not before.tallies.all(each => is_counted_for(each.source, meant, found, before)) {
-      continue
-    }
+    if not before.tallies.all(each => is_counted_for(each, meant, found, before)) { continue }
 
     if not book.is_too_small(found.count) { return found }
     if best is none or (best?.count == tally.count and found.count > tally.count) { best = found }
@@ -219,14 +216,21 @@ fn broader_phrase(book: Casebook, before: Reading, tally: Tally, column: Size) -
   best
 }
 
+// Pinned words may be the broader phrase already. To drop just the pin would hide nothing from a
+// reader.
+fn changes_no_word(before: Reading, replacements: [Replacement]) -> Bool {
+  replacements.all(each => is_same_name(before.story.quote(each.span), each.wording))
+}
+
 // A new phrase can be lost in its neighbor, as "member of management" is after "staff". It also has
 // only one tag, so it can't stand in for words that two sources share.
-fn is_counted_for(source: Source, meant: Detail, found: Suggestion, before: Reading) -> Bool {
-  claim result == gains_detail(source, meant, found, before)
+fn is_counted_for(tally: Tally, meant: Detail, found: Suggestion, before: Reading) -> Bool {
+  claim if result { gains_detail(tally, meant, found, before) }
 
-  places = found.replacements.count(each => reading.is_about(before.story, each.span, source))
-  found.outcome.details(source).count(each => each == meant)
-    >= before.details(source).count(each => each == meant) + places
+  kept =
+    tally.mentions.count(each => each.detail == meant and not is_replaced(each, found.replacements))
+  places = found.replacements.count(each => reading.is_about(before.story, each.span, tally.source))
+  found.outcome.details(tally.source).count(each => each == meant) >= kept + places
 }
 
 // A denial is left alone, since to deny a broader phrase says more.
@@ -244,10 +248,10 @@ fn deletion(book: Casebook, before: Reading, tally: Tally, column: Size) -> Sugg
     is_sound(offered, book, before, tally.source) and is_full_deletion(offered, book, tally.source)
   }
 
-  spans = tally.mentions
+  telling = tally.mentions
     .filter(mention => mention.detail.column == column)
     .filter(mention => not mention.detail.fits_everyone(book.staff.people))
-    .map(mention => mention.span)
+  spans = merged(telling).map(mention => mention.span)
   cut(book, before, tally.source, column, spans)
     else cut(book, before, tally.source, column, with_overlaps(spans, before.mentions))
 }
@@ -277,18 +281,25 @@ fn cut(
 // Widens mentions' spans to take in the mentions that share words with them. Neither the site nor
 // the role can go from "head office worker" without the other.
 fn with_overlaps(spans: [Span], mentions: [Mention]) -> List<Span> {
-  var runs = List<Span>()
-  for mention in mentions {
-    if edit runs.last() is some(run) and mention.span.start < run.end {
-      run = Span { start: run.start, end: max(run.end, mention.span.end) }
-    } else {
-      runs.push(mention.span)
-    }
-  }
-
+  runs = merged(mentions).map(mention => mention.span)
   var widened = spans.map(span => runs[runs.partition_point(run => run.start <= span.start) - 1])
   widened.dedup()
   widened
+}
+
+// Makes one mention of those that share words, as a pin and what's recognized in it do. It's the
+// earliest, then the longest and then the pin, widened to take in the others.
+fn merged(mentions: [Mention]) -> List<Mention> {
+  var runs = List<Mention>()
+  for mention in mentions.sorted_by(each => (each.span.start, -each.span.end, not each.is_pinned)) {
+    if edit runs.last() is some(run) and mention.span.start < run.span.end {
+      run.span = Span { start: run.span.start, end: max(run.span.end, mention.span.end) }
+    } else {
+      runs.push(mention)
+    }
+  }
+
+  runs
 }
 
 // New words can join their neighbors to say something that wasn't said before, so this refuses an

@@ -1,14 +1,16 @@
 import ./exercise
 import ./fixtures { Phrase, Speaker, casebook_from, marked_up }
 import ./markup
+import ./notes
+import ./pins
 import ./worlds { Plan, World }
 
 fn advice_for(text: Str, book: Casebook = fixtures.book) -> Advice {
-  before = Reading.new(book, markup.read(text))
+  before = Reading.new(book, notes.read(book, text))
   advise(book, before, before.tallies[0])
 }
 
-fn Suggestion.summary(self) -> (Text, Size) { (markup.write(@outcome.story), @count) }
+fn Suggestion.summary(self) -> (Text, Size) { (notes.write(fixtures.book, @outcome), @count) }
 
 test "nothing is offered until the crowd is too small" {
   five = advice_for(`{A: a technician at Riverside in their thirties}`)
@@ -140,15 +142,59 @@ test "an ellipsis keeps a deletion's neighbors from saying something new" {
     == (`{B: human} {A: …} {B: resources}`, 120)
 }
 
+fn pin(column: Str, meaning: Str, words: Str) -> Text {
+  "\{+{column}: {meaning}}{words}\{/+{column}}"
+}
+
+test "a pin's words are replaced by the first wording, or deleted, and the pin goes with them" {
+  offered = advice_for("\{A: A clerk {pin("department", "Legal", "down the hall")} spoke.}")
+  expect offered.broader.map(each => each.summary().0).has(`{A: A clerk back-office spoke.}`)
+  expect offered.deletion?.summary() == (`{A: A clerk spoke.}`, 14)
+}
+
+test "a pin and a mention that share words are replaced once" {
+  (text, expected) = each(
+    (pin("department", "Legal", "in Legal"), "back-office"),
+    (pin("department", "Legal", "from Legal's desk"), "back-office"),
+    ("in " + pin("department", "Legal", "Legal"), "in the back office"),
+    ("in " + pin("department", "Legal", "Legal affairs"), "in the back office"),
+  )
+  offered = advice_for("\{A: A clerk {text} spoke.}")
+  expect offered.broader.any(each => each.summary().0 == "\{A: A clerk {expected} spoke.}")
+  expect offered.deletion?.summary() == (`{A: A clerk spoke.}`, 14)
+}
+
+test "a pin stays whole when some of its words are changed" {
+  (words, expected) = each(
+    ("was a lawyer upstairs", "was an office worker upstairs"),
+    ("lawyer upstairs", "office worker upstairs"),
+    ("upstairs lawyer", "upstairs office worker"),
+  )
+  offered = advice_for("\{A: Jo {pin("site", "Downtown", words)}}")
+  role = offered.broader.first_where(each => each.column == 1)
+  expect role?.summary().0 == "\{A: Jo {pin("site", "Downtown", expected)}}"
+
+  before = fixtures.reading_of("\{A: {pin("role", "clerk", "Jo, 42,files")}}")
+  expect deletion(fixtures.book, before, before.tallies[0], 4)?.summary()
+    == ("\{A: {pin("role", "clerk", "Jo files")}}", 14)
+}
+
+test "a pin's words can hold its broader phrase, but one that changes no word isn't offered" {
+  (words, expected) =
+    each(("office worker who sues", "An office worker"), ("office worker", "An employee"))
+  expect advice_for("\{A: An {pin("role", "lawyer", words)}}").broader[0].summary().0
+    == "\{A: {expected}}"
+}
+
 fn expect_good_advice(book: Casebook, text: Str) {
   everyone = book.staff.people.size
-  before = Reading.new(book, markup.read(text))
+  before = Reading.new(book, notes.read(book, text))
   for tally in before.tallies {
     offered = advise(book, before, tally)
     expect offered.by_hand is none
     expect (offered.deletion is not none) == (tally.count < min(book.minimum, everyone))
     for suggestion in offered.broader + [offered.deletion else continue] {
-      after = Reading.new(book, markup.read(markup.write(suggestion.outcome.story)))
+      after = Reading.new(book, notes.read(book, notes.write(book, suggestion.outcome)))
       expect suggestion.count == (after.tally(tally.source)?.count else everyone)
       for each in before.tallies {
         expect (after.tally(each.source)?.count else everyone) >= each.count
@@ -201,6 +247,22 @@ test "so does each one for any three scraps in a row" {
 test "so does each one for scraps about several sources" (parts: List<(Scrap, Speaker)>) {
   text = parts.first_items(12).map(((scrap, speaker)) => speaker.tagging(scrap.text)).join(" ")
   expect_good_advice(fixtures.book, text)
+}
+
+test "so does each one for scraps that are pinned, alone or in pairs" (
+  parts: List<(Scrap, Scrap?, Phrase?, Speaker)>,
+) {
+  var texts = List<Text>()
+  for (first, second, meaning, speaker) in parts.first_items(8) {
+    var story = markup.read(speaker.tagging("{first.text} {second?.text else "Jo"}"))
+    if meaning is some(phrase) and phrase is not :filler | :not_clerk {
+      pins.add(edit story, story.whole(), fixtures.detail_of(phrase.text))
+    }
+
+    texts.push(notes.write(fixtures.book, Reading.new(fixtures.book, story)))
+  }
+
+  expect_good_advice(fixtures.book, texts.join(" "))
 }
 
 test "so does each one for any hierarchy and roster" (plan: Plan) {

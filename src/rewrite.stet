@@ -1,6 +1,7 @@
 // Replaces or deletes phrases, and tidies the spaces, capitals and articles around them.
 import unicode
 import ./draft { Cell, Draft, Source, Span, cells_of }
+import ./pins
 import ./selection { begins_sentence }
 import ./words { is_word_char }
 
@@ -12,6 +13,7 @@ pub fn apply(story: Draft, replacements: [Replacement], source: Source) -> Draft
   var seams = List<Seam>()
   var output = splice(story, changes_for(story, replacements, source), source, edit seams)
   for seam in reverse seams { mend(edit output, seam) }
+  pins.trim(edit output)
   output
 }
 
@@ -21,7 +23,10 @@ type Change { span: Span, cells: List<Cell> }
 fn changes_for(story: Draft, replacements: [Replacement], source: Source) -> List<Change> {
   replacements.map(each => Change {
     span: each.span,
-    cells: cells_of(fitted(each.wording, story.text(each.span)), source),
+    cells: story.with_pins_around(
+      each.span,
+      cells_of(fitted(each.wording, story.text(each.span)), source),
+    ),
   })
 }
 
@@ -47,12 +52,12 @@ fn splice(story: Draft, changes: [Change], source: Source, edit seams: List<Seam
     if change.cells.is_empty() {
       done += close_gap(edit output, story.cells.get(done)?.char)
     } else {
-      keep_apart(edit output, change.cells[0].char, source)
+      keep_apart(edit output, change.cells[0], source)
     }
 
     seams.push(Seam { position: output.size(), needs_capital: opens_sentence(story, span.start) })
     output.cells.extend(change.cells)
-    keep_apart(edit output, story.cells.get(done)?.char, source)
+    keep_apart(edit output, story.cells.get(done), source)
   }
 
   output.cells.extend(story.cells[done..])
@@ -84,11 +89,14 @@ spec fn between(cells: [Cell], start: Int, end: Int) -> [Cell] {
 type Seam { position: Size, needs_capital: Bool }
 
 // Adds a space if the `next` character would run into the last word.
-fn keep_apart(edit output: Draft, next: Char?, source: Source) {
+fn keep_apart(edit output: Draft, next: read Cell?, source: Source) {
   claim without_spaces(output.cells) == without_spaces(old output.cells)
 
-  (some(last), some(first)) = (output.cells.last()?.char, next) else return
-  if is_word_char(last) and is_word_char(first) { output.cells.push(Cell { char: ' ', source }) }
+  (some(last), some(first)) = (output.cells.last(), next) else return
+  if not is_word_char(last.char) or not is_word_char(first.char) { return }
+  var space = Cell { char: ' ', source }
+  space.set_pins(last.pins().filter(pin => first.pins().has(pin)))
+  output.cells.push(space)
 }
 
 // An aside that ended its sentence had no closing comma, and nor does its replacement.
