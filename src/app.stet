@@ -1,7 +1,7 @@
 // The editor's state, and what the user can do to it. It knows nothing of the screen or of files.
 import ./advice { Advice, Suggestion, advise }
 import ./casebook { Casebook }
-import ./crowd
+import ./crowd { Detail }
 import ./draft { Draft, Source, Span }
 import ./history { History }
 import ./layout { next_char, previous_char }
@@ -127,7 +127,7 @@ pub fn App.tag(edit self, source: Source) {
   var story = copy @story()
   story.tag_untagged(sentence, source, selection.borders(story, sentence, source))
   owners = Draft { cells: story.cells[sentence.start..sentence.end] }.sources()
-  @change_tags(story)
+  @mark_up(story)
   if owners.has(source) { @prefer(source) }
 
   others = owners.filter(owner => owner != source).map(owner => "{Char(owner)}")
@@ -184,14 +184,39 @@ spec fn is_retagged(after: Draft, before: Draft, span: Span, source: Source?) ->
 fn App.retag(edit self, span: Span, source: Source?) {
   var story = copy @story()
   story.tag(span, source)
-  @change_tags(story)
+  @mark_up(story)
 }
 
-fn App.change_tags(edit self, take story: Draft) {
+// Takes a story that has the same words, and perhaps other tags or notes.
+fn App.mark_up(edit self, take story: Draft) {
   claim @reading.story == old story
 
   if story != @reading.story { @steps.record(@reading.story, @cursor, story) }
   @show(story, @cursor)
+}
+
+// The words of the selection, or else the word at the cursor. If they can't be pinned, says why.
+pub fn App.words_to_pin(edit self) -> Span? {
+  chosen = @selected() else selection.between(@story(), @cursor, @cursor)
+  span = pins.words_in(@story(), chosen) else {
+    @notify("There's no word here to pin.")
+    return none
+  }
+
+  other = @reading.mentions.first_where(
+    each => each.is_pinned and each.span.overlaps(span) and each.span != span
+  ) else return span
+  @notify("Another pin shares only some of these words: “{@story().quote(other.span)}”")
+  none
+}
+
+pub fn App.pin(edit self, span: Span, detail: Detail) {
+  var story = copy @story()
+  pins.add(edit story, span, detail)
+  @mark_up(story)
+  if @story().cells[span.start..span.end].all(cell => cell.source is none) {
+    @notify("Pinned. It won't be counted until its words are tagged.")
+  }
 }
 
 pub fn App.insert(edit self, text: Str) { @type_over(Span { start: @cursor, end: @cursor }, text) }

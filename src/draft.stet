@@ -26,6 +26,8 @@ pub data Span { start: Size, end: Size } where start <= end
 
 pub fn Span.has(self, position: Size) -> Bool { @start <= position < @end }
 
+pub fn Span.overlaps(self, other: Span) -> Bool { @start < other.end and other.start < @end }
+
 pub data Draft { cells: List<Cell> = [] }
 
 pub fn cells_of(text: Str, source: Source?) -> List<Cell> {

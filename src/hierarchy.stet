@@ -89,9 +89,9 @@ pub fn Column.range_named(self, text: Str) -> Range {
 fn numbers_named(text: Str) -> Range {
   if digits(text.trim()) is some(number) { return Range { low: number, high: number } }
   range = range_in(text)
-    else fail Unknown { message: "\"{text}\" isn't a whole number or a range such as 10..19" }
+    else fail Unknown { message: "expected a whole number or a range like 10..19" }
   if range.low > range.high {
-    fail Unknown { message: "\"{text}\" has its higher number first" }
+    fail Unknown { message: "a range begins with its lower number" }
   }
 
   range

@@ -3,6 +3,7 @@ import extra/term_ui as ui
 import extra/tui { Event, Key }
 import ./draft { source_for, with_line_feeds }
 import ./layout { Layout, next_char, next_word, previous_char, previous_word }
+import ./menus
 import ./screen { Question, SaveRequest, Screen, Viewport, most_phrases }
 
 // Returns false if the event means nothing here.
@@ -15,6 +16,7 @@ pub fn handle(edit screen: Screen, event: Event, viewport: Viewport) -> Bool {
 
 fn dispatch(edit screen: Screen, event: Event, viewport: Viewport) -> Bool {
   if screen.question is some(question) { return answer(edit screen, question, event) }
+  if screen.menu is some(menu) { return menus.handle(edit screen, menu, event) }
   if screen.page is not none {
     closes = event is :key(:escape | :char('q' | 'l' | 'r' | '?'), :plain)
     if closes { screen.page = none }
@@ -111,6 +113,7 @@ fn run_command(edit screen: Screen, key: Key) -> Bool {
     :escape => screen.app.clear_mark()
     :char(letter) if source_for(letter) is some(source) => screen.app.tag(source)
     :char('x') => screen.app.untag()
+    :char('+') => menus.start_pin(edit screen)
     :char('i') => {
       screen.app.clear_mark()
       screen.is_typing = true

@@ -62,7 +62,7 @@ test "a pin that the hierarchy has no meaning for is refused, with its line" {
   (label, meaning, message) = each(
     ("+rank", "major", "the hierarchy has no [rank] for this pin"),
     ("+role", "major", `the hierarchy has no role "major"`),
-    ("+age", "old", `"old" isn't a whole number or a range such as 10..19`),
+    ("+age", "old", "expected a whole number or a range like 10..19"),
   )
   expect read(book, "One\n\{{label}: {meaning}}two\nthree\{/{label}}") fails Mistake {
     line: 2,

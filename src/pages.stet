@@ -10,17 +10,18 @@ import ./styles
 
 const key_guide: List<(Text, Text)> = [
   ("arrows, w, b", "Move by a character, a row or a word"),
-  ("n, p", "Go to the next or the previous recognized detail"),
+  ("n, p", "Go to the next or the previous detail"),
   ("Tab", "Go to the next source"),
   ("Space", "Start a selection, or drop it"),
   ("A to Z", "Tag the selection, or else the sentence's untagged words, as about that source"),
   ("x", "Untag the selection, or else the passage"),
+  ("+", "Pin a meaning to the selection, or else the word: choose a column, and then a value"),
   ("1 to 6", "Use that broader phrase, when the crowd is too small"),
   ("d", "Make the deletion that helps most"),
   ("i", "Type into the story, until Esc"),
   ("Delete", "Delete the selection, or else one character"),
   ("u, y", "Undo, and redo"),
-  ("l", "List all that was recognized about the source"),
+  ("l", "List all that was recognized or pinned about the source"),
   ("r", "Show the people on the roster who still fit"),
   ("s, q", "Save, and quit"),
 ]
@@ -89,7 +90,7 @@ fn help() {
 
     ui.separator()
     ui.text(
-      "Tagged passages are in color, and recognized details are underlined. One that's underlined but not in color isn't counted. The margin has each source's letter, and how many people still fit after each detail. A ! marks a crowd that's too small, and a + that the row has more sources. In the title, a ? marks one that would be too small if a denial was misread."
+      "Tagged passages are in color, and recognized or pinned details are underlined. One that's underlined but not in color isn't counted. The margin has each source's letter, and how many people still fit after each detail. A ! marks a crowd that's too small, and a + that the row has more sources. In the title, a ? marks one that would be too small if a denial was misread."
     )
   }))
 }

@@ -1,5 +1,6 @@
 // The state of the interface around the editor, and how the terminal's space is shared out.
 import ./app { App }
+import ./draft { Span }
 import ./layout { Layout }
 
 pub type Page = details | roster | help
@@ -9,11 +10,17 @@ pub data SaveRequest { then_quits: Bool = false, overwrites: Bool = false }
 // What the status line is asking, to be answered with y or n.
 pub type Question = save_before_quitting | overwrite(SaveRequest)
 
+// What's being chosen for the words that are to be pinned: a column, and then a meaning in it.
+pub type Menu = column(Span) | meaning(Span, Size)
+
 pub data Screen {
   app: App,
   question: Question? = none,
   save_request: SaveRequest? = none,  // for main to carry out
   page: Page? = none,                 // what's shown in place of the story
+  menu: Menu? = none,                 // which is also shown in place of the story
+  chosen: Size = 0,                   // the menu's highlighted line
+  typed: Text = "",                   // the number or range that's being typed in the menu
   is_typing: Bool = false,            // whether letters go into the story, and aren't commands
   top_row: Size = 0,
   // The column that Up and Down aim for, so that a short row doesn't pull the cursor left for good.

@@ -3,6 +3,7 @@ import extra/term_ui as ui
 import extra/tui { Run, Style }
 import ./app { App }
 import ./keys
+import ./menus
 import ./pages
 import ./panels
 import ./screen { Screen, min_columns, min_rows, viewport_in }
@@ -19,7 +20,9 @@ pub fn show(edit screen: Screen) {
     ui.intercept_keys(event => keys.handle(edit screen, event, viewport))
 
     title_bar(screen.app, columns)
-    if screen.page is some(page) {
+    if screen.menu is some(menu) {
+      menus.show(edit screen, menu)
+    } else if screen.page is some(page) {
       pages.show(screen.app, page)
     } else {
       ui.canvas(
@@ -65,13 +68,22 @@ fn status_line(screen: Screen) {
 
 fn useful_keys(screen: Screen) -> List<(Str, Str)> {
   if screen.question is not none { return [("y", "yes"), ("n", "no"), ("Esc", "go back")] }
+  if screen.menu is some(:meaning(_, column))
+      and screen.app.book.phrases.columns[column].is_numeric {
+    return [("Enter", "pin"), ("Esc", "cancel")]
+  }
+
+  if screen.menu is not none {
+    return [("↑↓", "move"), ("Enter", "choose"), ("Esc", "cancel")]
+  }
+
   if screen.page is not none { return [("↑↓", "scroll"), ("Esc", "back to the story")] }
   if screen.is_typing {
     return [("Typing.", "Letters go into the story."), ("Esc", "done")]
   }
 
   if screen.app.mark is not none {
-    return [("←→ w b", "select"), ("A-Z", "tag"), ("x", "untag"), ("Esc", "cancel")]
+    return [("←→ w b", "select"), ("A-Z", "tag"), ("x", "untag"), ("+", "pin"), ("Esc", "cancel")]
   }
 
   [

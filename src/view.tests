@@ -534,6 +534,7 @@ table Action | typed: Str {
   untag      | "x"
   broaden    | "1"
   deletion   | "d"
+  pin        | "+\r\r"
   erase      | "\x1b[3~"
   undo       | "u"
   redo       | "y"
@@ -599,4 +600,135 @@ test "retagging or untagging keeps a pin" {
   var player = Player("\{A: {accountant("Jo")}}")
   expect player.press(" B").lines()[0] == " Of 120 people,  B  could be 10"
   expect player.press("x").contains("1 untagged") and player.marked_up() == accountant("Jo")
+}
+
+// Goes down a menu to a line, and chooses it.
+fn Player.choose(edit self, line: Str) -> Text {
+  for _ in 0..20 {
+    if ui.highlighted_text(@frame()).lines().last()?.trim() == line { return @press("\r") }
+    _ = @press(down)
+  }
+
+  panic("{line} isn't in {@frame().text()}")
+}
+
+// Puts the cursor on the words, and selects them if there are several.
+fn Player.go_to(edit self, words: Str) {
+  @screen.app.move_to(fixtures.span_of(@screen.app.story(), words).start)
+  if words.has(' ') { _ = @press(" " + "w".repeat(words.count(" "))) }
+}
+
+fn Player.pin(edit self, words: Str, column: Str, meaning: Str) -> Text {
+  @go_to(words)
+  _ = @press("+")
+  is_numeric = @choose(column).contains("Type a whole number")
+  if is_numeric { @press("{meaning}\r") } else { @choose(meaning) }
+}
+
+const mother = `{A: The source, a mother of two who keeps the books, has worked there since 2015.}`
+
+fn Player.pin_mother(edit self) -> List<Text> {
+  [
+    @pin("mother", "gender", "woman"),
+    @pin("keeps the books", "role", "accountant"),
+    @pin("since 2015", "years of service", "12"),
+  ]
+}
+
+test "+ pins a meaning, which is counted and listed, and is one step to undo" {
+  var player = Player(mother, each((80, 24), (60, 20)))
+  expect player.press("").contains("could be 120")
+  expect player.pin_mother().map(shown => copy shown.lines()[0].cut_text("could be ").1 else "")
+    == ["63", "7", "3!"]
+  expect player.press("").count(" pinned ") == 3 and player.screen.app.has_unsaved_changes()
+
+  listed = player.press("l")
+  expect listed.contains("63 pinned gender: woman “mother”")
+  expect listed.contains("7 pinned role: accountant “keeps the books”")
+  expect listed.contains("3 pinned years of service: 12 “since 2015”")
+  expect player.press("{escape}u").contains("could be 7") and player.press("y").contains("be 3!")
+  _ = player.press("uuu")
+  expect player.marked_up() == mother and not player.screen.app.has_unsaved_changes()
+}
+
+test "a pin's broader phrase is recognized in its place" {
+  var player = Player(mother)
+  _ = player.pin_mother()
+  shown = crowd_panel(player.press(""))
+  expect shown.contains("d years of service “since 2015” 7")
+
+  offered = copy player.screen.app.advice else panic("the crowd is too small")
+  at = offered.broader.find_where(each => each.column == 5) else panic("it's offered")
+  expect offered.broader[at].count == 6 and player.press("{at + 1}").contains("could be 6")
+  expect player.marked_up().ends_with("has worked there for ten to nineteen years.}")
+  expect player.press("l").contains(" 6 years of service: 10–19 “for ten to nineteen years”")
+
+  _ = player.press(escape)
+  player.go_to("books")
+  expect player.press("icompany's ").contains("could be 6")
+}
+
+const grandfather = `{A: A grandfather in Finance spoke.}`
+
+test "words can be pinned in each column, and pinning one again replaces its pin" {
+  var player = Player(grandfather, (60, 20))
+  expect player.press("").contains("could be 18")
+  expect player.pin("grandfather", "gender", "man").contains("could be 5")
+  expect player.pin("grandfather", "age", "60..").contains("could be 1!")
+  expect player.pin("grandfather", "age", "40..").contains("could be 4!")
+  expect player.press("").count(" pinned ") == 2
+}
+
+test "a bad number is refused with the reason, and can be mended or canceled" {
+  (typed, reason) = each(
+    ("60..40", "a range begins with its lower number"),
+    (each("old", "", "-5", "4.5", "1..2..3"), "expected a whole number or a range like 10..19"),
+  )
+  var player = Player(grandfather, (60, 20))
+  expect player.pin("grandfather", "age", typed).contains("Not pinned: {reason}")
+  expect player.marked_up() == grandfather
+  if each(true, false) {
+    expect player.press("{backspace.repeat(typed.size)}..39\r").contains("pinned age: up to 39")
+  } else {
+    expect player.press("{escape}u").contains("nothing to undo")
+  }
+}
+
+test "Esc cancels either menu, and letters aren't commands in one" {
+  var player = Player(grandfather)
+  before = player.press("w")
+  expect player.press("+{each("", "\r")}xBq{escape}") == before
+}
+
+test "a pin that would share only some words with another is refused" {
+  var player = Player("\{A: Jo {accountant("keeps books")} here}", (60, 20))
+  player.go_to(each("keeps", "Jo keeps", "books here", "Jo keeps books here"))
+  expect player.press("+").contains("Another pin shares only some of these words: “keeps books”")
+
+  var other = Player(grandfather)
+  _ = other.pin("grandfather", "gender", "man")
+  other.go_to("grandfather in")
+  expect other.press("+").contains("shares only some") and other.screen.menu is none
+}
+
+test "a pin is on words, and not the punctuation beside them" {
+  expect Player(each("", ". Jo")).press("+").contains("There's no word here to pin.")
+
+  var player = Player(`"Jo."`)
+  expect player.press(" {end}+\r\r").contains("It won't be counted until its words are tagged.")
+  expect player.marked_up() == `"{+department: corporate}Jo{/+department}."`
+}
+
+test "the last of many columns and values can be pinned in the smallest window" {
+  names = List.filled_by(50, at => "{"long ".repeat(12)}name{at}")
+  values = names.map(name => "  {name}: {name}\n").join("")
+  casebook = casebook_from(
+    names.map(name => "[{name}]\nanyone\n{values}").join(""),
+    "{names.join(",")}\n".repeat(2),
+  )
+  var player = Player(`{A: Jo}`, (60, 20), casebook)
+  last = each(end, page_down.repeat(20), down.repeat(50))
+  expect player.press("+{last}").contains("name49") and player.press("\r{last}").contains("name49")
+  _ = player.press("\r")
+  expect player.marked_up() == "\{A: \{+{names[49]}: {names[49]}}Jo\{/+{names[49]}}}"
 }
