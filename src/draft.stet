@@ -11,14 +11,28 @@ pub fn source_for(letter: Char) -> Source? { Source.of(Int(letter)) }
 pub data Cell { char: Char, source: Source? = none, notes: Frozen<Notes>? = none }
 
 // What the writer has told the editor about a character's words.
-pub data Notes { pins: List<Detail> }
+pub data Notes { pins: List<Detail>, dismissals: List<Dismissal> }
+
+// Says that a detail isn't about a source, where it's recognized in these words with these tags.
+pub data Dismissal { source: Source, detail: Detail, words: List<(Char, Source?)> }
 
 pub fn Cell.pins(self) -> [Detail] {
   if @notes is some(notes) { notes.pins } else { [] }
 }
 
-pub fn Cell.set_pins(edit self, take pins: List<Detail>) {
-  @notes = if pins.is_empty() { none } else { Frozen.of(Notes { pins }) }
+pub fn Cell.dismissals(self) -> [Dismissal] {
+  if @notes is some(notes) { notes.dismissals } else { [] }
+}
+
+pub fn Cell.set_pins(edit self, take pins: List<Detail>) { @notes = notes_of(pins, @dismissals()) }
+
+pub fn Cell.set_dismissals(edit self, take dismissals: List<Dismissal>) {
+  @notes = notes_of(@pins(), dismissals)
+}
+
+fn notes_of(take pins: List<Detail>, take dismissals: List<Dismissal>) -> Frozen<Notes>? {
+  if pins.is_empty() and dismissals.is_empty() { return none }
+  Frozen.of(Notes { pins, dismissals })
 }
 
 // The cells from `start` up to, but not including, `end`.

@@ -3,8 +3,9 @@
 import ./draft { Cell, Draft, Source, Span, source_for }
 import ./mistake { Mistake }
 
-// A note is written {+label: meaning}like this{/+label}. It has a marker at each end so that it can
-// overlap tags and other notes. `line` is where it opens, in a file that was read.
+// A note is written {+label: meaning}like this{/+label}, or with - for +. It has a marker at each
+// end so that it can overlap tags and other notes. `line` is where it opens, in a file that was
+// read.
 pub data Note { span: Span, label: Text, meaning: Text, line: Int = 0 }
 
 pub data Marked { story: Draft, notes: List<Note> }
@@ -30,7 +31,7 @@ pub fn read_with_notes(text: Str) -> Marked {
         opened_on = line
         at += 4
       }
-      ['{', '+', ..] => {
+      ['{', '+' | '-', ..] => {
         at += 1
         label = read_field(chars, edit at, ':', line)
         meaning = read_field(chars, edit at, '}', line)

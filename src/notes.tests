@@ -74,3 +74,31 @@ test "a pin that's written by hand is drawn in to its words" {
   expect saved(read(book, `{+Role:Clerk} Jo, {/+Role}{+age: 30}-{/+age}{+age: 40}{/+age}`))
     == ` {+role: clerk}Jo{/+role}, -`
 }
+
+test "a saved dismissal hides its detail from its source alone, and is saved again" {
+  (text, counts) = each(
+    (`{A: a {-A role: manager}manager{/-A role}} {B: manager}`, (120, 7)),
+    (`{A: {-B department: Finance}in} {B: Finance{/-B department}}`, (18, 120)),
+    (`{A: {-A age: 40–49}in her forties{/-A age}} {B: Jo}`, (63, 120)),
+    (`{A: {-A role: not lawyer}not a lawyer{/-A role}} {B: Jo}`, (120, 120)),
+  )
+  found = fixtures.reading_of(text)
+  expect (found.tallies[0].count, found.tallies[1].count) == counts
+  expect found.tallies.sum(tally => tally.dismissed.size) == 1 and write(book, found) == text
+}
+
+test "one that matches nothing recognized is dropped" {
+  (label, meaning, words, rest) = each(
+    ("-A role", "lawyer", "manager", ""),
+    ("-A rank", "manager", "manager", ""),
+    ("-B role", "manager", "manager", ""),
+    ("-", "manager", "manager", ""),
+    ("-A role", "manager", "boss", ""),
+    ("-A role", "manager", "manager here", ""),
+    ("-A department", "Quality", "quality", " control"),
+  )
+  text = "\{A: \{{label}: {meaning}}{words}\{/{label}}{rest}}"
+  found = fixtures.reading_of(text)
+  expect found.tallies == fixtures.reading_of("\{A: {words}{rest}}").tallies
+  expect write(book, found) == "\{A: {words}{rest}}"
+}

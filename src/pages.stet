@@ -36,12 +36,13 @@ pub fn show(app: App, page: Page) {
 
 fn all_details(app: App, tally: Tally) {
   title = "Recognized about {Char(tally.source)}, with the count after each detail"
+  entries = panels.entries_of(tally)
   ui.panel(title, height: :fill, () => {
-    if tally.mentions.is_empty() { ui.text("No details were recognized in these passages.") }
+    if entries.is_empty() { ui.text("No details were recognized in these passages.") }
     ui.scroll_list(
       "details",
-      tally.mentions.size,
-      index => panels.detail_line(app, tally, index, wraps: true),
+      entries.size,
+      index => panels.detail_line(app, tally.source, entries[index], wraps: true),
     )
   })
 }
@@ -90,7 +91,7 @@ fn help() {
 
     ui.separator()
     ui.text(
-      "Tagged passages are in color, and recognized or pinned details are underlined. One that's underlined but not in color isn't counted. The margin has each source's letter, and how many people still fit after each detail. A ! marks a crowd that's too small, and a + that the row has more sources. In the title, a ? marks one that would be too small if a denial was misread."
+      "Tagged passages are in color, and recognized or pinned details are underlined. One that's underlined but not in color isn't counted, and nor is a dim one, which is dismissed. The margin has each source's letter, and how many people still fit after each detail. A ! marks a crowd that's too small, and a + that the row has more sources. In the title, a ? marks one that would be too small if a denial was misread."
     )
   }))
 }

@@ -3,7 +3,9 @@ import extra/term_ui as ui
 import extra/tui { Run }
 import ./advice { Advice, Omission, Suggestion }
 import ./app { App }
+import ./draft { Source }
 import ./reading { Tally }
+import ./recognize { Mention }
 import ./screen { most_phrases, panel_rows }
 import ./styles
 
@@ -39,37 +41,53 @@ pub fn headline(app: App, count: Size) -> Text {
   "{count} of {app.book.staff.people.size} {if count == 1 { "fits" } else { "fit" }}{warning}"
 }
 
+// A line of a source's list. `count` is how many people fit after it, or none if it's dismissed.
+pub data Entry { mention: Mention, count: Size? }
+
+pub fn entries_of(tally: Tally) -> List<Entry> {
+  counted = List.filled_by(tally.mentions.size, at => Entry {
+    mention: tally.mentions[at],
+    count: tally.counts[at],
+  })
+
+  dismissed = tally.dismissed.map(mention => Entry { mention, count: none })
+  (counted + dismissed).sorted_by(entry => entry.mention.span.start)
+}
+
 // A list that's too long for the panel follows the cursor.
 fn details(app: App, tally: Tally) {
-  total = tally.mentions.size
+  entries = entries_of(tally)
+  total = entries.size
   if total == 0 {
     return ui.text("No details were recognized in these passages.", style: styles.muted)
   }
 
   shown = if total > inner_rows { inner_rows - 1 } else { total }
-  reached = tally.mentions.partition_point(mention => mention.span.start <= app.cursor)
+  reached = entries.partition_point(entry => entry.mention.span.start <= app.cursor)
   first = max(reached - shown, 0)
-  for index in first..first + shown { detail_line(app, tally, index) }
+  for entry in entries[first..first + shown] { detail_line(app, tally.source, entry) }
   if shown < total {
     ui.label("     and {total - shown} more: l lists them all", style: styles.muted)
   }
 }
 
 // The count after a detail, what the detail was taken to mean, and the story's words for it.
-pub fn detail_line(app: App, tally: Tally, index: Size, wraps: Bool = false) {
-  mention = tally.mentions[index]
-  count = tally.counts[index]
+pub fn detail_line(app: App, source: Source, entry: Entry, wraps: Bool = false) {
+  mention = entry.mention
   column = app.book.phrases.columns[mention.detail.column]
   ui.styled_text(
     [
       Run { text: if mention.span.has(app.cursor) { "›" } else { " " } },
-      Run { text: "{count}".pad_start(3), style: styles.for_count(app.book, count) },
+      match entry.count {
+        some(count) => Run {
+          text: "{count}".pad_start(3),
+          style: styles.for_count(app.book, count),
+        }
+        none => Run { text: "dismissed", style: styles.muted }
+      },
       Run { text: if mention.is_pinned { " pinned" } else { "" }, style: styles.strong },
       Run { text: " {column.name}: " },
-      Run {
-        text: app.book.phrases.meaning(mention.detail),
-        style: styles.for_source(tally.source),
-      },
+      Run { text: app.book.phrases.meaning(mention.detail), style: styles.for_source(source) },
       Run { text: " “{app.story().quote(mention.span)}”", style: styles.muted },
     ],
     wraps: wraps,

@@ -1,17 +1,20 @@
 // What a draft gives away about each of its sources.
 import ./casebook { Casebook }
 import ./crowd { Detail, Person }
+import ./dismissals
 import ./draft { Draft, Source, Span }
 import ./pins
 import ./recognize { Mention }
 
-// One source's mentions in reading order, how many people fit after each, and how many fit in all.
+// One source's counted mentions in reading order, how many people fit after each, and how many fit
+// in all.
 pub data Tally {
   source: Source,
   mentions: List<Mention>,
   counts: List<Size>,
   count: Size,
   doubt: Doubt?,
+  dismissed: List<Mention>,
 } where counts.size == mentions.size
 
 // A crowd is large enough, but only `count` people would fit if the mention at `at`, which is
@@ -53,7 +56,7 @@ pub fn Reading.new(book: Casebook, take story: Draft) -> Reading {
   claim every source: Source {
     result.details(source)
       == result.mentions
-        .filter(mention => is_tagged(result.story, mention.span, source))
+        .filter(mention => is_counted(result.story, mention, source))
         .map(mention => mention.detail)
   }
 
@@ -83,11 +86,19 @@ pub spec fn is_tagged(story: Draft, span: Span, source: Source) -> Bool {
   any at in span.start..span.end { at < story.cells.size and story.cells[at].source == source }
 }
 
+spec fn is_counted(story: Draft, mention: Mention, source: Source) -> Bool {
+  is_tagged(story, mention.span, source) and not dismissals.hides(story, mention, source)
+}
+
 // The tally lists just the mentions that are tagged with its source, and counts just the people who
-// fit them.
+// fit those that aren't dismissed.
 spec fn is_exact(tally: Tally, people: [Person], story: Draft, mentions: [Mention]) -> Bool {
   details = tally.mentions.map(mention => mention.detail)
-  tally.mentions == mentions.filter(mention => is_tagged(story, mention.span, tally.source))
+  tally.mentions == mentions.filter(mention => is_counted(story, mention, tally.source))
+    and tally.dismissed == mentions.filter(
+      mention => is_tagged(story, mention.span, tally.source)
+        and dismissals.hides(story, mention, tally.source)
+    )
     and tally.count == crowd.size_of(people, details)
     and every at, left in tally.counts { left == crowd.size_of(people, details[..at + 1]) }
 }
@@ -127,7 +138,8 @@ fn tally_for(source: Source, book: Casebook, story: Draft, all_mentions: [Mentio
     is_worst_doubt(result.doubt, book, result.mentions.map(mention => mention.detail))
   }
 
-  mentions = all_mentions.filter(mention => is_about(story, mention.span, source))
+  tagged = all_mentions.filter(mention => is_about(story, mention.span, source))
+  mentions = tagged.filter(mention => not dismissals.hides(story, mention, source))
   details = mentions.map(mention => mention.detail)
   count = crowd.count(book.staff.people, details)
   Tally {
@@ -136,6 +148,7 @@ fn tally_for(source: Source, book: Casebook, story: Draft, all_mentions: [Mentio
     counts: crowd.running_counts(book.staff.people, details),
     count,
     doubt: if book.is_too_small(count) { none } else { worst_doubt(book, details) },
+    dismissed: tagged.filter(mention => dismissals.hides(story, mention, source)),
   }
 }
 

@@ -1,6 +1,7 @@
 // Draws the story, and the margin that counts how many people still fit after each detail.
 import extra/tui { Frame, Run, Style }
 import ./app { App }
+import ./dismissals
 import ./draft { Span }
 import ./layout { Layout, next_char, width_of }
 import ./reading { Tally }
@@ -35,11 +36,16 @@ fn draw_text(edit frame: Frame, line: Size, app: App, row: Span) {
     end = next_char(story, at)
     is_detail = mentions.any(mention => mention.span.has(at))
     var style = match cell.source {
-      some(source) => Style {
-        ..styles.for_source(source),
-        italic: true,
-        bold: is_detail,
-        underline: is_detail,
+      some(source) => {
+        is_counted =
+          mentions.any(each => each.span.has(at) and not dismissals.hides(story, each, source))
+        Style {
+          ..styles.for_source(source),
+          italic: true,
+          bold: is_counted,
+          dim: is_detail and not is_counted,
+          underline: is_detail,
+        }
       }
       none => Style { underline: is_detail }
     }

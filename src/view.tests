@@ -732,3 +732,19 @@ test "the last of many columns and values can be pinned in the smallest window" 
   _ = player.press("\r")
   expect player.marked_up() == "\{A: \{+{names[49]}: {names[49]}}Jo\{/+{names[49]}}}"
 }
+
+const complaint = `{A: An accountant said that her manager ignored concerns about quality.}`
+
+// The same, with its two misread details dismissed.
+const dismissed: Text = complaint
+  .replace("manager", `{-A role: manager}manager{/-A role}`)
+  .replace("quality", `{-A department: Quality}quality{/-A department}`)
+
+test "a dismissed detail isn't counted, but it's listed, and n and p stop at it" {
+  var player = Player(dismissed, each((80, 24), (60, 20)))
+  expect player.press("").contains("could be 7") and player.press("").count("dismissed") == 2
+  expect player.press("nnn").contains("›dismissed role: manager")
+  expect player.press("n").contains("›dismissed department:")
+  expect player.press("pl").contains("›dismissed role: manager “manager”")
+  expect player.press("").contains(" dismissed department: Quality “quality”")
+}
