@@ -24,7 +24,8 @@ pub type App {
   pub notice: Text = "",
   saved: Frozen<Draft>,
   steps: History,
-  is_mid_word: Bool = false,  // Typing is undone a word at a time.
+  is_mid_word: Bool = false,    // Typing is undone a word at a time.
+  was_insertion: Bool = false,  // whether the last typing added text
 }
   // The counts and the advice are never out of date.
   claim @reading.value == Reading.new(@book, @reading.story)
@@ -36,10 +37,11 @@ pub type App {
   }
 
 pub fn App.new(take book: Casebook, take story: Draft) -> App {
+  opened = Reading.new(book, story)
   var app = App {
-    saved: Frozen.of(story),
+    saved: Frozen.of(opened.settled_story()),
     steps: History.new(),
-    reading: Frozen.of(Reading.new(book, story)),
+    reading: Frozen.of(opened),
     book: Frozen.of(book),
   }
 
@@ -50,9 +52,9 @@ pub fn App.new(take book: Casebook, take story: Draft) -> App {
 
 pub fn App.story(self) -> read Draft { @reading.story }
 
-pub fn App.has_unsaved_changes(self) -> Bool { @story() != @saved.value }
+pub fn App.has_unsaved_changes(self) -> Bool { @reading.settled_story() != @saved.value }
 
-pub fn App.mark_saved(edit self) { @saved = Frozen.of(@story()) }
+pub fn App.mark_saved(edit self) { @saved = Frozen.of(@reading.settled_story()) }
 
 pub fn App.tally(self) -> read Tally? { @reading.tally(try @source) }
 
@@ -124,7 +126,7 @@ pub fn App.tag(edit self, source: Source) {
 
   sentence =
     selection.sentence(@story(), @cursor) else return @notify("There's no sentence here to tag.")
-  var story = copy @story()
+  var story = @reading.settled_story()
   story.tag_untagged(sentence, source, selection.borders(story, sentence, source))
   owners = Draft { cells: story.cells[sentence.start..sentence.end] }.sources()
   @mark_up(story)
@@ -182,16 +184,17 @@ spec fn is_retagged(after: Draft, before: Draft, span: Span, source: Source?) ->
 }
 
 fn App.retag(edit self, span: Span, source: Source?) {
-  var story = copy @story()
+  var story = @reading.settled_story()
   story.tag(span, source)
   @mark_up(story)
 }
 
 // Takes a story that has the same words, and perhaps other tags or notes.
 fn App.mark_up(edit self, take story: Draft) {
-  claim @reading.story == old story
+  claim @reading.story.has_words_and_tags_of(old story)
 
-  if story != @reading.story { @steps.record(@reading.story, @cursor, story) }
+  if story == @reading.settled_story() { return @show_reading(@reading, @cursor) }
+  @steps.record(@reading.story, @cursor, story)
   @show(story, @cursor)
 }
 
@@ -211,7 +214,7 @@ pub fn App.words_to_pin(edit self) -> Span? {
 }
 
 pub fn App.pin(edit self, span: Span, detail: Detail) {
-  var story = copy @story()
+  var story = @reading.settled_story()
   pins.add(edit story, span, detail)
   @mark_up(story)
   if @story().cells[span.start..span.end].all(cell => cell.source is none) {
@@ -232,11 +235,15 @@ pub fn App.delete_forward(edit self) {
 
 fn App.type_over(edit self, span: Span, text: Str) {
   if span.start == span.end and text.is_empty() { return }
-  var story = copy @story()
+  is_keystroke = @mark is none and text.char_count() <= 1
+
+  // A word that's typed before a dismissed one runs into it until its space comes, so a dismissal
+  // is given until then to apply again.
+  continues_word = @is_mid_word and @was_insertion and is_keystroke and not text.is_empty()
+  var story = if continues_word { copy @story() } else { @reading.settled_story() }
   story.type_over(span, text)
   pins.trim(edit story)
 
-  is_keystroke = @mark is none and text.char_count() <= 1
   if @is_mid_word and is_keystroke {
     @steps.extend(@reading.story, story)
   } else {
@@ -245,6 +252,7 @@ fn App.type_over(edit self, span: Span, text: Str) {
 
   @show(story, span.start + text.char_count())
   @is_mid_word = is_keystroke and text is not " " | "\n"
+  @was_insertion = not text.is_empty()
 }
 
 // This reads the story again for each phrase that it tries, so it isn't done at every change.

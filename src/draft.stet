@@ -61,6 +61,12 @@ pub fn Draft.text(self, span: Span) -> Text {
   text
 }
 
+pub spec fn Draft.has_words_and_tags_of(self, other: Draft) -> Bool {
+  @cells.size == other.cells.size and every at, cell in @cells {
+    cell.char == other.cells[at].char and cell.source == other.cells[at].source
+  }
+}
+
 // The text on one line.
 pub fn Draft.quote(self, span: Span) -> Text { @text(span).words().list().join(" ") }
 

@@ -75,6 +75,23 @@ pub fn Reading.details(self, source: Source) -> List<Detail> {
   if @tally(source) is some(found) { found.details() } else { [] }
 }
 
+// The story without the dismissals that have stopped applying. An edit starts from this, so that
+// it can't bring one of them back.
+pub fn Reading.settled_story(self) -> Draft {
+  claim result.has_words_and_tags_of(@story)
+
+  var story = copy @story
+  for edit cell in story.cells {
+    if not cell.dismissals().is_empty() { cell.set_dismissals([]) }
+  }
+
+  for tally in @tallies {
+    for mention in tally.dismissed { dismissals.add(edit story, mention, tally.source) }
+  }
+
+  story
+}
+
 // How many details were recognized or pinned but belong to no source, and so aren't counted.
 pub fn Reading.untagged_count(self) -> Size {
   @mentions.count(

@@ -748,3 +748,60 @@ test "a dismissed detail isn't counted, but it's listed, and n and p stop at it"
   expect player.press("pl").contains("›dismissed role: manager “manager”")
   expect player.press("").contains(" dismissed department: Quality “quality”")
 }
+
+// The title after some keys, which are pressed with the cursor on the dismissed "manager".
+fn title_after(keys: Str) -> Text {
+  var player = Player(dismissed)
+  player.go_to("manager")
+  copy player.press(keys).lines()[0]
+}
+
+test "edits elsewhere leave a dismissal be" {
+  keys = each(
+    "\x1b[1;5HiLater, ",
+    "inew ",
+    "icompany's ",
+    "w {delete}",
+    "{right.repeat(7)}i, Jo,",
+    " A",
+    "w A",
+    "w x",
+    "+\r\r",
+  )
+  expect title_after(keys) == " Of 120 people,  A  could be 7"
+}
+
+test "a dismissal doesn't cover the same words elsewhere" {
+  expect title_after("\x1b[1;5Fi The manager spoke.").ends_with("could be 0!")
+}
+
+test "a dismissal ends when its words are changed, retagged or read differently" {
+  expect title_after(" {delete}ilawyer").ends_with("could be 0!")
+  expect title_after(" B") == " Of 120 people,  A  could be 7   B  could be 7"
+
+  var player = Player(dismissed)
+  player.go_to("manager")
+  expect player.press("inot a {escape}l").contains("7 role: not manager “not a manager”")
+}
+
+test "putting the words back doesn't bring the dismissal back, but undo does" {
+  keys = each(
+    "{right.repeat(7)}is{backspace}",
+    "{right.repeat(7)}i{backspace}r",
+    "{right}i {backspace}",
+    "ix{backspace}",
+    "ix{escape}b{right}i ",
+    "inot {backspace.repeat(4)}",
+    " B A",
+    " x A",
+  )
+  expect title_after(keys).ends_with("could be 0!")
+  expect title_after("{keys}{escape}uu").ends_with("could be 7")
+}
+
+test "a dismissal that has ended isn't saved, and leaves no step to undo" {
+  var player = Player(`{A: {-A role: manager}manager{/-A role}}`)
+  _ = player.press(" B B")
+  expect player.marked_up() == `{B: manager}` and player.press("u").contains("dismissed")
+  expect not player.screen.app.has_unsaved_changes()
+}
