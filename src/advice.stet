@@ -83,6 +83,7 @@ spec fn crowd_without(column: Int, book: Casebook, before: Reading, source: Sour
 spec fn is_sound(offered: Suggestion, book: Casebook, before: Reading, source: Source) -> Bool {
   is_reworded_draft(offered, book, before, source)
     and loses_nobody(offered, book, before, source)
+    and leaves_dismissed_words(before, offered.replacements)
     and every tally in before.tallies {
       is_still_counted(tally, offered.outcome, offered.replacements)
     }
@@ -123,6 +124,20 @@ spec fn is_still_counted(tally: Tally, after: Reading, replacements: [Replacemen
     is_inside(mention.span, replacements) or after.details(tally.source).has(mention.detail)
   }
 }
+
+// A dismissed detail's words are only replaced if a counted detail shares them.
+spec fn leaves_dismissed_words(before: Reading, replacements: [Replacement]) -> Bool {
+  every tally in before.tallies {
+    every mention in tally.dismissed {
+      (every each in replacements { not have_cell_in_common(each.span, mention.span) })
+        or any other in before.tallies {
+          any counted in other.mentions { have_cell_in_common(counted.span, mention.span) }
+        }
+    }
+  }
+}
+
+spec fn have_cell_in_common(a: Span, b: Span) -> Bool { a.start < b.end and b.start < a.end }
 
 spec fn is_inside(span: Span, replacements: [Replacement]) -> Bool {
   any each in replacements { each.span.start <= span.start and span.end <= each.span.end }
@@ -313,7 +328,7 @@ fn attempt(
 ) -> Suggestion? {
   claim if result is some(offered) { is_sound(offered, book, before, source) }
 
-  if replacements.is_empty() { return none }
+  if replacements.is_empty() or not spares_dismissed(before, replacements) { return none }
   after = Reading.new(book, rewrite.apply(before.story, replacements, source))
   if not keeps_crowd(book, before, after.details(source), source) { return none }
   if not after.tallies.all(each => keeps_crowd(book, before, each.details(), each.source)) {
@@ -325,6 +340,19 @@ fn attempt(
 
   count = crowd.count(book.staff.people, after.details(source))
   Suggestion { column, replacements, count, outcome: Frozen.of(after) }
+}
+
+fn spares_dismissed(before: Reading, replacements: [Replacement]) -> Bool {
+  claim if result { leaves_dismissed_words(before, replacements) }
+
+  before.tallies.all(tally => tally.dismissed.all(mention => {
+    not is_touched(mention, replacements)
+      or before.tallies.any(other => other.mentions.any(each => each.span.overlaps(mention.span)))
+  }))
+}
+
+fn is_touched(mention: Mention, replacements: [Replacement]) -> Bool {
+  replacements.any(each => each.span.overlaps(mention.span))
 }
 
 fn keeps_crowd(book: Casebook, before: Reading, details: [Detail], source: Source) -> Bool {
@@ -342,11 +370,19 @@ fn keeps_crowd(book: Casebook, before: Reading, details: [Detail], source: Sourc
 }
 
 // Whether a detail is no longer recognized though some of its words remain. A reader might still
-// understand those, so the larger count would be a false comfort.
+// understand those, so the larger count would be a false comfort. It's no matter if the detail was
+// only a dismissed one.
 fn garbles_another(before: Reading, after: Reading, replacements: [Replacement]) -> Bool {
+  excused = Set.of(
+    before.tallies
+      .flat_map(tally => tally.dismissed.filter(mention => is_touched(mention, replacements)))
+      .filter(mention => not before.tallies.any(tally => tally.mentions.has(mention)))
+  )
   var missing = Map<Detail, Int>()
   for mention in before.mentions {
-    if not is_replaced(mention, replacements) { missing.increment(mention.detail) }
+    if not is_replaced(mention, replacements) and not excused.has(mention) {
+      missing.increment(mention.detail)
+    }
   }
 
   for mention in after.mentions { missing.get_or_insert(mention.detail, 0) -= 1 }

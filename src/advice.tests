@@ -1,3 +1,4 @@
+import ./dismissals
 import ./exercise
 import ./fixtures { Phrase, Speaker, casebook_from, marked_up }
 import ./markup
@@ -186,6 +187,59 @@ test "a pin's words can hold its broader phrase, but one that changes no word is
     == "\{A: {expected}}"
 }
 
+// Dismisses the details at these positions, for each source that has them.
+fn with_dismissed(text: Str, positions: [Int], book: Casebook = fixtures.book) -> Text {
+  before = Reading.new(book, notes.read(book, text))
+  var story = copy before.story
+  for at, mention in before.mentions {
+    for tally in before.tallies {
+      if positions.has(at) and tally.mentions.has(mention) {
+        dismissals.add(edit story, mention, tally.source)
+      }
+    }
+  }
+
+  notes.write(book, Reading.new(book, story))
+}
+
+fn Suggestion.words(self) -> (Text, Size) { (@outcome.story.text(@outcome.story.whole()), @count) }
+
+test "a dismissed detail is neither broadened nor deleted with its column" {
+  book = casebook_from(exercise.hierarchy, exercise.roster, 8)
+  text = `{A: An accountant said that her manager ignored concerns about quality.}`
+  offered = advice_for(with_dismissed(text, [2, 3]), book)
+  expect offered.broader[0].words()
+    == ("An office worker said that her manager ignored concerns about quality.", 27)
+  expect offered.deletion?.words()
+    == ("A said that her manager ignored concerns about quality.", 63)
+}
+
+test "a dismissal outlasts the capital that a deletion gives it" {
+  expect advice_for(with_dismissed(`{A: Lawyer manager spoke}`, [1])).deletion?.words()
+    == ("Manager spoke", 120)
+}
+
+test "a dismissed detail loses just the words that a counted one shares, if that's enough" {
+  text = with_dismissed(`{A: A head office worker in Legal, 64,}`, [0])
+  before = fixtures.reading_of(text)
+  expect deletion(fixtures.book, before, before.tallies[0], 1)?.words().0 == "A head in Legal, 64,"
+
+  // "In their forties" or "in forties" would be counted.
+  sharing = with_dismissed(`{A: A lawyer in her forties}`, [1])
+  expect advice_for(sharing).broader.map(each => each.column) == [1]
+  shared = fixtures.reading_of(sharing)
+  expect deletion(fixtures.book, shared, shared.tallies[0], 3)?.words() == ("A lawyer", 3)
+}
+
+test "a deletion that takes a neighbor's words stops short of a dismissed detail beyond it" {
+  book = casebook_from(
+    "[a]\nx: one two\ny: other\n[b]\nx: two three\n[c]\nx: three four",
+    "a,b,c\nx,x,x\ny,x,x",
+  )
+  offered = advice_for(with_dismissed(`{A: one} two three {A: four}`, [2], book), book)
+  expect offered.deletion is none and offered.by_hand == Omission { column: 0, count: 2 }
+}
+
 fn expect_good_advice(book: Casebook, text: Str) {
   everyone = book.staff.people.size
   before = Reading.new(book, notes.read(book, text))
@@ -263,6 +317,14 @@ test "so does each one for scraps that are pinned, alone or in pairs" (
   }
 
   expect_good_advice(fixtures.book, texts.join(" "))
+}
+
+test "so does each one for scraps that are partly dismissed" (
+  parts: List<(Scrap, Speaker)>,
+  positions: List<u8>,
+) {
+  text = parts.first_items(12).map(((scrap, speaker)) => speaker.tagging(scrap.text)).join(" ")
+  expect_good_advice(fixtures.book, with_dismissed(text, positions.map(at => Int(at % 12))))
 }
 
 test "so does each one for any hierarchy and roster" (plan: Plan) {
