@@ -2,11 +2,13 @@
 import ./advice { Advice, Suggestion, advise }
 import ./casebook { Casebook }
 import ./crowd { Detail }
+import ./dismissals
 import ./draft { Draft, Source, Span }
 import ./history { History }
 import ./layout { next_char, previous_char }
 import ./pins
 import ./reading { Reading, Tally }
+import ./recognize { Mention }
 import ./rewrite
 import ./selection
 import ./words { is_word_char }
@@ -88,7 +90,7 @@ pub fn App.next_source(edit self) {
   )
 }
 
-// Goes to the next recognized detail, whether or not it's tagged.
+// Goes to the next detail, whether or not it's counted.
 pub fn App.next_detail(edit self) {
   next = @reading.mentions.first_where(mention => mention.span.start > @cursor) else return
   @move_to(next.span.start)
@@ -220,6 +222,38 @@ pub fn App.pin(edit self, span: Span, detail: Detail) {
   if @story().cells[span.start..span.end].all(cell => cell.source is none) {
     @notify("Pinned. It won't be counted until its words are tagged.")
   }
+}
+
+pub type Correction = dismiss(Mention, Source) | bring_back(Mention, Source) | unpin(Mention)
+
+// All that can be done about the pins and the tagged details at the cursor.
+pub fn App.corrections(self) -> List<Correction> {
+  var found = List<Correction>()
+  for mention in @reading.mentions.filter(each => each.span.has(@cursor)) {
+    if mention.is_pinned {
+      found.push(:unpin(mention))
+      continue
+    }
+
+    for tally in @reading.tallies {
+      if tally.mentions.has(mention) { found.push(:dismiss(mention, tally.source)) }
+      if tally.dismissed.has(mention) { found.push(:bring_back(mention, tally.source)) }
+    }
+  }
+
+  found
+}
+
+pub fn App.correct(edit self, correction: Correction) {
+  var story = @reading.settled_story()
+  match correction {
+    :dismiss(mention, source) => dismissals.add(edit story, mention, source)
+    :bring_back(mention, source) => dismissals.remove(edit story, mention, source)
+    :unpin(mention) => pins.remove(edit story, mention.span, mention.detail)
+  }
+
+  @mark_up(story)
+  if correction is :dismiss(_, source) | :bring_back(_, source) { @prefer(source) }
 }
 
 pub fn App.insert(edit self, text: Str) { @type_over(Span { start: @cursor, end: @cursor }, text) }

@@ -23,3 +23,9 @@ pub fn add(edit story: Draft, mention: Mention, source: Source) {
   edit first = story.cells[mention.span.start]
   first.set_dismissals(first.dismissals() + [added])
 }
+
+pub fn remove(edit story: Draft, mention: Mention, source: Source) {
+  removed = dismissal_of(story, mention, source)
+  edit first = story.cells[mention.span.start]
+  first.set_dismissals(first.dismissals().filter(each => each != removed))
+}

@@ -114,6 +114,7 @@ fn run_command(edit screen: Screen, key: Key) -> Bool {
     :char(letter) if source_for(letter) is some(source) => screen.app.tag(source)
     :char('x') => screen.app.untag()
     :char('+') => menus.start_pin(edit screen)
+    :char('-') => menus.start_correction(edit screen)
     :char('i') => {
       screen.app.clear_mark()
       screen.is_typing = true

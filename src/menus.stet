@@ -1,6 +1,7 @@
-// The menus that are shown in place of the story while a pin is chosen.
+// The menus that are shown in place of the story while a pin or a correction is chosen.
 import extra/term_ui as ui
 import extra/tui { Event }
+import ./app { App, Correction }
 import ./crowd { Detail }
 import ./draft { Span }
 import ./hierarchy { Column }
@@ -8,6 +9,16 @@ import ./screen { Menu, Screen }
 
 pub fn start_pin(edit screen: Screen) {
   if screen.app.words_to_pin() is some(span) { open(edit screen, :column(span)) }
+}
+
+// Only asks which if there are several.
+pub fn start_correction(edit screen: Screen) {
+  corrections = screen.app.corrections()
+  match corrections {
+    [] => screen.app.notice = "There's no tagged detail or pin here."
+    [only] => screen.app.correct(only)
+    else => open(edit screen, :correction(corrections))
+  }
 }
 
 fn open(edit screen: Screen, take menu: Menu) {
@@ -44,6 +55,10 @@ fn choose(edit screen: Screen, menu: Menu) {
       screen.menu = none
       screen.app.pin(span, Detail { column, range })
     }
+    :correction(corrections) => {
+      screen.menu = none
+      screen.app.correct(corrections[screen.chosen])
+    }
   }
 }
 
@@ -60,7 +75,23 @@ pub fn show(edit screen: Screen, menu: Menu) {
       height: :fill,
       () => { meanings(edit screen, columns[column]) },
     )
+    :correction(corrections) => ui.panel("Which one?", height: :fill, () => {
+      lines = corrections.map(correction => describe(screen.app, correction))
+      screen.chosen = ui.list("correction", lines.size, screen.chosen, at => ui.text(lines[at]))
+    })
   }
+}
+
+fn describe(app: App, correction: Correction) -> Text {
+  (action, subject) = match correction {
+    :dismiss(mention, source) => ("Dismiss {Char(source)}'s", mention)
+    :bring_back(mention, source) => ("Bring back {Char(source)}'s", mention)
+    :unpin(mention) => ("Remove the pinned", mention)
+  }
+
+  column = app.book.phrases.columns[subject.detail.column]
+  meaning = app.book.phrases.meaning(subject.detail)
+  "{action} {column.name}: {meaning} “{app.story().quote(subject.span)}”"
 }
 
 fn title(action: Str, screen: Screen, span: Span) -> Text {

@@ -16,6 +16,7 @@ const key_guide: List<(Text, Text)> = [
   ("A to Z", "Tag the selection, or else the sentence's untagged words, as about that source"),
   ("x", "Untag the selection, or else the passage"),
   ("+", "Pin a meaning to the selection, or else the word: choose a column, and then a value"),
+  ("-", "Dismiss the detail at the cursor as not about its source, bring it back, or remove a pin"),
   ("1 to 6", "Use that broader phrase, when the crowd is too small"),
   ("d", "Make the deletion that helps most"),
   ("i", "Type into the story, until Esc"),

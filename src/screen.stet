@@ -1,5 +1,5 @@
 // The state of the interface around the editor, and how the terminal's space is shared out.
-import ./app { App }
+import ./app { App, Correction }
 import ./draft { Span }
 import ./layout { Layout }
 
@@ -10,8 +10,9 @@ pub data SaveRequest { then_quits: Bool = false, overwrites: Bool = false }
 // What the status line is asking, to be answered with y or n.
 pub type Question = save_before_quitting | overwrite(SaveRequest)
 
-// What's being chosen for the words that are to be pinned: a column, and then a meaning in it.
-pub type Menu = column(Span) | meaning(Span, Size)
+// What's being chosen: a column for the words that are to be pinned and then a meaning in it, or
+// one of the corrections at the cursor.
+pub type Menu = column(Span) | meaning(Span, Size) | correction(List<Correction>)
 
 pub data Screen {
   app: App,

@@ -334,7 +334,9 @@ test "r shows just the people who fit" {
 
 test "? shows the keys, and q there only goes back" {
   var player = Player()
-  expect player.press("?").contains("Go to the next source")
+  shown = player.press("?")
+  expect shown.contains("Go to the next source")
+  expect shown.contains("+             Pin") and shown.contains("-             Dismiss")
   expect player.press("q").contains("Quillfeather") and not player.session.has_quit()
 }
 
@@ -535,6 +537,7 @@ table Action | typed: Str {
   broaden    | "1"
   deletion   | "d"
   pin        | "+\r\r"
+  correct    | "-\r"
   erase      | "\x1b[3~"
   undo       | "u"
   redo       | "y"
@@ -804,4 +807,55 @@ test "a dismissal that has ended isn't saved, and leaves no step to undo" {
   _ = player.press(" B B")
   expect player.marked_up() == `{B: manager}` and player.press("u").contains("dismissed")
   expect not player.screen.app.has_unsaved_changes()
+}
+
+test "- dismisses a detail or brings it back, and is one step to undo" {
+  var player = Player(complaint, each((80, 24), (60, 20)))
+  expect player.press("").contains("could be 0!")
+  expect player.press("nnn-n-").contains("could be 7") and player.marked_up() == dismissed
+  expect player.screen.app.has_unsaved_changes()
+  expect player.press("p-").contains("could be 0!") and player.press("u").contains("could be 7")
+  expect player.press("u").count("dismissed") == 1 and player.press("y").count("dismissed") == 2
+}
+
+test "a dismissed denial raises no doubt, and its words can be pinned" {
+  var player = Player(`{A: Why didn't the lawyer speak?}`)
+  expect player.press("").contains("could be 117?")
+  expect player.press("n-").lines()[0] == " Of 120 people,  A  could be 120"
+  expect player.pin("lawyer", "role", "lawyer").contains("could be 3!")
+  expect player.press("d").contains("could be 120")
+}
+
+test "- removes a pin, and asks which if there are several" {
+  var player = Player(grandfather, (60, 20))
+  _ = player.pin("grandfather", "gender", "man")
+  before = player.pin("grandfather", "age", "40..")
+  expect player.press("-").contains("Remove the pinned gender: man “grandfather”")
+  expect player.press(escape) == before and player.press("-").contains("Which one?")
+  expect player.choose("Remove the pinned age: 40 or more “grandfather”").contains("could be 5")
+  expect player.press("-").contains("could be 18") and player.marked_up() == grandfather
+}
+
+test "- asks which detail and which source, and hides that one alone" {
+  (line, counts) = each(
+    ("Dismiss A's age: 40–49 “in her forties”", [63, 29]),
+    ("Dismiss B's age: 40–49 “in her forties”", [17, 120]),
+    ("Dismiss A's gender: woman “her”", [29, 29]),
+  )
+  var player = Player(`{A: in her} {B: forties}`)
+  expect player.press("w-").count("Dismiss") == 3
+  expect player.choose(line).contains("dismissed")
+  expect player.screen.app.reading.tallies.map(tally => tally.count) == counts
+  expect player.press("-").contains(line.replace("Dismiss", "Bring back"))
+}
+
+test "- says so if there's no tagged detail or pin" {
+  story = each("", "clerk", `{A: Jo, a clerk}`)
+  var player = Player(story)
+  expect player.press("-").contains("There's no tagged detail or pin here.")
+  expect player.marked_up() == story
+
+  var untagged = Player(accountant("Jo"))
+  _ = untagged.press("-")
+  expect untagged.marked_up() == "Jo"
 }
