@@ -5,6 +5,7 @@ import ./casebook { Casebook, Minimum }
 import ./draft { Draft, with_line_feeds }
 import ./exercise
 import ./hierarchy
+import ./markup
 import ./mistake { Mistake }
 import ./notes
 import ./roster
@@ -34,6 +35,15 @@ pub fn load_draft(path: Path, if_missing: Str, book: Casebook) -> Loaded {
   }
 
   Loaded { story, on_disk }
+}
+
+// The draft's words alone, which can be read without the hierarchy that its pins are from.
+pub fn load_words(path: Path?, built_in: Str) -> Text {
+  story = markup.read(text_or(path, built_in)) catch Mistake(mistake) {
+    fail unusable("draft", mistake)
+  }
+
+  story.text(story.whole())
 }
 
 fn text_or(path: Path?, built_in: Str) -> Text { plain(io.read_text(path else return built_in)) }

@@ -1,4 +1,4 @@
-// unnamed [DRAFT] [--roster FILE] [--hierarchy FILE] [--crowd N]
+// unnamed [DRAFT] [--roster FILE] [--hierarchy FILE] [--crowd N] [--plain]
 //
 // A story editor that counts how many people fit what a draft says about each unnamed source.
 import cli
@@ -22,6 +22,7 @@ data Options {
   roster: cli.File?,  // the staff, as CSV, in place of the practice roster
   hierarchy: cli.File?,  // the phrases to recognize and offer, in place of the practice ones
   crowd: Minimum = usual_minimum,  // warn when fewer than N people fit
+  plain: Bool,  // print the draft's words, with no tags, pins or dismissals, and exit
 }
 
 Options is cli.Cli { draft as "DRAFT" }
@@ -55,14 +56,23 @@ fn rescue(app: App) {
   if not app.has_unsaved_changes() { return }
   text = notes.write(app.book, app.reading)
   name = as_cleanup(() => files.rescue(text)) catch e {
-    for line in text.split('\n') {
-      Console.print(line.split('\t').map(part => printf.replace_control_chars(part)).join("\t"))
-    }
-
+    print_harmlessly(text)
     return Log.line("unnamed: can't keep your unsaved draft, so it's printed above: {e}")
   }
 
   Log.line("unnamed: your unsaved draft is in {name}")
+}
+
+// Replaces whatever could control the terminal.
+fn print_harmlessly(text: Str) {
+  for line in text.split('\n') {
+    Console.print(line.split('\t').map(part => printf.replace_control_chars(part)).join("\t"))
+  }
+}
+
+fn print_plain(path: Path?) {
+  words = files.load_words(path, exercise.story)
+  if Terminal.is_terminal(:output) { print_harmlessly(words) } else { io.write_stdout(words) }
 }
 
 // Takes over the terminal, runs the view until it ends, and then puts the terminal back.
@@ -84,8 +94,13 @@ fn run_on_screen(path: Path, edit state: State) -> ui.Ending {
 }
 
 fn run(options: Options) -> u8 {
-  book = files.load_casebook(options.roster?.path(), options.hierarchy?.path(), options.crowd)
   path: Path = if options.draft is some(file) { file.path() } else { "practice.txt" }
+  if options.plain {
+    print_plain(if options.draft is none and not io.exists(path) { none } else { path })
+    return 0
+  }
+
+  book = files.load_casebook(options.roster?.path(), options.hierarchy?.path(), options.crowd)
   loaded = files.load_draft(path, if options.draft is none { exercise.story } else { "" }, book)
 
   var state = State { screen: Screen { app: App.new(book, loaded.story) }, on_disk: loaded.on_disk }

@@ -217,3 +217,81 @@ test "a draft that pins a column that the hierarchy lacks is refused, with its l
   expect main() == 1
   expect Log.lines.any(line => line.contains("line 3 of the draft: the hierarchy has no [gender]"))
 }
+
+const two_sentences = """
+  The source, a mother of two who keeps the books, has worked there since 2015.
+  An accountant said that her manager ignored concerns about quality.
+  """
+
+test "pins and dismissals are there after a save, and --plain leaves them out" {
+  open_draft()
+  put("d.txt", two_sentences)
+  down = "\x1b[B"
+  Stdin.after(1s, "Awww+{down.repeat(3)}\r{down}\r")
+  Stdin.after(2s, "wwww ww+{down}\r{down.repeat(2)}\r")
+  Stdin.after(3s, "wwww w+{down.repeat(5)}\r12\r")
+  Stdin.after(4s, "wBnnn-n-s")
+  Stdin.after(5s, "q")
+  expect main() == 0 and last_screen().contains("A  could be 3!   B  could be 7")
+  saved = contents("d.txt") else panic("it's there")
+
+  for (keys, listed) in [
+    (
+      "l",
+      [
+        "63 pinned gender: woman “mother”",
+        "7 pinned role: accountant “keeps the books”",
+        "3 pinned years of service: 12 “since 2015”",
+      ],
+    ),
+    (
+      "\tl",
+      [
+        "7 gender: woman “her”",
+        "dismissed role: manager “manager”",
+        "dismissed department: Quality “quality”",
+      ],
+    ),
+  ] {
+    Stdout.out.clear()
+    Stdin.after(1s, keys)
+    Stdin.after(2s, "\x03")
+    expect main() == 130 and last_screen().contains("A  could be 3!   B  could be 7")
+    expect listed.all(line => last_screen().contains(line))
+  }
+
+  Stdout.out.clear()
+  Terminal.attached = false
+  Env.arguments = ["d.txt", "--plain"]
+  expect main() == 0 and Stdout.out == two_sentences
+  expect contents("d.txt") == saved and Fs.files.size == 1
+}
+
+test "--plain gives a file the exact words, whatever is pinned, and a terminal harmless ones" {
+  open_draft()
+  put("d.txt", "\{A: \{+rank: major}Jo\{/+rank}} \\\{x\\}\x1b\n")
+  Terminal.has_piped_output = each(true, false)
+  Env.arguments = ["--plain", "d.txt"]
+  expect main() == 0
+  expect Stdout.out
+    == if Terminal.has_piped_output { "Jo \{x}\x1b\n" } else { "Jo \{x}\u{fffd}\n\n" }
+}
+
+test "--plain prints the practice story, as it was last saved" {
+  run_as_written()
+  Terminal.attached = false
+  Env.arguments = ["--plain"]
+  expect main() == 0 and Stdout.out.contains("said a woman who works") and Fs.files.is_empty()
+
+  Stdout.out.clear()
+  put("practice.txt", `{A: Jo}`)
+  expect main() == 0 and Stdout.out == "Jo"
+}
+
+test "--plain prints nothing of a draft that's missing, or whose pin is mistyped" {
+  open_draft()
+  put("d.txt", "Jo\n\{+role: clerk Jo")
+  (name, expected) = each(("d.txt", "line 2 of the draft"), ("other.txt", "no such file"))
+  Env.arguments = [name, "--plain"]
+  expect main() == 1 and Stdout.out.is_empty() and Log.lines.any(line => line.contains(expected))
+}
