@@ -58,13 +58,19 @@ pub data Plan {
 }
 
 // A phrase, and the cells of one column of the roster that it's true of.
-data Phrase { text: Text, column: Size, cells: List<Text> }
+pub data Phrase { text: Text, column: Size, cells: List<Text> }
 
 pub data Said { speaker: Speaker, text: Text, column: Size, cells: List<Text>, is_denied: Bool }
 
 pub fn Said.is_true_of(self, row: [Text]) -> Bool { @cells.has(row[@column]) != @is_denied }
 
-pub data World { book: Casebook, rows: List<List<Text>>, draft: Text, said: List<Said> }
+pub data World {
+  book: Casebook,
+  rows: List<List<Text>>,
+  draft: Text,
+  said: List<Said>,
+  phrases: List<Phrase>,
+}
 
 // One column of a hierarchy file, as it's written.
 type Outline {
@@ -187,5 +193,11 @@ pub fn World.new(plan: Plan) -> World {
   // The roster's columns are in another order than the hierarchy's.
   roster = "role,name,years,team\n" + rows.map(row => "{row[1]},Jo,{row[2]},{row[0]}\n").join("")
   book = casebook_from(teams.text + roles.text + years.text, roster)
-  World { book, rows, draft: sentences.join(" "), said }
+  World {
+    book,
+    rows,
+    draft: sentences.join(" "),
+    said,
+    phrases: teams.phrases + roles.phrases + years.phrases,
+  }
 }
