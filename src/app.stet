@@ -216,6 +216,8 @@ pub fn App.words_to_pin(edit self) -> Span? {
 }
 
 pub fn App.pin(edit self, span: Span, detail: Detail) {
+  claim @reading.story.has_words_and_tags_of(old @reading.story)
+
   var story = @reading.settled_story()
   pins.add(edit story, span, detail)
   @mark_up(story)
@@ -245,6 +247,8 @@ pub fn App.corrections(self) -> List<Correction> {
 }
 
 pub fn App.correct(edit self, correction: Correction) {
+  claim @reading.story.has_words_and_tags_of(old @reading.story)
+
   var story = @reading.settled_story()
   match correction {
     :dismiss(mention, source) => dismissals.add(edit story, mention, source)

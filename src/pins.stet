@@ -10,21 +10,63 @@ pub data Pin { span: Span, detail: Detail }
 
 // Returns the pins in reading order.
 pub fn find(story: Draft) -> List<Pin> {
+  claim every pin in result {
+    pin.span.start < pin.span.end <= story.cells.size
+      and story.cells[pin.span.start].pins().has(pin.detail)
+  }
+
+  claim every at, cell in story.cells {
+    every detail in cell.pins() {
+      any pin in result { is_run_through(pin, story, at, detail) }
+    }
+  }
+
   var found = List<Pin>()
   for start, cell in story.cells {
-    for detail in cell.pins() {
-      if start > 0 and story.cells[start - 1].pins().has(detail) { continue }
-      end = story.run_end(start, next => next.pins().has(detail))
-      found.push(Pin { span: Span { start, end }, detail })
+    invariant every at, done in story.cells[..start] {
+      every detail in done.pins() {
+        any pin in found { is_run_through(pin, story, at, detail) }
+      }
     }
+
+    if cell.notes is not none { found.append(beginning_at(story, start)) }
   }
 
   found
 }
 
+// The pin has this detail, takes in this position, and goes on for as long as the cells have it.
+spec fn is_run_through(pin: Pin, story: Draft, at: Int, detail: Detail) -> Bool {
+  pin.detail == detail
+    and pin.span.start <= at < pin.span.end
+    and (pin.span.end >= story.cells.size or not story.cells[pin.span.end].pins().has(detail))
+}
+
+fn beginning_at(story: Draft, start: Size) -> List<Pin> {
+  story.cells[start].pins()
+    .filter(detail => start == 0 or not story.cells[start - 1].pins().has(detail))
+    .map(detail => Pin {
+      span: Span { start, end: story.run_end(start, cell => cell.pins().has(detail)) },
+      detail,
+    })
+}
+
 // A mention is of whole words, so it takes in letters that were typed onto a pin's ends. Its form
 // is the first, since nothing says how the words fit their sentence.
 pub fn mentions(story: Draft) -> List<Mention> {
+  claim every mention in result {
+    mention.is_pinned
+      and any at, cell in story.cells { is_on(mention, at) and cell.pins().has(mention.detail) }
+  }
+
+  claim every at, cell in story.cells {
+    every detail in cell.pins() {
+      any mention in result {
+        mention.is_pinned and mention.detail == detail and is_on(mention, at)
+      }
+    }
+  }
+
   find(story).map(pin => Mention {
     span: selection.between(story, pin.span.start, pin.span.end - 1),
     detail: pin.detail,
@@ -33,8 +75,12 @@ pub fn mentions(story: Draft) -> List<Mention> {
   })
 }
 
+spec fn is_on(mention: Mention, at: Int) -> Bool { mention.span.start <= at < mention.span.end }
+
 // Takes the place of any pin that the words have in the same column.
 pub fn add(edit story: Draft, span: Span, detail: Detail) {
+  claim story.has_words_and_tags_of(old story)
+
   for edit cell in story.cells[span.start..span.end] {
     others = cell.pins().filter(other => other.column != detail.column)
     cell.set_pins((others + [detail]).sorted_by(each => each.column))
@@ -42,6 +88,8 @@ pub fn add(edit story: Draft, span: Span, detail: Detail) {
 }
 
 pub fn remove(edit story: Draft, span: Span, detail: Detail) {
+  claim story.has_words_and_tags_of(old story)
+
   for edit cell in story.cells[span.start..span.end] {
     cell.set_pins(cell.pins().filter(other => other != detail))
   }

@@ -60,11 +60,40 @@ pub fn Reading.new(book: Casebook, take story: Draft) -> Reading {
         .map(mention => mention.detail)
   }
 
+  // No pin on a source's words goes uncounted, whatever is dismissed.
+  claim every cell in result.story.cells {
+    if cell.source is some(source) {
+      every pin in cell.pins() { result.details(source).has(pin) }
+    }
+  }
+
   mentions = (book.recognizer.mentions(story.cells) + pins.mentions(story)).sorted_by(
     mention => mention.span.start
   )
   tallies = story.sources().map(source => tally_for(source, book, story, mentions))
+  proof pins_are_counted(story, mentions)
   Reading { story, mentions, tallies }
+}
+
+proof fn pins_are_counted(story: Draft, mentions: [Mention]) {
+  require every at, cell in story.cells {
+    every pin in cell.pins() {
+      any mention in mentions {
+        mention.is_pinned and mention.detail == pin and mention.span.has(at)
+      }
+    }
+  }
+
+  claim every cell in story.cells {
+    if cell.source is some(source) {
+      every pin in cell.pins() {
+        mentions
+          .filter(mention => is_counted(story, mention, source))
+          .map(mention => mention.detail)
+          .has(pin)
+      }
+    }
+  }
 }
 
 pub fn Reading.tally(self, source: Source) -> read Tally? {
@@ -104,7 +133,8 @@ pub spec fn is_tagged(story: Draft, span: Span, source: Source) -> Bool {
 }
 
 spec fn is_counted(story: Draft, mention: Mention, source: Source) -> Bool {
-  is_tagged(story, mention.span, source) and not dismissals.hides(story, mention, source)
+  is_tagged(story, mention.span, source)
+    and (mention.is_pinned or not dismissals.hides(story, mention, source))
 }
 
 // The tally lists just the mentions that are tagged with its source, and counts just the people who
@@ -155,8 +185,10 @@ fn tally_for(source: Source, book: Casebook, story: Draft, all_mentions: [Mentio
     is_worst_doubt(result.doubt, book, result.mentions.map(mention => mention.detail))
   }
 
-  tagged = all_mentions.filter(mention => is_about(story, mention.span, source))
-  mentions = tagged.filter(mention => not dismissals.hides(story, mention, source))
+  mentions = all_mentions.filter(
+    mention => is_about(story, mention.span, source)
+      and not dismissals.hides(story, mention, source)
+  )
   details = mentions.map(mention => mention.detail)
   count = crowd.count(book.staff.people, details)
   Tally {
@@ -165,7 +197,9 @@ fn tally_for(source: Source, book: Casebook, story: Draft, all_mentions: [Mentio
     counts: crowd.running_counts(book.staff.people, details),
     count,
     doubt: if book.is_too_small(count) { none } else { worst_doubt(book, details) },
-    dismissed: tagged.filter(mention => dismissals.hides(story, mention, source)),
+    dismissed: all_mentions.filter(
+      mention => dismissals.hides(story, mention, source) and is_about(story, mention.span, source)
+    ),
   }
 }
 
