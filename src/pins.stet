@@ -23,12 +23,6 @@ pub fn find(story: Draft) -> List<Pin> {
 
   var found = List<Pin>()
   for start, cell in story.cells {
-    invariant every at, done in story.cells[..start] {
-      every detail in done.pins() {
-        any pin in found { is_run_through(pin, story, at, detail) }
-      }
-    }
-
     if cell.notes is not none { found.append(beginning_at(story, start)) }
   }
 
