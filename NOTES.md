@@ -48,7 +48,7 @@ Warnings
 - A doubt changes no count and brings no suggestions.
 
 Suggesting
-- Each column gets one broader phrase: the narrowest that makes the crowd large enough, or else the narrowest that adds anyone, or else the narrowest. The best six are shown. One replaces every narrower mention about that source, but never a denial.
+- Each column gets one broader phrase: the narrowest that makes the crowd large enough, or else the narrowest that adds anyone, or else the narrowest. The best six are shown. One replaces every narrower mention about that source, but never a denial, unless that's among a pin's words.
 - A pin's words are replaced by a broader phrase's first wording. If they overlap a recognized mention that's replaced too, one wording replaces both: that of the earlier, then the longer, and then the pin.
 - A broader phrase isn't offered if it would change no word, and only drop a pin.
 - Suggestions leave a dismissed detail's words alone, unless a counted detail shares them. They aren't offered if that would make it count again, and so shrink the crowd.
@@ -68,7 +68,7 @@ The title and the margin
 Editing and files
 - A selection takes in whole words. Text that's typed in a passage, or at either end of it, joins it. Of several lines that are pasted at an end, only the one that touches it does.
 - With no selection, a letter leaves another source's words in the sentence, and the spaces and punctuation beside them, and the bottom line says whose they are. A detail that has both untagged words and theirs then counts for both sources. A selection retags all that it covers.
-- A roster is refused if a described column has a blank, or a value that the hierarchy doesn't list. A draft is refused if a brace isn't part of a tag and isn't written `\{` or `\}`.
+- A roster is refused if a described column has a blank, or a value that the hierarchy doesn't list. A draft is refused if a brace isn't part of a tag, a pin or a dismissal, and isn't written `\{` or `\}`.
 - A draft is refused if it pins a column or a phrase that the hierarchy lacks. A saved dismissal that matches nothing recognized is dropped, which isn't an unsaved change.
 - `--plain` reads no roster or hierarchy, so it prints a draft whatever that pins. It adds no line break, refuses a draft that's named but missing, and replaces control characters only on a terminal.
 - A hierarchy is refused if a line is indented with another kind of space than the one above, such as tabs or no-break spaces, unless the column is of numbers.
