@@ -217,18 +217,37 @@ fn broader_phrase(book: Casebook, before: Reading, tally: Tally, column: Size) -
   for term in book.phrases.columns[column].terms.sorted_by(
     each => each.range.high - each.range.low
   ) {
-    narrower = tally.mentions.filter(mention => broadened(mention, column, term) is not none)
-    replacements = merged(narrower).filter_map(mention => broadened(mention, column, term))
-    if changes_no_word(before, replacements) { continue }
-    found = attempt(book, before, tally.source, column, replacements) else continue
-    meant = Detail { column, range: term.range }
-    if not before.tallies.all(each => is_counted_for(each, meant, found, before)) { continue }
-
+    found = broadened_to(term, book, before, tally, column) else continue
     if not book.is_too_small(found.count) { return found }
     if best is none or (best?.count == tally.count and found.count > tally.count) { best = found }
   }
 
   best
+}
+
+// Puts a term's wordings in place of every narrower mention.
+fn broadened_to(
+  term: Term,
+  book: Casebook,
+  before: Reading,
+  tally: Tally,
+  column: Size,
+) -> Suggestion? {
+  claim if result is some(offered) {
+    is_sound(offered, book, before, tally.source)
+      and offered.column == column
+      and is_worded_from(term, offered.replacements)
+      and every each in before.tallies {
+        gains_detail(each, Detail { column, range: term.range }, offered, before)
+      }
+  }
+
+  narrower = tally.mentions.filter(mention => broadened(mention, column, term) is not none)
+  replacements = merged(narrower).filter_map(mention => broadened(mention, column, term))
+  if changes_no_word(before, replacements) { return none }
+  found = try attempt(book, before, tally.source, column, replacements)
+  meant = Detail { column, range: term.range }
+  if before.tallies.all(each => is_counted_for(each, meant, found, before)) { found } else { none }
 }
 
 // Pinned words may be the broader phrase already. To drop just the pin would hide nothing from a
@@ -240,10 +259,12 @@ fn changes_no_word(before: Reading, replacements: [Replacement]) -> Bool {
 // A new phrase can be lost in its neighbor, as "member of management" is after "staff". It also has
 // only one tag, so it can't stand in for words that two sources share.
 fn is_counted_for(tally: Tally, meant: Detail, found: Suggestion, before: Reading) -> Bool {
-  claim if result { gains_detail(tally, meant, found, before) }
+  claim result == gains_detail(tally, meant, found, before)
 
-  kept =
-    tally.mentions.count(each => each.detail == meant and not is_replaced(each, found.replacements))
+  kept = tally.mentions.count(mention => {
+    mention.detail == meant and not found.replacements.any(each => each.span.covers(mention.span))
+  })
+
   places = found.replacements.count(each => reading.is_about(before.story, each.span, tally.source))
   found.outcome.details(tally.source).count(each => each == meant) >= kept + places
 }

@@ -194,6 +194,7 @@ fn App.retag(edit self, span: Span, source: Source?) {
 // Takes a story that has the same words, and perhaps other tags or notes.
 fn App.mark_up(edit self, take story: Draft) {
   claim @reading.story.has_words_and_tags_of(old story)
+  claim @reading.story == old story or old story == (old @reading).settled_story()
 
   if story == @reading.settled_story() { return @show_reading(@reading, @cursor) }
   @steps.record(@reading.story, @cursor, story)

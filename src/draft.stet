@@ -40,6 +40,8 @@ pub data Span { start: Size, end: Size } where start <= end
 
 pub fn Span.has(self, position: Size) -> Bool { @start <= position < @end }
 
+pub fn Span.covers(self, other: Span) -> Bool { @start <= other.start and other.end <= @end }
+
 pub fn Span.overlaps(self, other: Span) -> Bool { @start < other.end and other.start < @end }
 
 pub data Draft { cells: List<Cell> = [] }

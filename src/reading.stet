@@ -32,10 +32,10 @@ pub type Reading {
 
 pub fn Reading.new(book: Casebook, take story: Draft) -> Reading {
   claim result.story == old story
-  claim is_permutation(
-    result.mentions,
-    book.recognizer.mentions(result.story.cells) + pins.mentions(result.story),
-  )
+  claim result.mentions
+    == (book.recognizer.mentions(result.story.cells) + pins.mentions(result.story)).sorted_by(
+      mention => mention.span.start
+    )
 
   claim every cell in result.story.cells {
     if cell.source is some(source) { result.tallies.any(each => each.source == source) }
