@@ -1,7 +1,8 @@
 # Notes
 
 ## Open questions about the spec
-- **Should "or older" also count after "years old"?** Only "year" or "years" may come between it and the number, so "aged 50 years old or older" is read as "aged 50", and so exactly 50. The alternative is to look past "old" and "of age" too.
+- **What should be shown when the deletion that helps most is in a quotation?** Rule 4 still holds, so that column is named as quoted, for the writer to deal with by hand, and `d` does nothing. The alternative is to offer the best deletion outside the quotations, though it helps less.
+- **Should quotations nest?** Only one is open at a time, so in `“He said “no” to a woman”` the first `”` closes it, and "woman" can be reworded. The alternative is to match each `”` with its own `“`.
 
 ## Rules that must always hold
 1. A source's count is exactly the people on the roster who fit all of its pins, and every detail recognized about it that I haven't dismissed, anywhere in the draft.
@@ -16,6 +17,7 @@
 10. A dismissal hides just that one detail, in those words, from that one source.
 11. Pinning and dismissing never change my words, and I get both back after a save.
 12. `--plain` prints no tag, pin or dismissal.
+13. Taking a suggestion never changes a quotation.
 
 ## Other rules
 Recognizing
@@ -24,6 +26,7 @@ Recognizing
 - A phrase can cross a hyphen or a line break, but not other punctuation or a blank line. A hyphen after a space is a dash, and so is "--", except in "3--5". A dash in a wording may be left out.
 - Numbers are whole, in digits or in English words up to ninety-nine. "More than 10" is 11 or more, "under 10" is up to 9, "about 10" is 9 to 11, and "nearly 10" is 9 or 10. "At least", "at most" and "3 to 5" include their ends.
 - "Or more", "or older", "or longer" and "or over" mean at least, and "or less", "or fewer", "or younger" and "or under" mean at most, straight after a plain number, after that number and "year" or "years", or after the wording that holds it. "10+" and "10-plus" are at least 10. These words are listed, replaced and deleted with the detail.
+- "Or older" and the rest don't look past "years old", so "aged 50 years old or older" is exactly 50.
 - "And over", "10 plus" and the like add nothing to a number, and nor does "or more" after "about 10" or "3 to 5".
 - A number that can't be read whole, such as "12 1/2", "2,5" or "a hundred and ten", gives no detail from its pieces, though "aged 42 1/2" is 42. "15 to 25" is recognized if either end is in its hierarchy line's range.
 - "Not", "n't", "never", "non" or "no longer" just before a phrase or its article turns it around, unless the phrase begins with a pronoun. So does "no" before a comparison, as in "no less than". "Or not" never does. No other grammar is understood.
@@ -41,6 +44,11 @@ Dismissing
 - A dismissal ends when its words are changed, retagged or read differently, and only undo brings it back. Spaces between its words, or a capital that a suggestion gives them, aren't a change.
 - Nor does a word that's typed just before them end it, though the detail may be lost or counted until that word is finished.
 
+Quotations
+- A quotation is the text between double quotation marks, whoever's words they are and however they're tagged. `“` opens one, `”` closes it, and a straight `"` closes the one that's open, or else opens one. One that isn't closed runs to a blank line or the end of the draft.
+- A line of nothing but spaces is blank. A `“` inside a quotation, or a `”` outside one, is an ordinary character.
+- A detail or a pin is quoted if any of its words is in a quotation. It's counted like any other, and the list shows it as quoted, even once it's dismissed.
+
 Warnings
 - A crowd is too small if it's fewer than 5 people, unless `--crowd` gives another number. A count of 0 is a warning too: the details conflict, or one was misread.
 - A source is in doubt if its crowd is large enough, but reading one denied detail plainly, with the rest as they are, would leave someone but too few. Its panel gives the denial with the smallest such count, and the earliest on a tie.
@@ -48,18 +56,19 @@ Warnings
 - A doubt changes no count and brings no suggestions.
 
 Suggesting
-- Each column gets one broader phrase: the narrowest that makes the crowd large enough, or else the narrowest that adds anyone, or else the narrowest. The best six are shown. One replaces every narrower mention about that source, but never a denial, unless that's among a pin's words.
+- Each column gets one broader phrase: the narrowest that makes the crowd large enough, or else the narrowest that adds anyone, or else the narrowest. The best six are shown. One replaces every narrower mention about that source, but never a quoted one, nor a denial, unless that's among a pin's words. A quoted one still counts, so the phrase may add nobody.
+- In a draft that has a quotation, a broader phrase isn't offered if its own quotation marks would make another.
 - A pin's words are replaced by a broader phrase's first wording. If they overlap a recognized mention that's replaced too, one wording replaces both: that of the earlier, then the longer, and then the pin.
 - A broader phrase isn't offered if it would change no word, and only drop a pin.
 - Suggestions leave a dismissed detail's words alone, unless a counted detail shares them. They aren't offered if that would make it count again, and so shrink the crowd.
-- A deletion is of a fact: it takes out all that the draft says about one roster column for that source. Words that fit the whole roster, such as "employee", stay.
+- A deletion is of a fact: it takes out all that the draft says about one roster column for that source. Words that fit the whole roster, such as "employee", stay. The editor can't delete a fact that a quotation gives, even where it's repeated outside.
 - Two facts that share words go together if one can't go alone, as in "head office worker", and that column's other shared phrases then go whole too. The deletion is listed under one column's name, and ranked by the count that it leaves.
 - A tie goes to the column whose details alone fit the fewest people.
 - A change isn't offered if it would leave part of another detail in the story, no longer recognized or no longer tagged, unless that detail is dismissed. A deletion then takes that detail's words too.
 - A broader phrase isn't offered where it wouldn't be counted: if it would be lost in the word before it, or if the words that it replaces are tagged with two sources.
 - A deletion leaves "…" in each of its places if the words around one would join to say something new, as in "not her manager".
-- If the editor has no way to make the best deletion, it names that column and its count for the writer to delete by hand, and `d` does nothing.
-- Spaces, capitals, and "a" or "an" are tidied after a change. Other grammar, and any blank line that's left, are the writer's to mend.
+- If the editor has no way to make the best deletion, it names that column and its count for the writer to delete by hand, says if it's quoted, and `d` does nothing.
+- Spaces, capitals, and "a" or "an" are tidied after a change, but never in a quotation. Other grammar, and any blank line that's left, are the writer's to mend.
 
 The title and the margin
 - As room runs out, the title drops its words, then the largest crowds that aren't in doubt ("+3 more"). Then it lists only the letters of those that are, after "In doubt:", and at last only the small crowds' letters, after "Too few:".
