@@ -86,6 +86,10 @@ pub fn detail_line(app: App, source: Source, entry: Entry, wraps: Bool = false) 
         none => Run { text: "dismissed", style: styles.muted }
       },
       Run { text: if mention.is_pinned { " pinned" } else { "" }, style: styles.strong },
+      Run {
+        text: if app.reading.is_quoted(mention) { " quoted" } else { "" },
+        style: styles.strong,
+      },
       Run { text: " {column.name}: " },
       Run { text: app.book.phrases.meaning(mention.detail), style: styles.for_source(source) },
       Run { text: " “{app.story().quote(mention.span)}”", style: styles.muted },

@@ -4,7 +4,9 @@ import ./crowd { Detail, Person }
 import ./dismissals
 import ./draft { Draft, Source, Span }
 import ./pins
+import ./quotations
 import ./recognize { Mention }
+import ./words { is_word_char }
 
 // One source's counted mentions in reading order, how many people fit after each, and how many fit
 // in all.
@@ -28,6 +30,7 @@ pub type Reading {
   pub readonly story: Draft,
   pub readonly mentions: List<Mention>,  // recognized or pinned, including those that aren't tagged
   pub readonly tallies: List<Tally>,
+  in_quotation: List<Bool>,  // for each character
 }
 
 pub fn Reading.new(book: Casebook, take story: Draft) -> Reading {
@@ -72,7 +75,7 @@ pub fn Reading.new(book: Casebook, take story: Draft) -> Reading {
   )
   tallies = story.sources().map(source => tally_for(source, book, story, mentions))
   proof pins_are_counted(story, mentions)
-  Reading { story, mentions, tallies }
+  Reading { in_quotation: quotations.find(story), story, mentions, tallies }
 }
 
 proof fn pins_are_counted(story: Draft, mentions: [Mention]) {
@@ -102,6 +105,15 @@ pub fn Reading.tally(self, source: Source) -> read Tally? {
 
 pub fn Reading.details(self, source: Source) -> List<Detail> {
   if @tally(source) is some(found) { found.details() } else { [] }
+}
+
+// Whether any of a mention's words is in a quotation.
+pub fn Reading.is_quoted(self, mention: Mention) -> Bool {
+  for at in mention.span.start..mention.span.end {
+    if @in_quotation[at] and is_word_char(@story.cells[at].char) { return true }
+  }
+
+  false
 }
 
 // The story without the dismissals that have stopped applying. An edit starts from this, so that

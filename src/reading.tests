@@ -78,3 +78,16 @@ test "so do the running counts, for any hierarchy and roster" (plan: Plan) {
     expect found.tally(source)?.count == expected.last()
   }
 }
+
+test "a pin is quoted if any of its words is, and not if it only has marks or punctuation" {
+  (pinned, is_quoted) = each(
+    (`said "we`, true),
+    (`said "we knew" and`, true),
+    (`knew" and`, true),
+    ("and then", false),
+    (`then "…" left`, false),
+  )
+  text = `said "we knew" and then "…" left`.replace(pinned, "\{+role: clerk}{pinned}\{/+role}")
+  found = reading_of(text)
+  expect found.mentions.map(mention => found.is_quoted(mention)) == [is_quoted]
+}

@@ -859,3 +859,23 @@ test "- says so if there's no tagged detail or pin" {
   _ = untagged.press("-")
   expect untagged.marked_up() == "Jo"
 }
+
+const ignored = `{A: "As a woman, I was ignored," said an accountant, 42.}`
+
+test "a quoted detail is counted, and listed as quoted" {
+  var player = Player(ignored, each((80, 24), (60, 20)))
+  expect player.press("").contains("could be 1!") and player.press("").count("quoted") == 1
+
+  listed = player.press("l")
+  expect listed.contains(" 63 quoted gender: woman “woman”")
+  expect listed.contains(" 7 role: accountant “accountant”")
+    and listed.contains(" 1 age: 42 “, 42”")
+}
+
+test "a quotation can be typed in, tagged and dismissed from" {
+  var player = Player(ignored)
+  player.go_to("woman")
+  expect player.press("iyoung {escape}").contains("quoted age: up to 39 “young”")
+  expect player.press("-").contains("dismissed quoted gender: woman")
+  expect player.press(" B").contains(" 63 quoted gender: woman “woman”")
+}
