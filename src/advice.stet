@@ -4,6 +4,7 @@ import ./casebook { Casebook }
 import ./crowd { Detail }
 import ./draft { Source, Span }
 import ./hierarchy { Term, is_same_name }
+import ./quotations
 import ./reading { Reading, Tally }
 import ./recognize { Mention }
 import ./rewrite { Replacement }
@@ -225,7 +226,7 @@ fn broader_phrase(book: Casebook, before: Reading, tally: Tally, column: Size) -
   best
 }
 
-// Puts a term's wordings in place of every narrower mention.
+// Puts a term's wordings in place of every narrower mention that isn't quoted.
 fn broadened_to(
   term: Term,
   book: Casebook,
@@ -242,7 +243,10 @@ fn broadened_to(
       }
   }
 
-  narrower = tally.mentions.filter(mention => broadened(mention, column, term) is not none)
+  narrower = tally.mentions.filter(mention => {
+    broadened(mention, column, term) is not none and not before.is_quoted(mention)
+  })
+
   replacements = merged(narrower).filter_map(mention => broadened(mention, column, term))
   if changes_no_word(before, replacements) { return none }
   found = try attempt(book, before, tally.source, column, replacements)
@@ -277,8 +281,9 @@ fn broadened(mention: Mention, column: Size, term: Term) -> Replacement? {
   Replacement { span: mention.span, wording: try term.offer(mention.form) }
 }
 
-// Deletes every mention of a column, since any that was left would still give the fact away. One
-// that fits everyone stays, as the "employee" of "long-serving employee" does when a role goes.
+// Deletes every mention of a column, since any that was left would still give the fact away. So it
+// can't be done if one is quoted. One that fits everyone stays, as the "employee" of
+// "long-serving employee" does when a role goes.
 fn deletion(book: Casebook, before: Reading, tally: Tally, column: Size) -> Suggestion? {
   claim if result is some(offered) {
     is_sound(offered, book, before, tally.source) and is_full_deletion(offered, book, tally.source)
@@ -287,6 +292,8 @@ fn deletion(book: Casebook, before: Reading, tally: Tally, column: Size) -> Sugg
   telling = tally.mentions
     .filter(mention => mention.detail.column == column)
     .filter(mention => not mention.detail.fits_everyone(book.staff.people))
+  if telling.any(mention => before.is_quoted(mention)) { return none }
+
   spans = merged(telling).map(mention => mention.span)
   cut(book, before, tally.source, column, spans)
     else cut(book, before, tally.source, column, with_overlaps(spans, before.mentions))
@@ -350,7 +357,10 @@ fn attempt(
   claim if result is some(offered) { is_sound(offered, book, before, source) }
 
   if replacements.is_empty() or not spares_dismissed(before, replacements) { return none }
-  after = Reading.new(book, rewrite.apply(before.story, replacements, source))
+  reworded = rewrite.apply(before.story, replacements, source)
+  if not quotations.are_kept(before.story, reworded) { return none }
+
+  after = Reading.new(book, reworded)
   if not keeps_crowd(book, before, after.details(source), source) { return none }
   if not after.tallies.all(each => keeps_crowd(book, before, each.details(), each.source)) {
     return none

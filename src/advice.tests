@@ -240,6 +240,45 @@ test "a deletion that takes a neighbor's words stops short of a dismissed detail
   expect offered.deletion is none and offered.by_hand == Omission { column: 0, count: 2 }
 }
 
+test "a broader phrase passes over a quoted mention, which still counts" {
+  expect advice_for(`{A: "At about 42 years old," said an accountant, 42.}`).broader
+      .first_where(each => each.column == 4)
+      ?.summary().0
+    == `{A: "At about 42 years old," said an accountant, in their forties.}`
+  expect advice_for(`{A: "As a lawyer," the lawyer said.}`).broader.map(each => each.summary())
+    == [(`{A: "As a lawyer," the office worker said.}`, 3)]
+}
+
+test "a fact that a quotation gives is left to the writer, if deleting it would help most" {
+  offered = advice_for("\{A: \"As a lawyer,\" {each("she", "the female lawyer")} said.}")
+  expect offered.deletion is none and offered.by_hand == Omission { column: 1, count: 63 }
+}
+
+test "a quoted word that fits everyone doesn't stand in the way of a deletion" {
+  expect advice_for(`{A: "As an employee," the tall lawyer said.}`).deletion?.summary()
+    == (`{A: "As an employee," the tall said.}`, 120)
+}
+
+test "a pin that holds a quotation or its mark isn't replaced or deleted" {
+  words = each(`who said "sue`, `who said "sue" twice`, `who said "…" twice`)
+  offered = advice_for("\{A: Jo, {pin("role", "lawyer", words)}}")
+  expect offered.broader.is_empty() and offered.deletion is none
+}
+
+test "a deletion doesn't reach into a quotation by way of a pin that shares its words" {
+  (mark, left) = each(("'", some("A ward")), ("\"", none))
+  before =
+    fixtures.reading_of("\{A: A head office {pin("gender", "woman", "worker on {mark}my")} ward}")
+  expect deletion(fixtures.book, before, before.tallies[0], 2)?.words().0 == left
+}
+
+test "a phrase with quotation marks of its own is only offered in a draft that has no quotation" {
+  book = casebook_from("[role]\n6\" crew\n  a: baker\n  b: cook", "role\na\nb")
+  expect advice_for(`{A: the baker} left`, book).broader.map(each => each.words())
+    == [(`the 6" crew left`, 2)]
+  expect advice_for(`{A: the baker} said "no"`, book).broader.is_empty()
+}
+
 fn expect_good_advice(book: Casebook, text: Str) {
   everyone = book.staff.people.size
   before = Reading.new(book, notes.read(book, text))

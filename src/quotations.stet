@@ -21,3 +21,20 @@ pub fn find(story: Draft) -> List<Bool> {
 
   found
 }
+
+// Whether a reworded story has just the quotations that it had. If it had none, it may get one from
+// a wording of the hierarchy.
+pub fn are_kept(before: Draft, after: Draft) -> Bool {
+  quoted = text(before)
+  quoted.is_empty() or text(after) == quoted
+}
+
+// All of the quotations in a row. Their marks and blank lines keep them apart.
+fn text(story: Draft) -> List<Char> {
+  var chars = List<Char>()
+  for at, is_quoted in find(story) {
+    if is_quoted { chars.push(story.cells[at].char) }
+  }
+
+  chars
+}

@@ -35,3 +35,18 @@ test "single marks make no quotation, and a mark for inches opens one" {
   expect masked("Jo's 'a' ‘b’") == "Jo's 'a' ‘b’"
   expect masked(`a 6" pipe`) == "a 6______"
 }
+
+test "quotations aren't kept if one is changed, moved into another, lost or added" {
+  before = markup.read(`a "b c" d "e"`)
+  expect are_kept(before, markup.read(`{A: "b c"} and "e".`))
+  after = each(
+    `a "B c" d "e"`,
+    `a "b  c" d "e"`,
+    `a "b c," d "e"`,
+    `a "b" d " ce"`,
+    `a "b c" d e`,
+    `a "b c" "d" "e"`,
+    `a" "b c" d "e"`,
+  )
+  expect not are_kept(before, markup.read(after))
+}
