@@ -254,6 +254,21 @@ test "a fact that a quotation gives is left to the writer, if deleting it would 
   expect offered.deletion is none and offered.by_hand == Omission { column: 1, count: 63 }
 }
 
+test "the article that ends an open quotation isn't fitted to the next paragraph" {
+  speech = "\"I gave it a\n\n"
+  offered = advice_for(speech + `{A: Lawyer Al spoke.}`)
+  expect offered.broader.map(each => each.words()) == [(speech + "Office worker Al spoke.", 41)]
+  expect offered.deletion?.words() == (speech + "Al spoke.", 120)
+}
+
+test "a deletion doesn't give its capital to a quotation" {
+  expect advice_for(`{A: Lawyer "no comment"}`).deletion?.words().0 == `"no comment"`
+
+  // The second deletion takes a space, which leaves the first one's capital due on the "n".
+  expect advice_for(`{A: Hi. Lawyer lawyer"no comment"}`).deletion?.words().0
+    == `Hi. … …"no comment"`
+}
+
 test "a quoted word that fits everyone doesn't stand in the way of a deletion" {
   expect advice_for(`{A: "As an employee," the tall lawyer said.}`).deletion?.summary()
     == (`{A: "As an employee," the tall said.}`, 120)

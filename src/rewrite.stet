@@ -2,6 +2,7 @@
 import unicode
 import ./draft { Cell, Draft, Source, Span, cells_of }
 import ./pins
+import ./quotations
 import ./selection { begins_sentence }
 import ./words { is_word_char }
 
@@ -12,7 +13,8 @@ pub data Replacement { span: Span, wording: Text }
 pub fn apply(story: Draft, replacements: [Replacement], source: Source) -> Draft {
   var seams = List<Seam>()
   var output = splice(story, changes_for(story, replacements, source), source, edit seams)
-  for seam in reverse seams { mend(edit output, seam) }
+  in_quotation = quotations.find(output)
+  for seam in reverse seams { mend(edit output, seam, in_quotation) }
   pins.trim(edit output)
   output
 }
@@ -110,9 +112,7 @@ fn close_gap(edit output: Draft, next: Char?) -> Size {
   claim result == 0 or (result == 1 and next == ' ')
 
   previous = output.cells.last()?.char
-  if next == ' ' {
-    return Int(previous is none | some(' ' | '\n' | '"' | '“' | '('))
-  }
+  if next == ' ' { return Int(previous is none | some(' ' | '\n' | '(')) }
 
   if previous == ' ' and not (next is some(char) and is_word_char(char)) { output.cells.pop() }
   0
@@ -123,7 +123,7 @@ fn opens_sentence(story: Draft, position: Size) -> Bool {
   begins_sentence(story, with_quotes) and not unicode.is_lower(story.cells[position].char)
 }
 
-fn mend(edit story: Draft, seam: Seam) {
+fn mend(edit story: Draft, seam: Seam, in_quotation: [Bool]) {
   at = seam.position
   if at >= story.size() or not is_word_char(story.cells[at].char) { return }
   if seam.needs_capital {
@@ -142,7 +142,8 @@ fn mend(edit story: Draft, seam: Seam) {
     else => false
   }
 
-  if not is_article { return }
+  // An article before a blank line may be the last word of a quotation that isn't closed.
+  if not is_article or in_quotation[article.start] { return }
   word = story.text(Span { start: at, end: story.run_end(at, cell => is_word_char(cell.char)) })
   ending = if takes_an(word.lower_ascii()) { "n" } else { "" }
   story.replace(

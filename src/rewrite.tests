@@ -41,6 +41,11 @@ test "a deletion leaves no spare space" {
   expect rewritten(`{B: she}`, "") == ""
 }
 
+test "nor does it take the space after a quotation" {
+  name = each(`"Jo"`, "“Jo”")
+  expect rewritten("{name}\{B: , 42,} said", "") == "{name} said"
+}
+
 test "nor does it run two words together" { expect rewritten(`Jo{B: , 42,}said`, "") == "Jo said" }
 
 test "the words around a change stay one space apart, however it was spaced" {
