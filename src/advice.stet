@@ -289,14 +289,19 @@ fn deletion(book: Casebook, before: Reading, tally: Tally, column: Size) -> Sugg
     is_sound(offered, book, before, tally.source) and is_full_deletion(offered, book, tally.source)
   }
 
-  telling = tally.mentions
-    .filter(mention => mention.detail.column == column)
-    .filter(mention => not mention.detail.fits_everyone(book.staff.people))
+  telling = telling_mentions(book, tally, column)
   if telling.any(mention => before.is_quoted(mention)) { return none }
 
   spans = merged(telling).map(mention => mention.span)
   cut(book, before, tally.source, column, spans)
     else cut(book, before, tally.source, column, with_overlaps(spans, before.mentions))
+}
+
+// The source's mentions of a column that rule someone out.
+pub fn telling_mentions(book: Casebook, tally: Tally, column: Size) -> List<Mention> {
+  tally.mentions
+    .filter(mention => mention.detail.column == column)
+    .filter(mention => not mention.detail.fits_everyone(book.staff.people))
 }
 
 // Leaves an ellipsis if the neighbors would otherwise join, as those of "not her manager" would.

@@ -942,3 +942,11 @@ test "what's between two quotations isn't quoted" {
   expect player.press("d").contains("could be 10")
   expect player.marked_up() == `{A: "We knew," said an accountant. "We all did."}`
 }
+
+test "if the best deletion is in a quotation, it's named as quoted, and d does nothing" {
+  story = `{A: "As a lawyer, I was ignored," she said.}`
+  var player = Player(story, (60, 20))
+  shown = player.press("d")
+  expect crowd_panel(shown).ends_with("Best: delete this by hand quoted role 63")
+  expect not shown.contains("helps most") and player.marked_up() == story
+}
