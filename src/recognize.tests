@@ -225,6 +225,10 @@ test "\"years\" adds nothing without an ending, or after any other amount" {
   expect found("{each("about", "23 to")} 33 years or more of service") == ""
 }
 
+test "an ending doesn't look past \"years old\"" {
+  expect found("aged 50 years old or older") == "aged 50 = 50"
+}
+
 test "a wording can spell out an ending itself" {
   ending = each(" or older", " years or older", "+", "-plus")
   recognizer = Recognizer.new(hierarchy.read("[age]\n0..: #{ending} crowd"))
