@@ -1,9 +1,11 @@
 import ./dismissals
+import ./draft { Draft }
 import ./exercise
 import ./fixtures { Phrase, Speaker, casebook_from, marked_up }
 import ./markup
 import ./notes
 import ./pins
+import ./selection
 import ./worlds { Plan, World }
 
 fn advice_for(text: Str, book: Casebook = fixtures.book) -> Advice {
@@ -384,6 +386,88 @@ test "so does each one for scraps that are partly dismissed" (
 test "so does each one for any hierarchy and roster" (plan: Plan) {
   world = World(plan)
   expect_good_advice(world.book, world.draft)
+}
+
+// What goes between scraps, to open and close quotations and to tempt the tidying.
+table Joint | text: Str {
+  space     | " "
+  opening   | " \""
+  closing   | "\" "
+  tight     | "\""
+  left      | " “"
+  right     | ",” "
+  stop      | ". "
+  article   | " a "
+  line      | "\n"
+  paragraph | " a\n\n"
+  indented  | " an\n \n "
+}
+
+// A story's quotations with their marks, found a paragraph at a time without the program's code.
+fn quotations_in(story: Draft) -> List<Text> {
+  var found = List<Text>()
+  lines = story.text(story.whole()).split('\n').list()
+  for paragraph in lines.split_where(line => line.is_blank()) {
+    var rest = paragraph.join("\n").char_list()
+    while rest.find_where(char => char is '"' | '“') is some(start) {
+      closing = rest[start + 1..].find_where(char => char is '"' | '”')
+      end = closing.map(at => start + at + 2) else rest.size
+      found.push(rest[start..end].map(char => "{char}").join(""))
+      rest = copy rest[end..]
+    }
+  }
+
+  found
+}
+
+test "no suggestion changes a quotation, and each keeps its promise" (
+  parts: List<(Joint, Scrap, Speaker)>,
+  pinned: (u8, u8, Phrase)?,
+) {
+  book = fixtures.book
+  var story = markup.read(
+    parts.first_items(10)
+      .map(((joint, scrap, speaker)) => joint.text + speaker.tagging(scrap.text))
+      .join("")
+  )
+  if pinned is some((one, other, phrase)) and phrase is not :filler | :not_clerk {
+    ends = story.size() + 1
+    chosen = selection.between(story, Int(one) % ends, Int(other) % ends)
+    if pins.words_in(story, chosen) is some(span) {
+      pins.add(edit story, span, fixtures.detail_of(phrase.text))
+    }
+  }
+
+  before = Reading.new(book, story)
+  for tally in before.tallies {
+    offered = advise(book, before, tally)
+    for suggestion in offered.broader + (offered.deletion.map(each => [each]) else []) {
+      expect quotations_in(suggestion.outcome.story) == quotations_in(story)
+      after = fixtures.reading_of(notes.write(book, suggestion.outcome))
+      expect suggestion.count == (after.tally(tally.source)?.count else book.staff.people.size)
+      expect suggestion.count >= tally.count
+    }
+  }
+}
+
+test "a quotation costs no broader phrase outside it, and just its own facts' deletions" (
+  parts: List<(Phrase, Bool)>,
+) {
+  book = casebook_from(exercise.hierarchy, exercise.roster, 121)
+  var whole = "Jo", inside = "Jo", outside = "Jo"
+  for (phrase, is_quoted) in parts.first_items(8) {
+    whole.add(if is_quoted { "; “{phrase.text}”" } else { "; {phrase.text}" })
+    if is_quoted { inside.add("; {phrase.text}") } else { outside.add("; {phrase.text}") }
+  }
+
+  before = Reading.new(book, markup.read("\{A: {whole}}"))
+  offered = advise(book, before, before.tallies[0])
+  expect offered.broader.map(each => each.column).sorted()
+    == advice_for("\{A: {outside}}", book).broader.map(each => each.column).sorted()
+
+  quoted = fixtures.reading_of(inside).mentions.map(each => each.detail)
+  expect before.mentions.filter(each => before.is_quoted(each)).map(each => each.detail) == quoted
+  if offered.by_hand is some(left) { expect quoted.any(each => each.column == left.column) }
 }
 
 test "taking the first suggestion again and again ends with a large enough crowd" {
