@@ -11,6 +11,7 @@ with open("large.csv", "w") as roster:
 
 tagged = "{A: A woman in Finance, 42, was an accountant for twelve years.} {B: He is an operator.} "
 tagged += "{A: {+gender: woman}Mom{/+gender} told a {-A role: manager}manager{/-A role}.} "
+tagged += '{A: "We are all aged 41 to 48."} '  # The suggestion has to pass over this.
 story = (tagged + "The soup was shipped all the same. " * 12 + "\n\n") * 200
 with open("large.txt", "w") as draft:
     draft.write(story)
