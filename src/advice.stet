@@ -90,8 +90,8 @@ spec fn is_sound(offered: Suggestion, book: Casebook, before: Reading, source: S
     }
 }
 
-// The outcome is the user's draft with the replacements made, as it would be read afresh, and the
-// promised count is the source's count there.
+// The outcome is the user's draft with the replacements made, as it would be read afresh, with its
+// quotations as they were. The promised count is the source's count there.
 pub spec fn is_reworded_draft(
   offered: Suggestion,
   book: Casebook,
@@ -99,6 +99,7 @@ pub spec fn is_reworded_draft(
   source: Source,
 ) -> Bool {
   offered.outcome.story == rewrite.apply(before.story, offered.replacements, source)
+    and quotations.are_unchanged(before.story, offered.outcome.story)
     and offered.outcome.value == Reading.new(book, offered.outcome.story)
     and offered.count == crowd.size_of(book.staff.people, offered.outcome.details(source))
     and (offered.outcome.tally(source)?.count else offered.count) == offered.count

@@ -7,6 +7,7 @@ import ./draft { Draft, Source, Span }
 import ./history { History }
 import ./layout { next_char, previous_char }
 import ./pins
+import ./quotations
 import ./reading { Reading, Tally }
 import ./recognize { Mention }
 import ./rewrite
@@ -303,6 +304,7 @@ pub fn App.update_advice(edit self) {
 
 pub fn App.take_broader(edit self, index: Size) {
   claim if (old @advice)?.broader.get(index) is some(taken) { keeps_promise(taken, old self, self) }
+  claim quotations.are_unchanged(old @reading.story, @reading.story)
 
   offered = copy (@advice else return)
   @accept(offered.broader.get(index) else return)
@@ -310,6 +312,7 @@ pub fn App.take_broader(edit self, index: Size) {
 
 pub fn App.take_deletion(edit self) {
   claim if (old @advice)?.deletion is some(taken) { keeps_promise(taken, old self, self) }
+  claim quotations.are_unchanged(old @reading.story, @reading.story)
 
   offered = copy (@advice else return)
   @accept(offered.deletion else return)
@@ -328,6 +331,7 @@ fn App.accept(edit self, suggestion: Suggestion) {
     and advice.is_reworded_draft(suggestion, @book, @reading, about)
 
   claim keeps_promise(suggestion, old self, self)
+  claim quotations.are_unchanged(old @reading.story, @reading.story)
 
   source = @source else panic("advice is about a source")
   @steps.record(@reading.story, @cursor, suggestion.outcome.story)

@@ -32,6 +32,10 @@ pub type Reading {
   pub readonly tallies: List<Tally>,
   in_quotation: List<Bool>,  // for each character
 }
+  claim @in_quotation.size == @story.cells.size
+  claim every at, is_quoted in @in_quotation {
+    is_quoted == quotations.ends_in_quotation(@story.cells[..at + 1])
+  }
 
 pub fn Reading.new(book: Casebook, take story: Draft) -> Reading {
   claim result.story == old story
@@ -109,6 +113,12 @@ pub fn Reading.details(self, source: Source) -> List<Detail> {
 
 // Whether any of a mention's words is in a quotation.
 pub fn Reading.is_quoted(self, mention: Mention) -> Bool {
+  claim result == any at in mention.span.start..mention.span.end {
+    at < @story.cells.size
+      and is_word_char(@story.cells[at].char)
+      and quotations.ends_in_quotation(@story.cells[..at + 1])
+  }
+
   for at in mention.span.start..mention.span.end {
     if @in_quotation[at] and is_word_char(@story.cells[at].char) { return true }
   }
