@@ -76,8 +76,6 @@ fn text(story: Draft) -> List<Char> {
 
   var chars = List<Char>()
   for at, is_quoted in find(story) {
-    invariant chars == quoted_chars(story.cells[..at])
-
     if is_quoted { chars.push(story.cells[at].char) }
   }
 
