@@ -76,6 +76,7 @@ The title and the margin
 
 Editing and files
 - A selection takes in whole words. Text that's typed in a passage, or at either end of it, joins it. Of several lines that are pasted at an end, only the one that touches it does.
+- An abbreviation only keeps a sentence going if it has the capitals that README.md gives it, so "10 ms." ends one. The last letter of "didn't", "R&D" or "Jay-Z" isn't a word of one letter, and nor is a digit.
 - With no selection, a letter leaves another source's words in the sentence, and the spaces and punctuation beside them, and the bottom line says whose they are. A detail that has both untagged words and theirs then counts for both sources. A selection retags all that it covers.
 - A roster is refused if a described column has a blank, or a value that the hierarchy doesn't list. A draft is refused if a brace isn't part of a tag, a pin or a dismissal, and isn't written `\{` or `\}`.
 - A draft is refused if it pins a column or a phrase that the hierarchy lacks. A saved dismissal that matches nothing recognized is dropped, which isn't an unsaved change.

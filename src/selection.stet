@@ -1,7 +1,7 @@
 // The stretch of a draft that a key acts on.
 import unicode
 import ./draft { Cell, Draft, Source, Span }
-import ./words { is_word_char }
+import ./words { is_letter_or_digit, is_word_char }
 
 // From one position through the character at the other, widened to whole words.
 pub fn between(story: Draft, mark: Size, cursor: Size) -> Span {
@@ -83,4 +83,22 @@ pub fn begins_sentence(story: Draft, position: Size) -> Bool {
   gap < position
     and story.cells[..stop].last()?.char is some('.' | '!' | '?')
     and not unicode.is_lower(story.cells[position].char)
+    and not (story.cells[gap - 1].char == '.' and ends_abbreviation(story, gap - 1))
+}
+
+const abbreviations: List<Text> = [
+  "Mr", "Mrs", "Ms", "Dr", "Prof", "St", "Jr", "Sr", "Inc", "Co", "Corp", "Ltd", "Jan", "Feb",
+  "Aug", "Sept", "Oct", "Nov", "Dec",
+]
+
+// Whether a full stop comes after one of those, or after a word of one letter. The S of U.S. is
+// such a word, but the t of "didn't" isn't.
+fn ends_abbreviation(story: Draft, stop: Size) -> Bool {
+  start = story.run_start(stop, cell => is_word_char(cell.char))
+  letters = story.cells[start..stop].map(cell => cell.char).filter(is_letter_or_digit)
+  if letters is [only] {
+    return unicode.is_letter(only) and words.joining_mark(story.cells, start) is none | some('.')
+  }
+
+  abbreviations.has(letters.map(letter => "{letter}").join(""))
 }

@@ -19,6 +19,20 @@ pub fn is_word_char(char: Char) -> Bool {
     or unicode.is_default_ignorable(char)
 }
 
+// Unlike an accent, or the invisible end of an emoji, it can make a word by itself.
+pub fn is_letter_or_digit(char: Char) -> Bool { unicode.is_letter(char) or unicode.is_digit(char) }
+
+// The mark that ties the letters at `start` to a word before them, as in Xi'an, R&D or U.S.
+pub fn joining_mark(cells: [Cell], start: Size) -> Char? {
+  match cells[..start].last_items(3).map(cell => cell.char) {
+    [last, '-' | '\u{2010}', '\n'] if is_word_char(last) => '-'
+    [.., last, mark] if is_word_char(last) and not parts_words(mark) => mark
+    else => none
+  }
+}
+
+fn parts_words(char: Char) -> Bool { char.is_space() or "–—…,;:!?()[]\"“”".contains("{char}") }
+
 fn is_hyphen(char: Char) -> Bool { char is '-' | '\u{2010}'..='\u{2013}' }
 
 // The key of a dash, however it's typed.
