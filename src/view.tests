@@ -975,3 +975,18 @@ test "a broader phrase gets no capital after an abbreviation" {
   _ = player.press("3")
   expect player.marked_up() == `{A: The accountant, 42, joined the U.S. back-office team.}`
 }
+
+test "a quoted deletion is ranked by all that its words give away" {
+  (lead, count) = each(
+    ("A colleague described the operator as", 31),
+    ("A colleague described the supervisor at Hillcrest as", 7),
+  )
+  story = "\{A: {lead} \"in her forties.\"}"
+  var player = Player(story, each((80, 24), (60, 20)))
+  shown = player.press("d")
+  expect crowd_panel(shown).ends_with("Best: delete this by hand quoted age {count}")
+  expect player.marked_up() == story
+
+  player.go_to("\"")
+  expect player.press(" \x1b[1;5F{delete}").contains("{count} of 120 fit")
+}
