@@ -420,16 +420,8 @@ fn quotations_in(story: Draft) -> List<Text> {
   found
 }
 
-test "no suggestion changes a quotation, and each keeps its promise" (
-  parts: List<(Joint, Scrap, Speaker)>,
-  pinned: (u8, u8, Phrase)?,
-) {
-  book = fixtures.book
-  var story = markup.read(
-    parts.first_items(10)
-      .map(((joint, scrap, speaker)) => joint.text + speaker.tagging(scrap.text))
-      .join("")
-  )
+// Pins a phrase's meaning to the words between two positions, which wrap around.
+fn with_pin(take story: Draft, pinned: (u8, u8, Phrase)?) -> Draft {
   if pinned is some((one, other, phrase)) and phrase is not :filler | :not_clerk {
     ends = story.size() + 1
     chosen = selection.between(story, Int(one) % ends, Int(other) % ends)
@@ -438,6 +430,18 @@ test "no suggestion changes a quotation, and each keeps its promise" (
     }
   }
 
+  story
+}
+
+test "no suggestion changes a quotation, and each keeps its promise" (
+  parts: List<(Joint, Scrap, Speaker)>,
+  pinned: (u8, u8, Phrase)?,
+) {
+  book = fixtures.book
+  text = parts.first_items(10)
+    .map(((joint, scrap, speaker)) => joint.text + speaker.tagging(scrap.text))
+    .join("")
+  story = with_pin(markup.read(text), pinned)
   before = Reading.new(book, story)
   for tally in before.tallies {
     offered = advise(book, before, tally)
@@ -450,10 +454,13 @@ test "no suggestion changes a quotation, and each keeps its promise" (
   }
 }
 
+// No crowd is large enough for it, so there's always advice.
+const demanding: Casebook = casebook_from(exercise.hierarchy, exercise.roster, 121)
+
 test "a quotation costs no broader phrase outside it, and just its own facts' deletions" (
   parts: List<(Phrase, Bool)>,
 ) {
-  book = casebook_from(exercise.hierarchy, exercise.roster, 121)
+  book = demanding
   var whole = "Jo", inside = "Jo", outside = "Jo"
   for (phrase, is_quoted) in parts.first_items(8) {
     whole.add(if is_quoted { "; “{phrase.text}”" } else { "; {phrase.text}" })
@@ -468,6 +475,44 @@ test "a quotation costs no broader phrase outside it, and just its own facts' de
   quoted = fixtures.reading_of(inside).mentions.map(each => each.detail)
   expect before.mentions.filter(each => before.is_quoted(each)).map(each => each.detail) == quoted
   if offered.by_hand is some(left) { expect quoted.any(each => each.column == left.column) }
+}
+
+// The count beside the deletion that's shown, whoever has to make it.
+fn best_count(story: Draft, book: Casebook) -> Size {
+  before = Reading.new(book, story)
+  offered = advise(book, before, before.tallies[0])
+  offered.deletion?.count else offered.by_hand?.count else before.tallies[0].count
+}
+
+// Single marks part the words just as double ones do, but protect nothing.
+fn expect_same_best_unquoted(story: Draft, book: Casebook) {
+  var unquoted = copy story
+  for edit cell in unquoted.cells {
+    if cell.char is '"' | '“' | '”' { cell.char = '‘' }
+  }
+
+  expect best_count(story, book) == best_count(unquoted, book)
+}
+
+test "the deletion that's shown helps as much as if nothing were quoted" (
+  parts: List<(Joint, Scrap, Scrap?)>,
+  pinned: (u8, u8, Phrase)?,
+) {
+  text = parts.first_items(6)
+    .map(((joint, first, second)) => "{joint.text}{first.text} {second?.text else "Jo"}")
+    .join("")
+  expect_same_best_unquoted(with_pin(markup.read("\{A: Jo{text}}"), pinned), demanding)
+}
+
+test "so it does for any two scraps in a quotation, and one outside" {
+  set_time_limit(120s)
+  outside = each(Scrap.all)
+  for first in Scrap.all {
+    for second in Scrap.all {
+      story = markup.read("\{A: {outside.text} “{first.text} {second.text}”}")
+      expect_same_best_unquoted(story, fixtures.book)
+    }
+  }
 }
 
 test "taking the first suggestion again and again ends with a large enough crowd" {
