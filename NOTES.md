@@ -8,7 +8,7 @@
 1. A source's count is exactly the people on the roster who fit all of its pins, and every detail recognized about it that I haven't dismissed, anywhere in the draft.
 2. A broader phrase never shrinks the count.
 3. The count that a suggestion promises is the count that I get when I take it.
-4. The deletion that's shown is the one that helps most.
+4. The deletion that's shown is the one that helps most, whether or not its words are quoted.
 5. I can see every detail that was counted, and I'm never told that the story is safe.
 6. Tagging never changes my words, and what I save is what I get back.
 7. A source whose crowd is too small is always in the title.
@@ -67,7 +67,7 @@ Suggesting
 - A change isn't offered if it would leave part of another detail in the story, no longer recognized or no longer tagged, unless that detail is dismissed. A deletion then takes that detail's words too.
 - A broader phrase isn't offered where it wouldn't be counted: if it would be lost in the word before it, or if the words that it replaces are tagged with two sources.
 - A deletion leaves "…" in each of its places if the words around one would join to say something new, as in "not her manager".
-- If the editor has no way to make the best deletion, it names that column and its count for the writer to delete by hand, says if it's quoted, and `d` does nothing.
+- If the editor has no way to make the best deletion, it names that column and its count for the writer to delete by hand, says if it's quoted, and `d` does nothing. A quoted deletion's count is what cutting its words would leave, with any other fact that they give. On a tie, a deletion that the editor can make comes first.
 - Spaces, capitals, and "a" or "an" are tidied after a change, but never in a quotation. Other grammar, and any blank line that's left, are the writer's to mend.
 
 The title and the margin

@@ -16,8 +16,11 @@ pub data Suggestion {
   count: Size,  // how many people fit the source in the outcome
 }
 
-// How many people would fit if nothing were said about a column.
+// How many people would fit if the writer deleted what's said about a column.
 pub data Omission { column: Size, count: Size }
+
+// Who makes a change. Only the writer may change a quotation.
+type Hand = editor | writer
 
 pub data Advice {
   broader: List<Suggestion> = [],
@@ -37,7 +40,9 @@ pub fn advise(book: Casebook, before: Reading, tally: Tally) -> Advice {
   }
 
   claim if result.by_hand is some(left) {
-    result.deletion is none and left.count == crowd_without(left.column, book, before, tally.source)
+    result.deletion is none
+      and (left.count == crowd_without(left.column, book, before, tally.source)
+        or left.count == deletion(book, before, tally, left.column, :writer)?.count)
   }
 
   // No column could be left out to better effect, whatever the checks on a deletion refuse.
@@ -57,14 +62,26 @@ pub fn advise(book: Casebook, before: Reading, tally: Tally) -> Advice {
     }
   }
 
+  // So can one that a quotation leaves to the writer.
+  claim if tally.count < book.minimum {
+    every column in 0..book.phrases.columns.size {
+      if deletion(book, before, tally, column) is none
+          and deletion(book, before, tally, column, :writer) is some(other) {
+        promised(result, tally) >= other.count
+      }
+    }
+  }
+
   if not book.is_too_small(tally.count) { return Advice {} }
 
   columns = most_telling_first(book, tally)
   broader = columns
     .filter_map(column => broader_phrase(book, before, tally, column))
     .sorted_by(suggestion => -suggestion.count)
-  best = most_helpful(columns.filter_map(column => deletion(book, before, tally, column)))
-  if best_omission(book, before.details(tally.source), columns) is some(omission)
+  deletions = columns.filter_map(column => deletion(book, before, tally, column))
+  prove every each in deletions { deletion(book, before, tally, each.column) is not none }
+  best = most_helpful(deletions)
+  if best_omission(book, before, tally, columns, deletions) is some(omission)
       and omission.count > (best?.count else tally.count) {
     return Advice { broader, by_hand: omission }
   }
@@ -98,8 +115,17 @@ pub spec fn is_reworded_draft(
   before: Reading,
   source: Source,
 ) -> Bool {
-  offered.outcome.story == rewrite.apply(before.story, offered.replacements, source)
+  has_true_count(offered, book, before, source)
     and quotations.are_unchanged(before.story, offered.outcome.story)
+}
+
+spec fn has_true_count(
+  offered: Suggestion,
+  book: Casebook,
+  before: Reading,
+  source: Source,
+) -> Bool {
+  offered.outcome.story == rewrite.apply(before.story, offered.replacements, source)
     and offered.outcome.value == Reading.new(book, offered.outcome.story)
     and offered.count == crowd.size_of(book.staff.people, offered.outcome.details(source))
     and (offered.outcome.tally(source)?.count else offered.count) == offered.count
@@ -188,13 +214,43 @@ fn most_helpful(candidates: [Suggestion]) -> Suggestion? {
   candidates.min_by(candidate => -candidate.count)
 }
 
-fn best_omission(book: Casebook, details: [Detail], columns: [Size]) -> Omission? {
+fn best_omission(
+  book: Casebook,
+  before: Reading,
+  tally: Tally,
+  columns: [Size],
+  deletions: [Suggestion],
+) -> Omission? {
+  claim every column in columns {
+    result is some(best)
+      and best.count >= crowd_without(column, book, before, tally.source)
+      and if deletion(book, before, tally, column, :writer) is some(other) {
+        best.count >= other.count or deletions.any(each => each.column == column)
+      }
+  }
+
   columns
-    .map(column => Omission {
-      column,
-      count: crowd.count(book.staff.people, crowd.without_column(details, column)),
-    })
+    .map(column => omission_of(book, before, tally, column, deletions))
     .min_by(omission => -omission.count)
+}
+
+// If the column isn't among the editor's deletions, its words may be quoted, and take another fact
+// with them when the writer cuts them, as "in her forties" does.
+fn omission_of(
+  book: Casebook,
+  before: Reading,
+  tally: Tally,
+  column: Size,
+  deletions: [Suggestion],
+) -> Omission {
+  rest = crowd.without_column(before.details(tally.source), column)
+  count = crowd.count(book.staff.people, rest)
+  if not deletions.any(each => each.column == column)
+      and deletion(book, before, tally, column, :writer) is some(by_hand) {
+    return Omission { column, count: max(count, by_hand.count) }
+  }
+
+  Omission { column, count }
 }
 
 // Orders the columns by how few people fit what's said about that column alone. That settles ties,
@@ -282,20 +338,29 @@ fn broadened(mention: Mention, column: Size, term: Term) -> Replacement? {
   Replacement { span: mention.span, wording: try term.offer(mention.form) }
 }
 
-// Deletes every mention of a column, since any that was left would still give the fact away. So it
-// can't be done if one is quoted. One that fits everyone stays, as the "employee" of
+// Deletes every mention of a column, since any that was left would still give the fact away. So the
+// editor can't do it if one is quoted. One that fits everyone stays, as the "employee" of
 // "long-serving employee" does when a role goes.
-fn deletion(book: Casebook, before: Reading, tally: Tally, column: Size) -> Suggestion? {
+fn deletion(
+  book: Casebook,
+  before: Reading,
+  tally: Tally,
+  column: Size,
+  hand: Hand = :editor,
+) -> Suggestion? {
   claim if result is some(offered) {
-    is_sound(offered, book, before, tally.source) and is_full_deletion(offered, book, tally.source)
+    offered.column == column
+      and has_true_count(offered, book, before, tally.source)
+      and is_full_deletion(offered, book, tally.source)
+      and if hand is :editor { is_sound(offered, book, before, tally.source) }
   }
 
   telling = telling_mentions(book, tally, column)
-  if telling.any(mention => before.is_quoted(mention)) { return none }
+  if hand is :editor and telling.any(mention => before.is_quoted(mention)) { return none }
 
   spans = merged(telling).map(mention => mention.span)
-  cut(book, before, tally.source, column, spans)
-    else cut(book, before, tally.source, column, with_overlaps(spans, before.mentions))
+  cut(book, before, tally.source, column, spans, hand)
+    else cut(book, before, tally.source, column, with_overlaps(spans, before.mentions), hand)
 }
 
 // The source's mentions of a column that rule someone out.
@@ -312,15 +377,19 @@ fn cut(
   source: Source,
   column: Size,
   spans: [Span],
+  hand: Hand,
 ) -> Suggestion? {
   claim if result is some(offered) {
-    is_sound(offered, book, before, source) and is_full_deletion(offered, book, source)
+    offered.column == column
+      and has_true_count(offered, book, before, source)
+      and is_full_deletion(offered, book, source)
+      and if hand is :editor { is_sound(offered, book, before, source) }
   }
 
   rest = crowd.without_column(before.details(source), column)
   for wording in ["", "…"] {
     replacements = spans.map(span => Replacement { span, wording })
-    found = attempt(book, before, source, column, replacements) else continue
+    found = attempt(book, before, source, column, replacements, hand) else continue
     if crowd.is_no_narrower(book.staff.people, found.outcome.details(source), rest) { return found }
   }
 
@@ -359,12 +428,16 @@ fn attempt(
   source: Source,
   column: Size,
   take replacements: List<Replacement>,
+  hand: Hand = :editor,
 ) -> Suggestion? {
-  claim if result is some(offered) { is_sound(offered, book, before, source) }
+  claim if result is some(offered) {
+    has_true_count(offered, book, before, source)
+      and if hand is :editor { is_sound(offered, book, before, source) }
+  }
 
   if replacements.is_empty() or not spares_dismissed(before, replacements) { return none }
   reworded = rewrite.apply(before.story, replacements, source)
-  if not quotations.are_kept(before.story, reworded) { return none }
+  if hand is :editor and not quotations.are_kept(before.story, reworded) { return none }
 
   after = Reading.new(book, reworded)
   if not keeps_crowd(book, before, after.details(source), source) { return none }
