@@ -1,8 +1,7 @@
 # Notes
 
 ## Open questions about the spec
-- **What should be shown when the deletion that helps most is in a quotation?** Rule 4 still holds, so that column is named as quoted, for the writer to deal with by hand, and `d` does nothing. The alternative is to offer the best deletion outside the quotations, though it helps less.
-- **Should quotations nest?** Only one is open at a time, so in `“He said “no” to a woman”` the first `”` closes it, and "woman" can be reworded. The alternative is to match each `”` with its own `“`.
+None.
 
 ## Rules that must always hold
 1. A source's count is exactly the people on the roster who fit all of its pins, and every detail recognized about it that I haven't dismissed, anywhere in the draft.
