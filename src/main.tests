@@ -295,3 +295,19 @@ test "--plain prints nothing of a draft that's missing, or whose pin is mistyped
   Env.arguments = [name, "--plain"]
   expect main() == 1 and Stdout.out.is_empty() and Log.lines.any(line => line.contains(expected))
 }
+
+test "Alt+Backspace and Alt+B don't end typing, but Esc alone does" {
+  open_draft()
+  put("d.txt", `{A: A lawyer who}`)
+  Stdin.after(1s, "\x1b[Fi\x1b\x7f\x1bb needs")
+  is_saved = each(false, true)
+  if is_saved {
+    Stdin.after(2s, "\x1b")
+    Stdin.after(3s, "s")
+  }
+
+  Stdin.after(4s, "\x03")
+  expect main() == 130 and last_screen().contains("│ A lawyer who needs")
+  expect last_screen().contains("Typing.") != is_saved
+  expect contents("d.txt") == if is_saved { `{A: A lawyer who needs}` } else { `{A: A lawyer who}` }
+}
