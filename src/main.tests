@@ -45,11 +45,13 @@ test "it says so if there's no terminal" {
 fn put(name: Str, text: Str) { Fs.files[name] = copy text.bytes }
 
 // The last screen that the program drew, before it gave the terminal back.
-fn last_screen() -> Text {
+fn last_frame() -> tui.Frame {
   var pane = tui.Pane.new(80, 24, 0)
   _ = pane.push(Stdout.out.cut_bytes("\x1b[?1049l").0)
-  pane.frame(0).text()
+  pane.frame(0)
 }
+
+fn last_screen() -> Text { last_frame().text() }
 
 test "it uses the roster, the hierarchy, the draft and the crowd that it's given" {
   run_as_written()
@@ -310,4 +312,44 @@ test "Alt+Backspace and Alt+B don't end typing, but Esc alone does" {
   expect main() == 130 and last_screen().contains("│ A lawyer who needs")
   expect last_screen().contains("Typing.") != is_saved
   expect contents("d.txt") == if is_saved { `{A: A lawyer who needs}` } else { `{A: A lawyer who}` }
+}
+
+// The screen, with its cursor, and the files, after some bursts of keys and then Ctrl-C.
+fn outcome_of(bursts: [Str]) -> (Text, (Int, Int)?, List<List<u8>>) {
+  Fs.files.clear()
+  put("d.txt", "\{A: A lawyer who spoke}\nup\nand then left")
+  Stdout.out.clear()
+  for at, keys in bursts { Stdin.after(1s * (at + 1), keys) }
+  Stdin.after(1s * (bursts.size + 1), "\x03")
+  expect main() == 130
+  (last_screen(), last_frame().cursor, Fs.files.values())
+}
+
+// Keys that put the editor in each of its modes, and keys that show that it's still there.
+table Mode  | before: Str       | after: Str {
+  commands  | "w"               | "B"
+  notified  | "u"               | ""
+  selecting | "w "              | "wB"
+  typing    | "wwi"             | "needs"
+  descent   | "\x1b[F\x1b[B"    | "\x1b[B"
+  page      | "l"               | "d"
+  menu      | "+"               | "\r\r"
+  number    | "+\x1b[F\r12..19" | "0\r"
+  question  | " Bq"             | ""
+}
+
+test "Alt with a letter or Backspace does nothing, whatever the editor is doing" {
+  set_time_limit(120s)
+  open_draft()
+  mode = each(Mode.all)
+  without = outcome_of([mode.before, mode.after])
+  for key in "abcdefghijklmnopqrstuvwxyzABOPZé\x7f\x08".chars {
+    expect outcome_of([mode.before, "\x1b{key}", mode.after]) == without
+  }
+}
+
+test "Alt with an arrow moves by a word, even while typing" {
+  open_draft()
+  (right, left) = each(("\x1b[1;3C", "\x1b[1;3D"), ("\x1b\x1b[C", "\x1b\x1b[D"))
+  expect outcome_of(["i", right, right, left, "x"]).0.contains("A xlawyer who")
 }
