@@ -8,6 +8,9 @@ import ./screen { Question, SaveRequest, Screen, Viewport, most_phrases }
 
 // Returns false if the event means nothing here.
 pub fn handle(edit screen: Screen, event: Event, viewport: Viewport) -> Bool {
+  // These do nothing, and are taken so that a menu's input doesn't act on them either.
+  if event is :key(:char(_) | :backspace, mods) and mods.has_alt { return true }
+
   screen.app.notice.clear()
   is_handled = dispatch(edit screen, event, viewport)
   if not screen.is_typing { screen.app.update_advice() }

@@ -80,7 +80,7 @@ fn run_on_screen(path: Path, edit state: State) -> ui.Ending {
   (ending, received) = terminal.full_screen(time_to_stop, tty => with ScreenIo = tty.io() {
     ui.run(
       edit state,
-      ui.Options { uses_mouse: false, uses_alt: false },
+      ui.Options { uses_mouse: false },
       (edit draft, edit provider) => with ui.View = edit provider {
         view.show(edit draft.screen)
         save_if_asked(path, edit draft)

@@ -8,7 +8,9 @@ import ./notes
 import ./reading { Reading }
 import ./worlds { Plan, Said, World }
 
-const escape = "\x1b"
+// Esc needs a pause after it, or it would be read with the next key as Alt.
+const pause = "\u{e000}"
+const escape = "\x1b\u{e000}"
 const backspace = "\x7f"
 const delete = "\x1b[3~"
 const up = "\x1b[A"
@@ -39,7 +41,7 @@ fn Player.frame(edit self) -> Frame {
 
 // Returns the text on the screen after these keys.
 fn Player.press(edit self, pressed: Str) -> Text {
-  @session.send_keys(pressed, uses_alt: false)
+  for burst in pressed.split_text(pause) { @session.send_keys(burst) }
   @frame().text()
 }
 
