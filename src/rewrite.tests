@@ -136,3 +136,84 @@ test "tidying changes only a capital after a change, and an article before one" 
     expect found[at].all(cell => cell.source == wanted.source)
   }
 }
+
+// What can come just before "a" or "an". Some make it the end of a longer word.
+table Lead   | text: Str     | is_own_word: Bool | makes_first: Bool {
+  space      | "Jo "         | true              | false
+  comma      | "Jo,"         | true              | false
+  colon      | "Jo: "        | true              | false
+  dash       | "Jo—"         | true              | false
+  short_dash | "Jo–"         | true              | false
+  typed_dash | "Jo--"        | true              | false
+  bracket    | "Jo ("        | true              | false
+  quote      | "Jo '"        | true              | false
+  title      | "Ms. "        | true              | false
+  initial    | "J. "         | true              | false
+  sentence   | "Jo. "        | true              | true
+  quoted     | "Jo? ‘"       | true              | true
+  line       | "Jo\n"        | true              | true
+  bullet     | "Jo\n - "     | true              | true
+  emoji      | "Jo\n⚠️ "     | true              | true
+  paragraph  | "Jo\n\n"      | true              | true
+  letter     | "Ju"          | false             | false
+  accent     | "Jose\u{301}" | false             | false
+  apostrophe | "Xi'"         | false             | false
+  curly      | "Xi’"         | false             | false
+  hyphen     | "Chang-"      | false             | false
+  broken     | "Chang-\n"    | false             | false
+  slash      | "n/"          | false             | false
+  dot        | "S."          | false             | false
+}
+
+// What can come between it and the change.
+table Gap   | text: Str | is_near: Bool {
+  space     | " "       | true
+  line      | "\n"      | true
+  paragraph | "\n\n"    | false
+  indented  | "\n \n "  | false
+  comma     | ", "      | false
+}
+
+// A word that may be an article, and then a phrase that's deleted or replaced.
+data Place { lead: Lead, is_capital: Bool, has_n: Bool, gap: Gap, is_before_vowel: Bool }
+
+fn Place.spelled(self, has_n: Bool) -> Text {
+  "{@lead.text}{if @is_capital { "A" } else { "a" }}{if has_n { "n" } else { "" }}{@gap.text}"
+}
+
+// The draft's words have to be just these, with only the real articles respelled.
+fn expect_only_articles_mended(places: [Place], is_deletion: Bool) {
+  var text = "", expected = ""
+  for place in places {
+    is_article = place.lead.is_own_word
+      and place.gap.is_near
+      and (place.lead.makes_first or not place.is_capital)
+    next = if place.is_before_vowel { "egg " } else { "nun " }
+    has_n = if is_article { place.is_before_vowel or not is_deletion } else { place.has_n }
+    text.add("{place.spelled(place.has_n)}\{B: x} {next}")
+    expected.add("{place.spelled(has_n)}{if is_deletion { "" } else { "old " }}{next}")
+  }
+
+  expect rewritten(text, if is_deletion { "" } else { "old" }) == expected
+}
+
+test "an article before a change is mended, and no other word is respelled" (
+  places: List<Place>,
+  is_deletion: Bool,
+) {
+  expect_only_articles_mended(places, is_deletion)
+}
+
+test "so it is for each such word alone" {
+  (lead, gap) = (each(Lead.all), each(Gap.all))
+  for is_capital in [false, true] {
+    for has_n in [false, true] {
+      place = Place { lead, is_capital, has_n, gap, is_before_vowel: false }
+      for is_deletion in [false, true] { expect_only_articles_mended([place], is_deletion) }
+    }
+  }
+}
+
+test "a deletion doesn't make an article of a name, by leaving it first in its sentence" {
+  expect rewritten("\{B: Lawyer} An {each("", `{B: a} `)}\{B: lawyer} spoke", "") == "An spoke"
+}
