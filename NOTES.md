@@ -17,6 +17,7 @@ None.
 11. Pinning and dismissing never change my words, and I get both back after a save.
 12. `--plain` prints no tag, pin or dismissal.
 13. Taking a suggestion never changes a quotation.
+14. Tidying after a suggestion never respells any word but the article "a" or "an".
 
 ## Other rules
 Recognizing
@@ -68,6 +69,7 @@ Suggesting
 - A deletion leaves "…" in each of its places if the words around one would join to say something new, as in "not her manager".
 - If the editor has no way to make the best deletion, it names that column and its count for the writer to delete by hand, says if it's quoted, and `d` does nothing. A quoted deletion's count is what cutting its words would leave, with any other fact that they give. On a tie, a deletion that the editor can make comes first.
 - Spaces, capitals, and "a" or "an" are tidied after a change, but never in a quotation. Other grammar, and any blank line that's left, are the writer's to mend.
+- An "a" or "an" isn't a word of its own if an apostrophe, a hyphen, a slash or the like ties it to the word before. Whether it's first in its sentence or line is judged before the change, and punctuation before it doesn't count.
 
 The title and the margin
 - As room runs out, the title drops its words, then the largest crowds that aren't in doubt ("+3 more"). Then it lists only the letters of those that are, after "In doubt:", and at last only the small crowds' letters, after "Too few:".

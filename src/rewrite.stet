@@ -2,8 +2,7 @@
 import unicode
 import ./draft { Cell, Draft, Source, Span, cells_of }
 import ./pins
-import ./quotations
-import ./selection { begins_sentence }
+import ./selection { begins_sentence, is_first_word }
 import ./words { is_word_char }
 
 // An empty wording deletes the span.
@@ -13,8 +12,7 @@ pub data Replacement { span: Span, wording: Text }
 pub fn apply(story: Draft, replacements: [Replacement], source: Source) -> Draft {
   var seams = List<Seam>()
   var output = splice(story, changes_for(story, replacements, source), source, edit seams)
-  in_quotation = quotations.find(output)
-  for seam in reverse seams { mend(edit output, seam, in_quotation) }
+  for seam in reverse seams { mend(edit output, seam) }
   pins.trim(edit output)
   output
 }
@@ -50,6 +48,8 @@ fn splice(story: Draft, changes: [Change], source: Source, edit seams: List<Seam
 
     span = change.span
     output.cells.extend(story.cells[done..max(span.start, done)])
+    follows_article = article_before(story, span.start) is some(word) and word.start >= done
+    article = if follows_article { word_before(output, output.size()) } else { none }
     done = max(span.end, done)
     if change.cells.is_empty() {
       done += close_gap(edit output, story.cells.get(done)?.char)
@@ -57,7 +57,12 @@ fn splice(story: Draft, changes: [Change], source: Source, edit seams: List<Seam
       keep_apart(edit output, change.cells[0], source)
     }
 
-    seams.push(Seam { position: output.size(), needs_capital: opens_sentence(story, span.start) })
+    seams.push(Seam {
+      position: output.size(),
+      needs_capital: opens_sentence(story, span.start),
+      article,
+    })
+
     output.cells.extend(change.cells)
     keep_apart(edit output, story.cells.get(done), source)
   }
@@ -87,8 +92,9 @@ spec fn between(cells: [Cell], start: Int, end: Int) -> [Cell] {
   if 0 <= start <= end <= cells.size { cells[start..end] } else { [] }
 }
 
-// Where the words in the output stop being the ones that were there before.
-type Seam { position: Size, needs_capital: Bool }
+// Where the words in the output stop being the ones that were there before. An article before it
+// is judged in the old draft, since a deletion could leave a name such as An first in its sentence.
+type Seam { position: Size, needs_capital: Bool, article: Span? }
 
 // Adds a space if the `next` character would run into the last word.
 fn keep_apart(edit output: Draft, next: read Cell?, source: Source) {
@@ -123,27 +129,37 @@ fn opens_sentence(story: Draft, position: Size) -> Bool {
   begins_sentence(story, with_quotes) and not unicode.is_lower(story.cells[position].char)
 }
 
-fn mend(edit story: Draft, seam: Seam, in_quotation: [Bool]) {
+// The "a" or "an" that's the last word before a position, in the same paragraph. With a capital in
+// mid-sentence it's a name, as in Plant A or Ms. An.
+fn article_before(story: Draft, position: Size) -> Span? {
+  word = word_before(story, position)
+  if story.cells[word.end..position].count(cell => cell.char == '\n') > 1 { return none }
+
+  is_article = match story.text(word)[..] {
+    "a" | "an" => true
+    "A" | "An" => is_first_word(story, word.start)
+    else => false
+  }
+
+  if is_article and words.joining_mark(story.cells, word.start) is none { word } else { none }
+}
+
+// It's empty if punctuation comes between.
+fn word_before(story: Draft, position: Size) -> Span {
+  end = story.run_start(position, cell => cell.char.is_space())
+  Span { start: story.run_start(end, cell => is_word_char(cell.char)), end }
+}
+
+fn mend(edit story: Draft, seam: Seam) {
   at = seam.position
   if at >= story.size() or not is_word_char(story.cells[at].char) { return }
   if seam.needs_capital {
     story.cells[at].char = unicode.upper_char(story.cells[at].char)
   }
 
-  article_end = story.run_start(at, cell => cell.char.is_space())
-  article = Span {
-    start: story.run_start(article_end, cell => is_word_char(cell.char)),
-    end: article_end,
-  }
-
-  is_article = match story.text(article)[..] {
-    "a" | "an" | "An" => true
-    "A" => opens_sentence(story, article.start)  // Otherwise it's a name, as in Plant A.
-    else => false
-  }
-
-  // An article before a blank line may be the last word of a quotation that isn't closed.
-  if not is_article or in_quotation[article.start] { return }
+  // A second deletion can bring punctuation between the article and the seam.
+  article = word_before(story, at)
+  if seam.article != article { return }
   word = story.text(Span { start: at, end: story.run_end(at, cell => is_word_char(cell.char)) })
   ending = if takes_an(word.lower_ascii()) { "n" } else { "" }
   story.replace(

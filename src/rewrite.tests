@@ -217,3 +217,7 @@ test "so it is for each such word alone" {
 test "a deletion doesn't make an article of a name, by leaving it first in its sentence" {
   expect rewritten("\{B: Lawyer} An {each("", `{B: a} `)}\{B: lawyer} spoke", "") == "An spoke"
 }
+
+test "an article isn't fitted to a word beyond punctuation" {
+  expect rewritten(`a {B: lawyer} {B: clerk}-editor`, "") == "a-editor"
+}

@@ -86,6 +86,15 @@ pub fn begins_sentence(story: Draft, position: Size) -> Bool {
     and not (story.cells[gap - 1].char == '.' and ends_abbreviation(story, gap - 1))
 }
 
+// Whether no other word comes before this one in its sentence, or in its line.
+pub fn is_first_word(story: Draft, start: Size) -> Bool {
+  for at in story.run_start(start, cell => not is_letter_or_digit(cell.char))..=start {
+    if story.cells[at].char == '\n' or begins_sentence(story, at) { return true }
+  }
+
+  false
+}
+
 const abbreviations: List<Text> = [
   "Mr", "Mrs", "Ms", "Dr", "Prof", "St", "Jr", "Sr", "Inc", "Co", "Corp", "Ltd", "Jan", "Feb",
   "Aug", "Sept", "Oct", "Nov", "Dec",
