@@ -250,6 +250,8 @@ fn numerals(tens: Tens, ones: Ones) -> List<Numeral> {
     Numeral { text: "{number}", years: [number], is_supported: true },
     Numeral { text: "{round}-{unit}", years: [number], is_supported: true },
     Numeral { text: "{ones} to {number}", years: [ones, number], is_supported: true },
+    Numeral { text: "{ones} or {number}", years: [ones, number], is_supported: true },
+    Numeral { text: "{unit} or {round}-{unit}", years: [ones, number], is_supported: true },
     Numeral {
       text: "between {unit} and {round} {unit}",
       years: [ones, number],
@@ -279,6 +281,31 @@ test "a number is read as what it means, or not at all, whatever its line's rang
       if numeral.is_supported {
         expect details.size == Int(numeral.years.any(years => low <= years <= high))
       }
+    }
+  }
+}
+
+test "two rising numbers are one detail in any wording, however they're linked" (
+  low: Ones,
+  step: Tens,
+) {
+  link = each(" to ", " or ", " OR\n", "-or-", "-")
+  for wording in numbered {
+    text = wording.replace("#", "{20 + low}{link}{20 + low + step}")
+    expect found("Jo {text} left") == "{text} = {20 + low}–{20 + low + step}"
+  }
+}
+
+test "\"or\" between them reads as \"to\" does, whatever is around them" {
+  lead = each("", "about ", "between ", "more than ", "not ", "20 or ", "a hundred and ")
+  (low, high) = each(("33", "34"), ("twenty-three", "thirty-four"), ("34", "33"), ("33", "33"))
+  for tail in ["", "+", " or more", " years or older", " or 35", " 1/2", ".5"] {
+    for wording in numbered {
+      linked = ["or", "to"].map(link => {
+        found("Jo {wording.replace("#", "{lead}{low} {link} {high}{tail}")} left")
+      })
+
+      expect linked[0].replace("{low} or {high}", "{low} to {high}") == linked[1]
     }
   }
 }

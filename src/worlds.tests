@@ -41,6 +41,7 @@ pub type Amount =
   | about
   | nearly
   | to(Number)
+  | either(Number)
   | open(Ending, Place)
   | plus
 
@@ -118,7 +119,9 @@ fn years_phrase(amount: Amount, number: Int) -> Phrase {
   (words, cells) = match amount {
     :to(last) if last > number =>
       ("{number} to {last}", years_where(each => number <= each <= last))
-    :exactly | :to(_) => ("{number}", years_where(each => each == number))
+    :either(last) if last > number =>
+      ("{number} or {last}", years_where(each => number <= each <= last))
+    :exactly | :to(_) | :either(_) => ("{number}", years_where(each => each == number))
     :more_than => ("more than {number}", years_where(each => each > number))
     :at_least => ("at least {number}", years_where(each => each >= number))
     :under => ("under {number}", years_where(each => each < number))
