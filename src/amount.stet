@@ -129,12 +129,12 @@ fn qualifier(words: [Word]) -> (Qualifier, Size)? {
   }
 }
 
-// Reads "3 to 5" or "3-5" at `start`, or "3 and 5" if that's after "between".
+// Reads "3 to 5", "3 or 5" or "3-5" at `start`, or "3 and 5" if that's after "between".
 fn span_of_numbers(words: [Word], start: Size) -> Amount? {
   (low, low_size) = try whole_number(words[start..])
   var at = start + low_size
   link = try words.get(at)
-  if link.key == "to" or (link.key == "and" and start > 0) {
+  if link.key[..] is "to" | "or" or (link.key == "and" and start > 0) {
     at += 1
   } else if not link.follows_hyphen {
     return none

@@ -1019,7 +1019,7 @@ test "two numbers with \"or\" are counted, broadened and deleted as one range" {
   var player = Player(`{A: An accountant aged 41 or 42 spoke.}`)
   shown = player.press("")
   expect shown.contains("could be 2!")
-  expect crowd_panel(shown).contains("1 in their forties ← “aged 41 or… 5")
+  expect crowd_panel(shown).contains("1 in their forties ← “aged 41 or … 5")
   expect crowd_panel(shown).ends_with("d age “aged 41 or 42” 10")
   expect player.press("1").contains("5 of 120 fit")
   expect player.marked_up() == `{A: An accountant in their forties spoke.}`
