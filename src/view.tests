@@ -1036,3 +1036,13 @@ test "so are they at the start of a wording" {
   expect player.press("{key + 1}").contains("7 of 120 fit")
   expect player.marked_up() == `{A: The accountant has ten to nineteen years of service.}`
 }
+
+test "an emoji with a variation selector is drawn, and Right passes over it in one press" {
+  symbol = each("⚠️", "❤️", "✔️", "®️", "1️⃣")
+  story = "She texted \"{symbol} seals failed\" and \"❤️\"."
+  var player = Player(story)
+  expect player.press(right.repeat(12)).lines()[1].ends_with("│ {story}")
+  expect player.frame().cursor == (28, 1)
+  _ = player.press(right)
+  expect player.frame().cursor == (30, 1) and player.marked_up() == story
+}
