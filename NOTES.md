@@ -18,6 +18,7 @@ None.
 12. `--plain` prints no tag, pin or dismissal.
 13. Taking a suggestion never changes a quotation.
 14. Tidying after a suggestion never respells any word but the article "a" or "an".
+15. I can see every visible character that I'd publish.
 
 ## Other rules
 Recognizing
@@ -76,6 +77,7 @@ The title and the margin
 - The margin drops a row's earliest counts, and then its largest crowds, for which it puts "+".
 
 Editing and files
+- A letter with its accents or vowel signs, or an emoji of several parts, is one character to move over, select or delete. An accent with no letter is drawn on a space. A control character is drawn as "?", and so is a sign that has no width and joins nothing, such as U+0600.
 - A selection takes in whole words. Text that's typed in a passage, or at either end of it, joins it. Of several lines that are pasted at an end, only the one that touches it does.
 - An abbreviation only keeps a sentence going if it has the capitals that README.md gives it, so "10 ms." ends one. The last letter of "didn't", "R&D" or "Jay-Z" isn't a word of one letter, and nor is a digit.
 - With no selection, a letter leaves another source's words in the sentence, and the spaces and punctuation beside them, and the bottom line says whose they are. A detail that has both untagged words and theirs then counts for both sources. A selection retags all that it covers.

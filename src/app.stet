@@ -108,7 +108,12 @@ pub fn App.toggle_mark(edit self) {
 
 pub fn App.clear_mark(edit self) { @mark = none }
 
-pub fn App.selected(self) -> Span? { selection.between(@story(), try @mark, @cursor) }
+// It doesn't end in the middle of an emoji.
+pub fn App.selected(self) -> Span? {
+  mark = try @mark
+  span = selection.between(@story(), mark, @cursor)
+  Span { start: span.start, end: max(span.end, next_char(@story(), max(mark, @cursor))) }
+}
 
 // Tags the selection, or else the untagged words of the sentence at the cursor.
 pub fn App.tag(edit self, source: Source) {

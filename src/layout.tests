@@ -44,8 +44,18 @@ test "the rows hold all of the text, and a character is found where it's drawn" 
 
   story = story_of(text)
   layout = Layout.new(story, width)
-  for at, cell in story.cells {
-    if width_of(cell.char) == 0 { continue }
+  for char in chars_in(story, story.whole()) {
+    if width_of(story, char) == 0 { continue }
+    at = char.start
     expect layout.position_at(story, layout.row_of(at), layout.column_of(story, at)) == at
+  }
+}
+
+test "a character that's spared the test for joining takes room, and joins no letter or emoji" {
+  for code in 0xa0..0x10000 {
+    char = Char.of(u32(code)) else continue
+    if may_join(char) { continue }
+    expect width_alone(char) > 0 and tui.display_width("{char}") == width_alone(char)
+    expect unicode.grapheme_count("x{char}👍{char}{char}") == 5
   }
 }

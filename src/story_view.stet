@@ -3,7 +3,7 @@ import extra/tui { Frame, Run, Style }
 import ./app { App }
 import ./dismissals
 import ./draft { Span }
-import ./layout { Layout, next_char, width_of }
+import ./layout { Layout, chars_in, drawn, width_of }
 import ./reading { Tally }
 import ./screen { Screen, Viewport, margin_width }
 import ./styles
@@ -30,12 +30,11 @@ fn draw_text(edit frame: Frame, line: Size, app: App, row: Span) {
   mentions =
     app.reading.mentions.filter(each => each.span.start < row.end and each.span.end > row.start)
   selected = app.selected()
-  var at = row.start, column = text_column
-  while at < row.end {
-    cell = story.cells[at]
-    end = next_char(story, at)
+  var column = text_column
+  for char in chars_in(story, row) {
+    at = char.start
     is_detail = mentions.any(mention => mention.span.has(at))
-    var style = match cell.source {
+    var style = match story.cells[at].source {
       some(source) => {
         is_counted =
           mentions.any(each => each.span.has(at) and not dismissals.hides(story, each, source))
@@ -51,14 +50,8 @@ fn draw_text(edit frame: Frame, line: Size, app: App, row: Span) {
     }
 
     style.reverse = selected is some(span) and span.has(at)
-    frame.put(
-      column,
-      line,
-      if cell.char.is_space() { " " } else { story.text(Span { start: at, end }) },
-      style,
-    )
-    column += width_of(cell.char)
-    at = end
+    frame.put(column, line, drawn(story, char), style)
+    column += width_of(story, char)
   }
 }
 

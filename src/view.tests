@@ -1054,6 +1054,7 @@ table Symbol | text: Str {
   accented   | "e\u{301}"
   wide       | "日"
   syllable   | "\u{1100}\u{1161}\u{11a8}"
+  conjunct   | "क्षि"
   warning    | "⚠\u{fe0f}"
   plain      | "⚠\u{fe0e}"
   keycap     | "1\u{fe0f}\u{20e3}"
@@ -1099,7 +1100,7 @@ test "every symbol is on the screen, and Left and Right put the cursor on each i
   for symbol in symbols {
     some((column, row)) = player.frame().cursor else panic("there's a cursor")
     before = unicode.truncate(rows[row - 1], column - 16, "")
-    expect rows[row - 1][before.size..].starts_with(symbol.trim())
+    expect rows[row - 1][before.size..].starts_with(if symbol.is_blank() { "" } else { symbol })
     visited.push((column, row))
     _ = player.press(right)
   }
@@ -1125,13 +1126,20 @@ fn is_visible(char: Char) -> Bool {
     and (not char.is_space() or char == '\u{1680}')
 }
 
-// Every visible character is drawn, in order. A control character may add a "?".
+// Every visible character is drawn, in order, apart from a "?" for one that a frame can't draw.
 fn expect_all_drawn(text: Str) {
   var player = Player("", (60, 60))
   player.screen.app.insert(text)
   drawn = story_rows(player.frame()).join("").char_list()
-  expect drawn.filter(char => is_visible(char) and char != '?')
-    == text.char_list().filter(char => is_visible(char) and char != '?')
+  var left = drawn.filter(is_visible)
+  for char in text.char_list().filter(is_visible) {
+    needs_stand_in = tui.display_width(" {char}") == 1 and unicode.grapheme_count(" {char}") == 2
+    at = left.find_where(each => each == char or (needs_stand_in and each == '?'))
+    expect at is some(found) and left[..found].all(each => each == '?')
+    left.remove_range(0, (at else 0) + 1)
+  }
+
+  expect left.all(each => each == '?')
 }
 
 // Pieces of symbols, and characters that take no room or aren't drawn as they are.
