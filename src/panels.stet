@@ -105,7 +105,9 @@ fn crowd_left(app: App, tally: Tally, is_typing: Bool) {
       ui.text("“{app.story().quote(tally.mentions[doubt.at].span)}”")
     }
 
-    ui.text("That's only what was recognized. What a source saw or said can name them too.")
+    ui.text(
+      "That's only what was recognized, and any pins. What a source saw or said can name them too."
+    )
   } else if not is_typing and app.advice is some(offered) {
     return suggestions(app, tally, offered)
   } else {

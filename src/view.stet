@@ -11,7 +11,7 @@ import ./story_view
 import ./styles
 import ./title
 
-const caution = "Only recognized details are counted. A reader may know more than the roster."
+const caution = "Only pins and recognized details count. A reader may know more than the roster."
 
 pub fn show(edit screen: Screen) {
   ui.with_size((columns, rows) => {

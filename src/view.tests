@@ -244,7 +244,10 @@ test "a crowd that's large enough is drawn, but isn't called safe" {
   shown = Player(`{A: a technician}`).press("")
   expect shown.contains("16 of 120 fit") and not shown.contains("!")
   expect shown.count("●") == 16 and shown.count("·") == 104
-  expect shown.contains("Only recognized details are counted.")
+  expect shown.contains(
+    "Only pins and recognized details count. A reader may know more than the roster."
+  )
+  expect crowd_panel(shown).contains("That's only what was recognized, and any pins.")
 }
 
 test "a crowd of nobody is a warning" {
@@ -558,7 +561,8 @@ test "after any keys, the counts are current, nothing is called safe, and undo w
   for action in actions.first_items(25) {
     shown = player.press(action.typed)
     expect not shown.lower_ascii().contains("safe")
-    expect shown.contains("Only recognized details") or not player.screen.app.notice.is_empty()
+    expect shown.contains("Only pins and recognized details")
+      or not player.screen.app.notice.is_empty()
 
     fresh = Reading.new(book, player.screen.app.story())
     expect player.screen.app.reading.tallies == fresh.tallies
