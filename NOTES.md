@@ -1,7 +1,7 @@
 # Notes
 
 ## Open questions about the spec
-None.
+- **Should a name such as An be spared when it begins a sentence or a line?** The rule for articles takes it for one, so deleting the role from "An lawyer spoke" gives "A spoke", though rule 14 would leave a name alone. Nothing tells the two apart. The alternative is never to tidy an "A" or "An" that has a capital.
 
 ## Rules that must always hold
 1. A source's count is exactly the people on the roster who fit all of its pins, and every detail recognized about it that I haven't dismissed, anywhere in the draft.
