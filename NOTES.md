@@ -1,8 +1,5 @@
 # Notes
 
-## Open questions about the spec
-- **Should a name such as An be spared when it begins a sentence or a line?** The rule for articles takes it for one, so deleting the role from "An lawyer spoke" gives "A spoke", though rule 14 would leave a name alone. Nothing tells the two apart. The alternative is never to tidy an "A" or "An" that has a capital.
-
 ## Rules that must always hold
 1. A source's count is exactly the people on the roster who fit all of its pins, and every detail recognized about it that I haven't dismissed, anywhere in the draft.
 2. A broader phrase never shrinks the count.
@@ -17,7 +14,7 @@
 11. Pinning and dismissing never change my words, and I get both back after a save.
 12. `--plain` prints no tag, pin or dismissal.
 13. Taking a suggestion never changes a quotation.
-14. Tidying after a suggestion never respells any word but the article "a" or "an".
+14. Tidying after a suggestion never respells any word but the article "a" or "an". A name such as An that begins a sentence or a line is taken for the article.
 15. I can see every visible character that I'd publish.
 
 ## Other rules
