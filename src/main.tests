@@ -140,6 +140,17 @@ test "quitting with changes asks whether to save them" {
   expect main() == 0 and contents("d.txt") == expected and Fs.files.size == 1
 }
 
+test "Esc goes back to the story from the question about saving, and saves nothing" {
+  open_draft()
+  Stdin.after(1s, "Aq")
+  goes_back = each(false, true)
+  if goes_back { Stdin.after(2s, "\x1b") }
+  Stdin.after(3s, "\x03")
+  expect main() == 130 and contents("d.txt") == "A clerk."
+  expect last_screen().contains("Save your changes before quitting?") != goes_back
+  expect last_screen().contains("│ A clerk.") and last_screen().contains("could be 14")
+}
+
 test "a file that something else has changed is only overwritten after a yes" {
   open_draft()
   (answer, expected) = each(("y", `{A: A clerk.}`), ("nqn", "Theirs."))

@@ -1159,3 +1159,79 @@ test "nor in a long run of any two fragments" {
   first = each(fragments)
   for second in fragments { expect_all_drawn("👍" + "{first}{second}".repeat(20) + "x") }
 }
+
+test "on a tie, the deletion that the editor can make comes before a quoted one" {
+  (story, line, expected) = each(
+    (`{A: The "clerk" in Shipping spoke.}`, "department “in Shipping”", `{A: The "clerk" spoke.}`),
+    (`{A: The clerk "in Shipping" spoke.}`, "role “clerk”", `{A: The "in Shipping" spoke.}`),
+  )
+  var player = Player(story)
+  shown = player.press("")
+  expect shown.contains("could be 2!")
+  expect crowd_panel(shown).ends_with("The deletion that helps most d {line} 14")
+  expect player.press("d").contains("14 of 120 fit") and player.marked_up() == expected
+}
+
+test "of two quoted deletions that tie, the more telling is named, and d does nothing" {
+  story = `{A: The "clerk in Shipping" spoke.}`
+  var player = Player(story)
+  shown = player.press("")
+  expect shown.contains("could be 2!")
+  expect crowd_panel(shown)
+    == "There's no broader phrase to offer. Best: delete this by hand quoted department 14"
+  expect player.press("d") == shown and player.marked_up() == story
+}
+
+test "if no one deletion helps, d makes a start, and the next one is offered" {
+  var player = Player(`{A: A lawyer in Sales and a driver in Legal spoke.}`)
+  shown = player.press("")
+  expect shown.contains("could be 0!")
+  expect crowd_panel(shown).contains("No one deletion helps. Start with d department ×2 ")
+    and crowd_panel(shown).ends_with(" 0")
+
+  after = player.press("d")
+  expect after.contains("could be 0!") and player.marked_up() == `{A: A lawyer and a driver spoke.}`
+  expect crowd_panel(after).ends_with("d role ×2 “lawyer” “driver” 120")
+}
+
+test "if even the whole roster is too small a crowd, the panel says that there's nothing to offer" {
+  story = `{A: Jo spoke.}`
+  var player = Player(story, casebook: casebook_from(exercise.hierarchy, exercise.roster, 121))
+  shown = player.press("")
+  expect shown.contains("120 of 120 fit: fewer than 121!")
+  expect crowd_panel(shown) == "There's no broader phrase to offer. There's no deletion to offer."
+  expect player.press(each("1", "d")) == shown and player.marked_up() == story
+}
+
+test "a third number after \"or\" isn't a part of the range, and is left behind" {
+  var player = Player(`{A: An accountant aged 41 or 42 or 43 spoke.}`)
+  shown = player.press("")
+  expect shown.contains("could be 2!") and shown.contains("2 age: 41–42 “aged 41 or 42”")
+  expect crowd_panel(shown).contains("1 in their forties ← “aged 41 or … 5")
+  expect player.press("1").contains("5 of 120 fit")
+  expect player.marked_up() == `{A: An accountant in their forties or 43 spoke.}`
+}
+
+test "a word that's mended with Backspace is still one step to undo" {
+  var player = Player("")
+  _ = player.press("ione twp{backspace}o{escape}u")
+  expect player.marked_up() == "one "
+  _ = player.press("y")
+  expect player.marked_up() == "one two"
+}
+
+test "Tab and Ctrl-J are typed as a tab and a line break, and a detail is counted across them" {
+  var player = Player(`{A: A clerk}`)
+  expect player.press("{end}i\tin\nLegal{escape}").contains("could be 2!")
+  expect player.marked_up() == "\{A: A clerk\tin}\nLegal"
+}
+
+test "Ctrl with Left or Right moves by a word" {
+  var player = Player("one two three")
+  _ = player.press("\x1b[1;5C\x1b[1;5C\x1b[1;5DiX")
+  expect player.marked_up() == "one Xtwo three"
+}
+
+test "x says so if there's no tag to remove" {
+  expect Player("A clerk.").press("x").contains("There's no tag here to remove.")
+}
