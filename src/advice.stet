@@ -1,8 +1,7 @@
 // The broader phrases, and the deletion, that are offered when a source's crowd is too small.
-// Each is tried on a copy of the story, which is then read afresh, so its count isn't a forecast.
 import ./casebook { Casebook }
 import ./crowd { Detail }
-import ./draft { Source, Span }
+import ./draft { Draft, Source, Span }
 import ./hierarchy { Term, is_same_name }
 import ./quotations
 import ./reading { Reading, Tally }
@@ -16,17 +15,25 @@ pub data Suggestion {
   count: Size,  // how many people fit the source in the outcome
 }
 
-// How many people would fit if the writer deleted what's said about a column.
-pub data Omission { column: Size, count: Size }
+// How many people would fit if the writer deleted what's said about a column. That's the count with
+// its details left out or, if it's larger, the count for a copy of the story with their words cut.
+pub data Omission { column: Size, count: Size, is_quoted: Bool }
 
-// Who makes a change. Only the writer may change a quotation.
-type Hand = editor | writer
+// The editor offers to make a deletion if it can, and otherwise leaves it to the writer.
+pub type Deletion = offered(Suggestion) | by_hand(Omission)
 
-pub data Advice {
-  broader: List<Suggestion> = [],
-  deletion: Suggestion? = none,
-  // Takes the deletion's place if more would be gained by one that the editor can't make itself.
-  by_hand: Omission? = none,
+pub fn Deletion.count(self) -> Size {
+  match self {
+    :offered(suggestion) => suggestion.count
+    :by_hand(omission) => omission.count
+  }
+}
+
+pub data Advice { broader: List<Suggestion> = [], deletion: Deletion? = none }
+
+// The deletion, if the editor can make it.
+pub fn Advice.offered_deletion(self) -> read Suggestion? {
+  if @deletion is some(:offered(suggestion)) { suggestion } else { none }
 }
 
 // The broader phrases are one for each column at most, best first.
@@ -35,14 +42,13 @@ pub fn advise(book: Casebook, before: Reading, tally: Tally) -> Advice {
     is_sound(offered, book, before, tally.source) and is_counted_phrase(offered, book, before)
   }
 
-  claim if result.deletion is some(offered) {
+  claim if result.deletion is some(:offered(offered)) {
     is_sound(offered, book, before, tally.source) and is_full_deletion(offered, book, tally.source)
   }
 
-  claim if result.by_hand is some(left) {
-    result.deletion is none
-      and (left.count == crowd_without(left.column, book, before, tally.source)
-        or left.count == deletion(book, before, tally, left.column, :writer)?.count)
+  claim if result.deletion is some(:by_hand(left)) {
+    left.count == crowd_without(left.column, book, before, tally.source)
+      or left.count == writers_cut(book, before, fact_in(book, before, tally, left.column))?.count
   }
 
   // No column could be left out to better effect, whatever the checks on a deletion refuse.
@@ -55,9 +61,8 @@ pub fn advise(book: Casebook, before: Reading, tally: Tally) -> Advice {
   // A deletion can do better than that, by taking words that another column shares.
   claim if tally.count < book.minimum {
     every column in 0..book.phrases.columns.size {
-      if deletion(book, before, tally, column) is some(other) {
-        (result.deletion is not none or result.by_hand is not none)
-          and promised(result, tally) >= other.count
+      if editors_cut(book, before, fact_in(book, before, tally, column)) is some(other) {
+        result.deletion is not none and promised(result, tally) >= other.count
       }
     }
   }
@@ -65,8 +70,9 @@ pub fn advise(book: Casebook, before: Reading, tally: Tally) -> Advice {
   // So can one that a quotation leaves to the writer.
   claim if tally.count < book.minimum {
     every column in 0..book.phrases.columns.size {
-      if deletion(book, before, tally, column) is none
-          and deletion(book, before, tally, column, :writer) is some(other) {
+      fact = fact_in(book, before, tally, column)
+      if editors_cut(book, before, fact) is none
+          and writers_cut(book, before, fact) is some(other) {
         promised(result, tally) >= other.count
       }
     }
@@ -78,20 +84,17 @@ pub fn advise(book: Casebook, before: Reading, tally: Tally) -> Advice {
   broader = columns
     .filter_map(column => broader_phrase(book, before, tally, column))
     .sorted_by(suggestion => -suggestion.count)
-  deletions = columns.filter_map(column => deletion(book, before, tally, column))
-  prove every each in deletions { deletion(book, before, tally, each.column) is not none }
-  best = most_helpful(deletions)
-  if best_omission(book, before, tally, columns, deletions) is some(omission)
-      and omission.count > (best?.count else tally.count) {
-    return Advice { broader, by_hand: omission }
-  }
-
-  Advice { broader, deletion: best }
+  deletions = columns.map(column => deletion_of(book, before, fact_in(book, before, tally, column)))
+  Advice { broader, deletion: most_helpful(deletions, tally.count) }
 }
 
 // The count that the advice's deletion leads to, or the present count if it has none.
 spec fn promised(advice: Advice, tally: Tally) -> Int {
-  advice.deletion?.count else advice.by_hand?.count else tally.count
+  match advice.deletion {
+    some(:offered(suggestion)) => suggestion.count
+    some(:by_hand(omission)) => omission.count
+    none => tally.count
+  }
 }
 
 spec fn crowd_without(column: Int, book: Casebook, before: Reading, source: Source) -> Int {
@@ -134,7 +137,9 @@ spec fn has_true_count(
 // Whether each of the suggestions was made for this draft and this source.
 pub spec fn is_about(advice: Advice, book: Casebook, before: Reading, source: Source) -> Bool {
   (every offered in advice.broader { is_reworded_draft(offered, book, before, source) })
-    and if advice.deletion is some(offered) { is_reworded_draft(offered, book, before, source) }
+    and if advice.deletion is some(:offered(offered)) {
+      is_reworded_draft(offered, book, before, source)
+    }
 }
 
 // No source's count is lower than it was.
@@ -204,53 +209,16 @@ spec fn is_full_deletion(offered: Suggestion, book: Casebook, source: Source) ->
     }
 }
 
-// The first wins a tie.
-fn most_helpful(candidates: [Suggestion]) -> Suggestion? {
-  claim (result is none) == candidates.is_empty()
-  claim if result is some(best) {
-    candidates.has(best) and every other in candidates { other.count <= best.count }
+// A tie goes to one that the editor can make, and then to the first. The writer is only asked for a
+// deletion that would add someone to the `present` count.
+fn most_helpful(deletions: [Deletion], present: Size) -> Deletion? {
+  claim match result {
+    some(best) => deletions.has(best) and every other in deletions { other.count() <= best.count() }
+    none => every each in deletions { each is :by_hand(_) and each.count() <= present }
   }
 
-  candidates.min_by(candidate => -candidate.count)
-}
-
-fn best_omission(
-  book: Casebook,
-  before: Reading,
-  tally: Tally,
-  columns: [Size],
-  deletions: [Suggestion],
-) -> Omission? {
-  claim every column in columns {
-    result is some(best)
-      and best.count >= crowd_without(column, book, before, tally.source)
-      and if deletion(book, before, tally, column, :writer) is some(other) {
-        best.count >= other.count or deletions.any(each => each.column == column)
-      }
-  }
-
-  columns
-    .map(column => omission_of(book, before, tally, column, deletions))
-    .min_by(omission => -omission.count)
-}
-
-// If the column isn't among the editor's deletions, its words may be quoted, and take another fact
-// with them when the writer cuts them, as "in her forties" does.
-fn omission_of(
-  book: Casebook,
-  before: Reading,
-  tally: Tally,
-  column: Size,
-  deletions: [Suggestion],
-) -> Omission {
-  rest = crowd.without_column(before.details(tally.source), column)
-  count = crowd.count(book.staff.people, rest)
-  if not deletions.any(each => each.column == column)
-      and deletion(book, before, tally, column, :writer) is some(by_hand) {
-    return Omission { column, count: max(count, by_hand.count) }
-  }
-
-  Omission { column, count }
+  if deletions.all(each => each is :by_hand(_) and each.count() <= present) { return none }
+  deletions.min_by(each => (-each.count(), each is :by_hand(_)))
 }
 
 // Orders the columns by how few people fit what's said about that column alone. That settles ties,
@@ -306,7 +274,7 @@ fn broadened_to(
 
   replacements = merged(narrower).filter_map(mention => broadened(mention, column, term))
   if changes_no_word(before, replacements) { return none }
-  found = try attempt(book, before, tally.source, column, replacements)
+  found = try by_editor(book, before, tally.source, column, replacements)
   meant = Detail { column, range: term.range }
   if before.tallies.all(each => is_counted_for(each, meant, found, before)) { found } else { none }
 }
@@ -338,62 +306,95 @@ fn broadened(mention: Mention, column: Size, term: Term) -> Replacement? {
   Replacement { span: mention.span, wording: try term.offer(mention.form) }
 }
 
-// Deletes every mention of a column, since any that was left would still give the fact away. So the
-// editor can't do it if one is quoted. One that fits everyone stays, as the "employee" of
-// "long-serving employee" does when a role goes.
-fn deletion(
-  book: Casebook,
-  before: Reading,
-  tally: Tally,
-  column: Size,
-  hand: Hand = :editor,
-) -> Suggestion? {
-  claim if result is some(offered) {
-    offered.column == column
-      and has_true_count(offered, book, before, tally.source)
-      and is_full_deletion(offered, book, tally.source)
-      and if hand is :editor { is_sound(offered, book, before, tally.source) }
-  }
+// What a draft says about one column for a source. A deletion has to take all of the mentions,
+// since any that was left would still give the fact away.
+pub data Fact { source: Source, column: Size, mentions: List<Mention>, is_quoted: Bool }
 
-  telling = telling_mentions(book, tally, column)
-  if hand is :editor and telling.any(mention => before.is_quoted(mention)) { return none }
+// A mention that fits everyone isn't a part of it, so the "employee" of "long-serving employee"
+// stays when a role goes.
+pub fn fact_in(book: Casebook, before: Reading, tally: Tally, column: Size) -> Fact {
+  claim result.source == tally.source and result.column == column
 
-  spans = merged(telling).map(mention => mention.span)
-  cut(book, before, tally.source, column, spans, hand)
-    else cut(book, before, tally.source, column, with_overlaps(spans, before.mentions), hand)
-}
-
-// The source's mentions of a column that rule someone out.
-pub fn telling_mentions(book: Casebook, tally: Tally, column: Size) -> List<Mention> {
-  tally.mentions
+  mentions = tally.mentions
     .filter(mention => mention.detail.column == column)
     .filter(mention => not mention.detail.fits_everyone(book.staff.people))
+  is_quoted = mentions.any(mention => before.is_quoted(mention))
+  Fact { source: tally.source, column, mentions, is_quoted }
 }
 
-// Leaves an ellipsis if the neighbors would otherwise join, as those of "not her manager" would.
-fn cut(
-  book: Casebook,
-  before: Reading,
-  source: Source,
-  column: Size,
-  spans: [Span],
-  hand: Hand,
-) -> Suggestion? {
+fn deletion_of(book: Casebook, before: Reading, fact: Fact) -> Deletion {
+  if editors_cut(book, before, fact) is some(suggestion) { return :offered(suggestion) }
+
+  // Quoted words can take another fact with them when they're cut, as "in her forties" does.
+  left_out = crowd.count(book.staff.people, other_details(before, fact))
+  count = max(left_out, writers_cut(book, before, fact)?.count else left_out)
+  :by_hand(Omission { column: fact.column, count, is_quoted: fact.is_quoted })
+}
+
+// The first way to cut a fact that works, and leaves the quotations alone.
+pub fn editors_cut(book: Casebook, before: Reading, fact: Fact) -> Suggestion? {
   claim if result is some(offered) {
-    offered.column == column
-      and has_true_count(offered, book, before, source)
-      and is_full_deletion(offered, book, source)
-      and if hand is :editor { is_sound(offered, book, before, source) }
+    offered.column == fact.column
+      and is_sound(offered, book, before, fact.source)
+      and is_full_deletion(offered, book, fact.source)
+      and offered.count >= crowd_without(fact.column, book, before, fact.source)
   }
 
-  rest = crowd.without_column(before.details(source), column)
-  for wording in ["", "…"] {
-    replacements = spans.map(span => Replacement { span, wording })
-    found = attempt(book, before, source, column, replacements, hand) else continue
-    if crowd.is_no_narrower(book.staff.people, found.outcome.details(source), rest) { return found }
+  if fact.is_quoted { return none }
+  for replacements in ways_to_cut(fact, before) {
+    found = by_editor(book, before, fact.source, fact.column, replacements) else continue
+    if is_gone(fact, book, before, found) { return found }
   }
 
   none
+}
+
+// The first way that works for the writer, who may change a quotation.
+pub fn writers_cut(book: Casebook, before: Reading, fact: Fact) -> Suggestion? {
+  claim if result is some(found) {
+    found.column == fact.column
+      and has_true_count(found, book, before, fact.source)
+      and is_full_deletion(found, book, fact.source)
+  }
+
+  for replacements in ways_to_cut(fact, before) {
+    found = by_writer(book, before, fact.source, fact.column, replacements) else continue
+    if is_gone(fact, book, before, found) { return found }
+  }
+
+  none
+}
+
+// From the least change to the most. An ellipsis keeps the neighbors from joining, as those of "not
+// her manager" would.
+fn ways_to_cut(fact: Fact, before: Reading) -> List<List<Replacement>> {
+  claim every way in result {
+    every each in way { each.wording == "" or each.wording == "…" }
+  }
+
+  if fact.mentions.is_empty() { return [] }
+  own = merged(fact.mentions).map(mention => mention.span)
+  widened = with_overlaps(own, before.mentions)
+  [replaced(own, ""), replaced(own, "…"), replaced(widened, ""), replaced(widened, "…")]
+}
+
+fn replaced(spans: [Span], wording: Str) -> List<Replacement> {
+  spans.map(span => Replacement { span, wording })
+}
+
+// Whether a cut leaves no more than the source's other details.
+fn is_gone(fact: Fact, book: Casebook, before: Reading, cut: Suggestion) -> Bool {
+  left = cut.outcome.details(fact.source)
+  others = other_details(before, fact)
+  if not crowd.is_no_narrower(book.staff.people, left, others) { return false }
+
+  // So the editor's cut is never worse than leaving the fact's details out.
+  proof crowd.broadening_loses_nobody(book.staff.people, others, left)
+  true
+}
+
+fn other_details(before: Reading, fact: Fact) -> List<Detail> {
+  crowd.without_column(before.details(fact.source), fact.column)
 }
 
 // Widens mentions' spans to take in the mentions that share words with them. Neither the site nor
@@ -420,26 +421,52 @@ fn merged(mentions: [Mention]) -> List<Mention> {
   runs
 }
 
-// New words can join their neighbors to say something that wasn't said before, so this refuses an
-// outcome that's narrower for any source.
-fn attempt(
+// Tries a change that the editor would make, so it mustn't change a quotation.
+fn by_editor(
   book: Casebook,
   before: Reading,
   source: Source,
   column: Size,
   take replacements: List<Replacement>,
-  hand: Hand = :editor,
 ) -> Suggestion? {
-  claim if result is some(offered) {
-    has_true_count(offered, book, before, source)
-      and if hand is :editor { is_sound(offered, book, before, source) }
-  }
+  claim if result is some(offered) { is_sound(offered, book, before, source) }
 
+  story = try reworded(before, replacements, source)
+  if not quotations.are_kept(before.story, story) { return none }
+  checked(book, before, source, column, replacements, story)
+}
+
+// Tries a change that the writer would make by hand.
+fn by_writer(
+  book: Casebook,
+  before: Reading,
+  source: Source,
+  column: Size,
+  take replacements: List<Replacement>,
+) -> Suggestion? {
+  claim if result is some(found) { has_true_count(found, book, before, source) }
+
+  story = try reworded(before, replacements, source)
+  checked(book, before, source, column, replacements, story)
+}
+
+// A copy of the story with the replacements made, if there are any and they spare what's dismissed.
+fn reworded(before: Reading, replacements: [Replacement], source: Source) -> Draft? {
   if replacements.is_empty() or not spares_dismissed(before, replacements) { return none }
-  reworded = rewrite.apply(before.story, replacements, source)
-  if hand is :editor and not quotations.are_kept(before.story, reworded) { return none }
+  rewrite.apply(before.story, replacements, source)
+}
 
-  after = Reading.new(book, reworded)
+// Reads the reworded story afresh. New words can join their neighbors to say something that wasn't
+// said before, so this refuses an outcome that's narrower for any source.
+fn checked(
+  book: Casebook,
+  before: Reading,
+  source: Source,
+  column: Size,
+  take replacements: List<Replacement>,
+  take story: Draft,
+) -> Suggestion? {
+  after = Reading.new(book, story)
   if not keeps_crowd(book, before, after.details(source), source) { return none }
   if not after.tallies.all(each => keeps_crowd(book, before, each.details(), each.source)) {
     return none

@@ -13,12 +13,21 @@ fn advice_for(text: Str, book: Casebook = fixtures.book) -> Advice {
   advise(book, before, before.tallies[0])
 }
 
+// How the editor would delete a column about the first source, whether or not that helps most.
+fn cut_of(before: Reading, column: Size, book: Casebook = fixtures.book) -> Suggestion? {
+  editors_cut(book, before, fact_in(book, before, before.tallies[0], column))
+}
+
+fn Advice.suggestions(self) -> List<Suggestion> {
+  @broader + [@offered_deletion() else return @broader]
+}
+
 fn Suggestion.summary(self) -> (Text, Size) { (notes.write(fixtures.book, @outcome), @count) }
 
 test "nothing is offered until the crowd is too small" {
   five = advice_for(`{A: a technician at Riverside in their thirties}`)
   expect five.broader.is_empty() and five.deletion is none
-  expect advice_for(`{A: a lawyer}`).deletion is not none
+  expect advice_for(`{A: a lawyer}`).offered_deletion() is not none
 }
 
 test "the narrowest phrase that's enough is offered, best first" {
@@ -34,7 +43,7 @@ test "every mention of a fact is broadened or deleted together" {
       `{A: An accountant, in their forties, ran.} Later {A: the fortysomething accountant hid.}`,
       5,
     )
-  expect advice_for(text).deletion?.summary()
+  expect advice_for(text).offered_deletion()?.summary()
     == (`{A: An accountant ran.} Later {A: the accountant hid.}`, 10)
 }
 
@@ -42,7 +51,7 @@ test "\"or younger\" is replaced or deleted with its number" {
   age = advice_for(`{A: A chemist aged 30 or younger spoke.}`).broader
     .first_where(each => each.column == 4)
   expect age?.summary() == (`{A: A chemist not yet forty spoke.}`, 4)
-  expect advice_for(`{A: A clerk aged 21 or younger spoke.}`).deletion?.summary()
+  expect advice_for(`{A: A clerk aged 21 or younger spoke.}`).offered_deletion()?.summary()
     == (`{A: A clerk spoke.}`, 14)
 }
 
@@ -56,7 +65,7 @@ test "if no one deletion adds anyone, the most telling fact goes first" {
     "[a]\nx: ax\ny: ay\n[b]\nx: bx\ny: by\n[c]\nx: cx\ny: cy",
     "a,b,c\nx,x,x\nx,y,y\ny,y,x\ny,y,y",
   )
-  expect advice_for(`{A: ax bx cx}`, book).deletion?.summary() == (`{A: ax cx}`, 1)
+  expect advice_for(`{A: ax bx cx}`, book).offered_deletion()?.summary() == (`{A: ax cx}`, 1)
 }
 
 test "conflicting details get advice too" {
@@ -90,7 +99,7 @@ test "nor is one that would stop counting for a source who shares the detail" {
 test "a deletion that would hide another detail from the count, but not from a reader, isn't offered" {
   phrases = "[team]\nsales: sales\nlab: lab\n[role]\nrep: sales representative\nhand: hand"
   book = casebook_from(phrases, "team,role\nsales,rep\nlab,hand")
-  expect advice_for(`{A: a sales representative left}`, book).deletion?.summary()
+  expect advice_for(`{A: a sales representative left}`, book).offered_deletion()?.summary()
     == (`{A: a left}`, 2)
 }
 
@@ -100,7 +109,7 @@ test "a deletion doesn't take the only tagged word out of a detail that stays in
     "gender,age\nwoman,42\nman,42\nman,30",
   )
   before = Reading.new(book, markup.read(`{A: Jo} is in {A: her} forties.`))
-  expect deletion(book, before, before.tallies[0], 0)?.summary() == (`{A: Jo} is.`, 3)
+  expect cut_of(before, 0, book)?.summary() == (`{A: Jo} is.`, 3)
 }
 
 test "a detail that a new phrase adds doesn't make up for one that it breaks" {
@@ -109,7 +118,8 @@ test "a detail that a new phrase adds doesn't make up for one that it breaks" {
 }
 
 test "a word that fits everyone doesn't stand in the way of the best deletion" {
-  expect advice_for(`{A: A lawyer and long-serving employee at headquarters said so.}`).deletion
+  expect advice_for(`{A: A lawyer and long-serving employee at headquarters said so.}`)
+      .offered_deletion()
       ?.summary()
     == (`{A: An and long-serving employee at headquarters said so.}`, 23)
 }
@@ -117,19 +127,20 @@ test "a word that fits everyone doesn't stand in the way of the best deletion" {
 test "a word that fits everyone isn't offered for deletion, even on a roster that's too small" {
   book = casebook_from("[role]\nemployee\n  a: baker\n  b: cook", "role\na\nb")
   expect advice_for(`{A: the employee}`, book).deletion is none
-  expect advice_for(`{A: the baker employee}`, book).deletion?.summary() == (`{A: the employee}`, 2)
+  expect advice_for(`{A: the baker employee}`, book).offered_deletion()?.summary()
+    == (`{A: the employee}`, 2)
 }
 
 test "details that share words are deleted together, if one can't go alone" {
-  expect advice_for(`{A: The 42-year-old hand left.}`).deletion?.summary()
+  expect advice_for(`{A: The 42-year-old hand left.}`).offered_deletion()?.summary()
     == (`{A: The left.}`, 120)
-  expect advice_for(`{A: Jo, a head office worker and driver, left.}`).deletion?.summary()
+  expect advice_for(`{A: Jo, a head office worker and driver, left.}`).offered_deletion()?.summary()
     == (`{A: Jo, an and, left.}`, 120)
 }
 
 test "a deletion doesn't uncover the same fact again" {
   // On its own, the ", 42" would be read as an aside.
-  expect advice_for(`{A: a 42-year-old, 42 in her forties}`).deletion?.summary()
+  expect advice_for(`{A: a 42-year-old, 42 in her forties}`).offered_deletion()?.summary()
     == (`{A: a …, 42 …}`, 120)
 }
 
@@ -138,10 +149,11 @@ test "an ellipsis keeps a deletion's neighbors from saying something new" {
     "[gender]\nwoman: her\nman: his\n[role]\nmanager: manager\nclerk: clerk",
     "gender,role\nwoman,manager\nman,manager\nman,manager\nwoman,clerk",
   )
-  expect advice_for(`{A: not her manager}`, book).deletion?.summary() == (`{A: not … manager}`, 3)
+  expect advice_for(`{A: not her manager}`, book).offered_deletion()?.summary()
+    == (`{A: not … manager}`, 3)
 
   // The words that would join can be about another source.
-  expect advice_for(`{B: human} {A: lawyer} {B: resources}`).deletion?.summary()
+  expect advice_for(`{B: human} {A: lawyer} {B: resources}`).offered_deletion()?.summary()
     == (`{B: human} {A: …} {B: resources}`, 120)
 }
 
@@ -152,7 +164,7 @@ fn pin(column: Str, meaning: Str, words: Str) -> Text {
 test "a pin's words are replaced by the first wording, or deleted, and the pin goes with them" {
   offered = advice_for("\{A: A clerk {pin("department", "Legal", "down the hall")} spoke.}")
   expect offered.broader.map(each => each.summary().0).has(`{A: A clerk back-office spoke.}`)
-  expect offered.deletion?.summary() == (`{A: A clerk spoke.}`, 14)
+  expect offered.offered_deletion()?.summary() == (`{A: A clerk spoke.}`, 14)
 }
 
 test "a pin and a mention that share words are replaced once" {
@@ -164,7 +176,7 @@ test "a pin and a mention that share words are replaced once" {
   )
   offered = advice_for("\{A: A clerk {text} spoke.}")
   expect offered.broader.any(each => each.summary().0 == "\{A: A clerk {expected} spoke.}")
-  expect offered.deletion?.summary() == (`{A: A clerk spoke.}`, 14)
+  expect offered.offered_deletion()?.summary() == (`{A: A clerk spoke.}`, 14)
 }
 
 test "a pin stays whole when some of its words are changed" {
@@ -178,8 +190,7 @@ test "a pin stays whole when some of its words are changed" {
   expect role?.summary().0 == "\{A: Jo {pin("site", "Downtown", expected)}}"
 
   before = fixtures.reading_of("\{A: {pin("role", "clerk", "Jo, 42,files")}}")
-  expect deletion(fixtures.book, before, before.tallies[0], 4)?.summary()
-    == ("\{A: {pin("role", "clerk", "Jo files")}}", 14)
+  expect cut_of(before, 4)?.summary() == ("\{A: {pin("role", "clerk", "Jo files")}}", 14)
 }
 
 test "a pin's words can hold its broader phrase, but one that changes no word isn't offered" {
@@ -212,25 +223,25 @@ test "a dismissed detail is neither broadened nor deleted with its column" {
   offered = advice_for(with_dismissed(text, [2, 3]), book)
   expect offered.broader[0].words()
     == ("An office worker said that her manager ignored concerns about quality.", 27)
-  expect offered.deletion?.words()
+  expect offered.offered_deletion()?.words()
     == ("A said that her manager ignored concerns about quality.", 63)
 }
 
 test "a dismissal outlasts the capital that a deletion gives it" {
-  expect advice_for(with_dismissed(`{A: Lawyer manager spoke}`, [1])).deletion?.words()
+  expect advice_for(with_dismissed(`{A: Lawyer manager spoke}`, [1])).offered_deletion()?.words()
     == ("Manager spoke", 120)
 }
 
 test "a dismissed detail loses just the words that a counted one shares, if that's enough" {
   text = with_dismissed(`{A: A head office worker in Legal, 64,}`, [0])
   before = fixtures.reading_of(text)
-  expect deletion(fixtures.book, before, before.tallies[0], 1)?.words().0 == "A head in Legal, 64,"
+  expect cut_of(before, 1)?.words().0 == "A head in Legal, 64,"
 
   // "In their forties" or "in forties" would be counted.
   sharing = with_dismissed(`{A: A lawyer in her forties}`, [1])
   expect advice_for(sharing).broader.map(each => each.column) == [1]
   shared = fixtures.reading_of(sharing)
-  expect deletion(fixtures.book, shared, shared.tallies[0], 3)?.words() == ("A lawyer", 3)
+  expect cut_of(shared, 3)?.words() == ("A lawyer", 3)
 }
 
 test "a deletion that takes a neighbor's words stops short of a dismissed detail beyond it" {
@@ -239,7 +250,7 @@ test "a deletion that takes a neighbor's words stops short of a dismissed detail
     "a,b,c\nx,x,x\ny,x,x",
   )
   offered = advice_for(with_dismissed(`{A: one} two three {A: four}`, [2], book), book)
-  expect offered.deletion is none and offered.by_hand == Omission { column: 0, count: 2 }
+  expect offered.deletion == :by_hand(Omission { column: 0, count: 2, is_quoted: false })
 }
 
 test "a broader phrase passes over a quoted mention, which still counts" {
@@ -253,40 +264,40 @@ test "a broader phrase passes over a quoted mention, which still counts" {
 
 test "a fact that a quotation gives is left to the writer, if deleting it would help most" {
   offered = advice_for("\{A: \"As a lawyer,\" {each("she", "the female lawyer")} said.}")
-  expect offered.deletion is none and offered.by_hand == Omission { column: 1, count: 63 }
+  expect offered.deletion == :by_hand(Omission { column: 1, count: 63, is_quoted: true })
 }
 
 test "the article that ends an open quotation isn't fitted to the next paragraph" {
   speech = "\"I gave it a\n\n"
   offered = advice_for(speech + `{A: Lawyer Al spoke.}`)
   expect offered.broader.map(each => each.words()) == [(speech + "Office worker Al spoke.", 41)]
-  expect offered.deletion?.words() == (speech + "Al spoke.", 120)
+  expect offered.offered_deletion()?.words() == (speech + "Al spoke.", 120)
 }
 
 test "a deletion doesn't give its capital to a quotation" {
-  expect advice_for(`{A: Lawyer "no comment"}`).deletion?.words().0 == `"no comment"`
+  expect advice_for(`{A: Lawyer "no comment"}`).offered_deletion()?.words().0 == `"no comment"`
 
   // The second deletion takes a space, which leaves the first one's capital due on the "n".
-  expect advice_for(`{A: Hi. Lawyer lawyer"no comment"}`).deletion?.words().0
+  expect advice_for(`{A: Hi. Lawyer lawyer"no comment"}`).offered_deletion()?.words().0
     == `Hi. … …"no comment"`
 }
 
 test "a quoted word that fits everyone doesn't stand in the way of a deletion" {
-  expect advice_for(`{A: "As an employee," the tall lawyer said.}`).deletion?.summary()
+  expect advice_for(`{A: "As an employee," the tall lawyer said.}`).offered_deletion()?.summary()
     == (`{A: "As an employee," the tall said.}`, 120)
 }
 
 test "a pin that holds a quotation or its mark isn't replaced or deleted" {
   words = each(`who said "sue`, `who said "sue" twice`, `who said "…" twice`)
   offered = advice_for("\{A: Jo, {pin("role", "lawyer", words)}}")
-  expect offered.broader.is_empty() and offered.deletion is none
+  expect offered.broader.is_empty() and offered.offered_deletion() is none
 }
 
 test "a deletion doesn't reach into a quotation by way of a pin that shares its words" {
   (mark, left) = each(("'", some("A ward")), ("\"", none))
   before =
     fixtures.reading_of("\{A: A head office {pin("gender", "woman", "worker on {mark}my")} ward}")
-  expect deletion(fixtures.book, before, before.tallies[0], 2)?.words().0 == left
+  expect cut_of(before, 2)?.words().0 == left
 }
 
 test "a phrase with quotation marks of its own is only offered in a draft that has no quotation" {
@@ -301,9 +312,9 @@ fn expect_good_advice(book: Casebook, text: Str) {
   before = Reading.new(book, notes.read(book, text))
   for tally in before.tallies {
     offered = advise(book, before, tally)
-    expect offered.by_hand is none
+    expect offered.deletion is not some(:by_hand(_))
     expect (offered.deletion is not none) == (tally.count < min(book.minimum, everyone))
-    for suggestion in offered.broader + [offered.deletion else continue] {
+    for suggestion in offered.broader + [offered.offered_deletion() else continue] {
       after = Reading.new(book, notes.read(book, notes.write(book, suggestion.outcome)))
       expect suggestion.count == (after.tally(tally.source)?.count else everyone)
       for each in before.tallies {
@@ -312,7 +323,7 @@ fn expect_good_advice(book: Casebook, text: Str) {
     }
 
     // No column's details could be forgotten to better effect.
-    best = offered.deletion else continue
+    best = offered.offered_deletion() else continue
     for column in 0..book.phrases.columns.size {
       others = tally.details().filter(detail => detail.column != column)
       expect best.count >= crowd.count(book.staff.people, others)
@@ -445,7 +456,7 @@ test "no suggestion changes a quotation, and each keeps its promise" (
   before = Reading.new(book, story)
   for tally in before.tallies {
     offered = advise(book, before, tally)
-    for suggestion in offered.broader + (offered.deletion.map(each => [each]) else []) {
+    for suggestion in offered.suggestions() {
       expect quotations_in(suggestion.outcome.story) == quotations_in(story)
       after = fixtures.reading_of(notes.write(book, suggestion.outcome))
       expect suggestion.count == (after.tally(tally.source)?.count else book.staff.people.size)
@@ -474,14 +485,16 @@ test "a quotation costs no broader phrase outside it, and just its own facts' de
 
   quoted = fixtures.reading_of(inside).mentions.map(each => each.detail)
   expect before.mentions.filter(each => before.is_quoted(each)).map(each => each.detail) == quoted
-  if offered.by_hand is some(left) { expect quoted.any(each => each.column == left.column) }
+  if offered.deletion is some(:by_hand(left)) {
+    expect left.is_quoted and quoted.any(each => each.column == left.column)
+  }
 }
 
 // The count beside the deletion that's shown, whoever has to make it.
 fn best_count(story: Draft, book: Casebook) -> Size {
   before = Reading.new(book, story)
   offered = advise(book, before, before.tallies[0])
-  offered.deletion?.count else offered.by_hand?.count else before.tallies[0].count
+  offered.deletion?.count() else before.tallies[0].count
 }
 
 // Single marks part the words just as double ones do, but protect nothing.
@@ -533,7 +546,7 @@ test "every wording in the exercise can be replaced by every broader one" {
       for term in described.terms {
         replacements = before.mentions.filter_map(mention => broadened(mention, column, term))
         expect replacements.is_empty()
-          or attempt(book, before, 'A', column, replacements) is not none
+          or by_editor(book, before, 'A', column, replacements) is not none
       }
     }
   }

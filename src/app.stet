@@ -316,11 +316,11 @@ pub fn App.take_broader(edit self, index: Size) {
 }
 
 pub fn App.take_deletion(edit self) {
-  claim if (old @advice)?.deletion is some(taken) { keeps_promise(taken, old self, self) }
+  claim if (old @advice)?.deletion is some(:offered(taken)) { keeps_promise(taken, old self, self) }
   claim quotations.are_unchanged(old @reading.story, @reading.story)
 
-  offered = copy (@advice else return)
-  @accept(offered.deletion else return)
+  shown = copy (@advice else return)
+  @accept(shown.offered_deletion() else return)
 }
 
 // The user's story has the replacements made, and the source has the count that was promised.

@@ -1,7 +1,7 @@
 // The two panels below the story: what was recognized about a source, and the crowd that's left.
 import extra/term_ui as ui
 import extra/tui { Run }
-import ./advice { Advice, Omission, Suggestion, telling_mentions }
+import ./advice { Advice, Omission, Suggestion }
 import ./app { App }
 import ./draft { Source }
 import ./reading { Tally }
@@ -139,9 +139,14 @@ fn suggestions(app: App, tally: Tally, offered: Advice) {
   }
 
   ui.spacer()
-  if offered.by_hand is some(omission) { return deletion_by_hand(app, tally, omission) }
-  deletion =
-    offered.deletion else return ui.label("There's no deletion to offer.", style: styles.muted)
+  match offered.deletion {
+    some(:offered(deletion)) => offered_deletion(app, tally, deletion)
+    some(:by_hand(omission)) => deletion_by_hand(app, omission)
+    none => ui.label("There's no deletion to offer.", style: styles.muted)
+  }
+}
+
+fn offered_deletion(app: App, tally: Tally, deletion: Suggestion) {
   heading = if deletion.count > tally.count {
     "The deletion that helps most"
   } else {
@@ -153,13 +158,11 @@ fn suggestions(app: App, tally: Tally, offered: Advice) {
   suggestion_line(app, "d", app.book.phrases.columns[deletion.column].name, quotes, deletion)
 }
 
-fn deletion_by_hand(app: App, tally: Tally, omission: Omission) {
+fn deletion_by_hand(app: App, omission: Omission) {
   name = app.book.phrases.columns[omission.column].name
-  is_quoted = telling_mentions(app.book, tally, omission.column)
-    .any(mention => app.reading.is_quoted(mention))
   ui.label("Best: delete this by hand", style: styles.muted)
   ui.row(gap: 1, () => {
-    ui.label(if is_quoted { "quoted {name}" } else { name }, width: :fill)
+    ui.label(if omission.is_quoted { "quoted {name}" } else { name }, width: :fill)
     ui.label("{omission.count}", style: styles.for_count(app.book, omission.count))
   })
 }
