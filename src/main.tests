@@ -6,6 +6,9 @@ import tasks
 import unix { FakeTerminal }
 import extra/tui
 import ./draft
+import ./keystrokes {
+  alt, alt_left, alt_right, backspace, ctrl_c, ctrl_h, down, end, enter, escape, left, right, tab,
+}
 import ./markup
 
 with Env = FakeEnv.new(),
@@ -26,7 +29,7 @@ test "q quits, and the terminal is put back" {
 
 test "Ctrl-C isn't a success" {
   run_as_written()
-  Stdin.after(1s, "\x03")
+  Stdin.after(1s, ctrl_c)
   expect main() == 130
 }
 
@@ -134,7 +137,7 @@ test "quitting with changes asks whether to save them" {
     ("Aqy", `{A: A clerk.}`),
     ("Aqqn", "A clerk."),
     ("Auq", "A clerk."),
-    ("As \x1b[FBsq", `{B: A clerk.}`),
+    ("As {end}Bsq", `{B: A clerk.}`),
   )
   Stdin.after(1s, keys)
   expect main() == 0 and contents("d.txt") == expected and Fs.files.size == 1
@@ -144,8 +147,8 @@ test "Esc goes back to the story from the question about saving, and saves nothi
   open_draft()
   Stdin.after(1s, "Aq")
   goes_back = each(false, true)
-  if goes_back { Stdin.after(2s, "\x1b") }
-  Stdin.after(3s, "\x03")
+  if goes_back { Stdin.after(2s, escape) }
+  Stdin.after(3s, ctrl_c)
   expect main() == 130 and contents("d.txt") == "A clerk."
   expect last_screen().contains("Save your changes before quitting?") != goes_back
   expect last_screen().contains("│ A clerk.") and last_screen().contains("could be 14")
@@ -169,7 +172,7 @@ test "a save that fails doesn't quit, and the story isn't lost" {
   open_draft()
   Fs.free_bytes = 0
   Stdin.after(1s, "Aqy")
-  Stdin.after(2s, "\x03")
+  Stdin.after(2s, ctrl_c)
   expect main() == 130 and contents("d.txt") == "A clerk."
   expect Stdout.out.contains("Not saved") and Stdout.out.contains(`{A: A clerk.}`)
 }
@@ -179,7 +182,7 @@ test "a story that has to be printed keeps its paragraphs" {
   put("d.txt", "A clerk.\n\n\tA driver.")
   Fs.free_bytes = 0
   Stdin.after(1s, "A")
-  Stdin.after(2s, "\x03")
+  Stdin.after(2s, ctrl_c)
   expect main() == 130 and Stdout.out.contains("\{A: A clerk.}\n\n\tA driver.")
 }
 
@@ -190,7 +193,7 @@ test "it's printed as it would be saved, but for what could control the terminal
   put("d.txt", written)
   Fs.free_bytes = 0
   Stdin.after(1s, "ix")
-  Stdin.after(2s, "\x03")
+  Stdin.after(2s, ctrl_c)
   expected = written.char_list().map(char => match char {
     '\n' | '\t' => "{char}"
     '\0'..='\x1f' | '\x7f'..='\u{9f}' => "\u{fffd}"
@@ -203,7 +206,7 @@ test "it's printed as it would be saved, but for what could control the terminal
 test "changes survive Ctrl-C or a hangup, in a file of their own" {
   open_draft()
   Stdin.after(1s, "A")
-  if each(true, false) { Stdin.after(2s, "\x03") } else { Signals.after(2s, :hup) }
+  if each(true, false) { Stdin.after(2s, ctrl_c) } else { Signals.after(2s, :hup) }
   _ = main()
   expect contents("d.txt") == "A clerk."
   expect Fs.files.any((name, bytes) => name.contains("unsaved-") and bytes == `{A: A clerk.}`)
@@ -214,7 +217,7 @@ const pinned = `A {+gender: woman}mother{/+gender} spoke.`
 test "pins are saved, and kept after Ctrl-C" {
   open_draft()
   put("d.txt", pinned)
-  (keys, file) = each(("Asq", "d.txt"), ("A\x03", "unsaved-"))
+  (keys, file) = each(("Asq", "d.txt"), ("A{ctrl_c}", "unsaved-"))
   Stdin.after(1s, keys[..1])
   Stdin.after(2s, keys[1..])
   _ = main()
@@ -239,10 +242,9 @@ const two_sentences = """
 test "pins and dismissals are there after a save, and --plain leaves them out" {
   open_draft()
   put("d.txt", two_sentences)
-  down = "\x1b[B"
-  Stdin.after(1s, "Awww+{down.repeat(3)}\r{down}\r")
-  Stdin.after(2s, "wwww ww+{down}\r{down.repeat(2)}\r")
-  Stdin.after(3s, "wwww w+{down.repeat(5)}\r12\r")
+  Stdin.after(1s, "Awww+{down.repeat(3)}{enter}{down}{enter}")
+  Stdin.after(2s, "wwww ww+{down}{enter}{down.repeat(2)}{enter}")
+  Stdin.after(3s, "wwww w+{down.repeat(5)}{enter}12{enter}")
   Stdin.after(4s, "wBnnn-n-s")
   Stdin.after(5s, "q")
   expect main() == 0 and last_screen().contains("A  could be 3!   B  could be 7")
@@ -258,7 +260,7 @@ test "pins and dismissals are there after a save, and --plain leaves them out" {
       ],
     ),
     (
-      "\tl",
+      "{tab}l",
       [
         "7 gender: woman “her”",
         "dismissed role: manager “manager”",
@@ -268,7 +270,7 @@ test "pins and dismissals are there after a save, and --plain leaves them out" {
   ] {
     Stdout.out.clear()
     Stdin.after(1s, keys)
-    Stdin.after(2s, "\x03")
+    Stdin.after(2s, ctrl_c)
     expect main() == 130 and last_screen().contains("A  could be 3!   B  could be 7")
     expect listed.all(line => last_screen().contains(line))
   }
@@ -312,14 +314,14 @@ test "--plain prints nothing of a draft that's missing, or whose pin is mistyped
 test "Alt+Backspace and Alt+B don't end typing, but Esc alone does" {
   open_draft()
   put("d.txt", `{A: A lawyer who}`)
-  Stdin.after(1s, "\x1b[Fi\x1b\x7f\x1bb needs")
+  Stdin.after(1s, "{end}i{alt(backspace)}{alt("b")} needs")
   is_saved = each(false, true)
   if is_saved {
-    Stdin.after(2s, "\x1b")
+    Stdin.after(2s, escape)
     Stdin.after(3s, "s")
   }
 
-  Stdin.after(4s, "\x03")
+  Stdin.after(4s, ctrl_c)
   expect main() == 130 and last_screen().contains("│ A lawyer who needs")
   expect last_screen().contains("Typing.") != is_saved
   expect contents("d.txt") == if is_saved { `{A: A lawyer who needs}` } else { `{A: A lawyer who}` }
@@ -331,22 +333,22 @@ fn outcome_of(bursts: [Str]) -> (Text, (Int, Int)?, List<List<u8>>) {
   put("d.txt", "\{A: A lawyer who spoke}\nup\nand then left")
   Stdout.out.clear()
   for at, keys in bursts { Stdin.after(1s * (at + 1), keys) }
-  Stdin.after(1s * (bursts.size + 1), "\x03")
+  Stdin.after(1s * (bursts.size + 1), ctrl_c)
   expect main() == 130
   (last_screen(), last_frame().cursor, Fs.files.values())
 }
 
 // Keys that put the editor in each of its modes, and keys that show that it's still there.
-table Mode  | before: Str       | after: Str {
-  commands  | "w"               | "B"
-  notified  | "u"               | ""
-  selecting | "w "              | "wB"
-  typing    | "wwi"             | "needs"
-  descent   | "\x1b[F\x1b[B"    | "\x1b[B"
-  page      | "l"               | "d"
-  menu      | "+"               | "\r\r"
-  number    | "+\x1b[F\r12..19" | "0\r"
-  question  | " Bq"             | ""
+table Mode  | before: Str           | after: Str {
+  commands  | "w"                   | "B"
+  notified  | "u"                   | ""
+  selecting | "w "                  | "wB"
+  typing    | "wwi"                 | "needs"
+  descent   | "{end}{down}"         | down
+  page      | "l"                   | "d"
+  menu      | "+"                   | "{enter}{enter}"
+  number    | "+{end}{enter}12..19" | "0{enter}"
+  question  | " Bq"                 | ""
 }
 
 test "Alt with a letter or Backspace does nothing, whatever the editor is doing" {
@@ -354,13 +356,13 @@ test "Alt with a letter or Backspace does nothing, whatever the editor is doing"
   open_draft()
   mode = each(Mode.all)
   without = outcome_of([mode.before, mode.after])
-  for key in "abcdefghijklmnopqrstuvwxyzABOPZé\x7f\x08".chars {
-    expect outcome_of([mode.before, "\x1b{key}", mode.after]) == without
+  for key in "abcdefghijklmnopqrstuvwxyzABOPZé{backspace}{ctrl_h}".chars {
+    expect outcome_of([mode.before, alt("{key}"), mode.after]) == without
   }
 }
 
 test "Alt with an arrow moves by a word, even while typing" {
   open_draft()
-  (right, left) = each(("\x1b[1;3C", "\x1b[1;3D"), ("\x1b\x1b[C", "\x1b\x1b[D"))
-  expect outcome_of(["i", right, right, left, "x"]).0.contains("A xlawyer who")
+  (forward, back) = each((alt_right, alt_left), (alt(right), alt(left)))
+  expect outcome_of(["i", forward, forward, back, "x"]).0.contains("A xlawyer who")
 }

@@ -1,50 +1,15 @@
-// A Session runs the view with no terminal.
 import unicode
 import extra/tui { Frame }
 import ./advice
-import ./casebook { Casebook }
 import ./exercise
 import ./fixtures { Phrase, Speaker, book, casebook_from }
-import ./notes
+import ./keystrokes {
+  backspace, ctrl_end, ctrl_home, ctrl_j, ctrl_left, ctrl_right, delete, down, end, enter, home,
+  page_down, paste, right, tab, up,
+}
+import ./on_screen/helpers { Player, crowd_panel, escape, title_of }
 import ./reading { Reading }
 import ./worlds { Plan, Said, World }
-
-// Esc needs a pause after it, or it would be read with the next key as Alt.
-const pause = "\u{e000}"
-const escape = "\x1b\u{e000}"
-const backspace = "\x7f"
-const delete = "\x1b[3~"
-const up = "\x1b[A"
-const down = "\x1b[B"
-const right = "\x1b[C"
-const home = "\x1b[H"
-const end = "\x1b[F"
-const page_down = "\x1b[6~"
-
-type Player { screen: Screen, session: ui.Session }
-
-fn Player.new(
-  story: Str = exercise.story,
-  size: (Int, Int) = (80, 24),
-  casebook: Casebook = book,
-) -> Player {
-  Player {
-    screen: Screen { app: App.new(casebook, notes.read(casebook, story)) },
-    session: ui.Session.new(size),
-  }
-}
-
-fn Player.marked_up(self) -> Text { notes.write(@screen.app.book, @screen.app.reading) }
-
-fn Player.frame(edit self) -> Frame {
-  @session.render((edit provider) => with ui.View = edit provider { show(edit @screen) })
-}
-
-// Returns the text on the screen after these keys.
-fn Player.press(edit self, pressed: Str) -> Text {
-  for burst in pressed.split_text(pause) { @session.send_keys(burst) }
-  @frame().text()
-}
 
 test "the margin counts down beside the details" {
   shown = Player().press("")
@@ -69,10 +34,6 @@ test "the title has each source's count for the whole draft" {
     == " Of 120 people,  A  could be 1!   B  could be 3!              7 untagged details"
   expect Player(`{A: lawyer} {B: chemist} {C: Jo}`).press("").lines()[0]
     == " Of 120 people,  A  3!   B  5   C  120"
-}
-
-fn title_of(story: Str, columns: Int, casebook: Casebook = book) -> Text {
-  copy Player(story, (columns, 20), casebook).press("").lines()[0]
 }
 
 // The phrases in turn, each about the next source.
@@ -203,7 +164,7 @@ test "Down keeps its column past a short row" {
 test "Tab goes round the sources, and n and p through the details" {
   var player = Player(`{A: a clerk} and {B: a driver} in Sales`)
   var visited = List<Size>()
-  for key in ["\t", "\t", "n", "n", "n", "n", "p"] {
+  for key in [tab, tab, "n", "n", "n", "n", "p"] {
     _ = player.press(key)
     visited.push(player.screen.app.cursor)
   }
@@ -216,7 +177,7 @@ test "a window that's too small says so" {
 }
 
 test "the panel lists each detail, its meaning and the count after it" {
-  shown = Player().press("\t")
+  shown = Player().press(tab)
   expect shown.contains("Recognized about B") and shown.contains("3 of 120 fit: fewer than 5!")
   expect shown.contains(" 16 role: technician “technician”")
   expect shown.contains("  5 age: 30–39 “in his thirties”")
@@ -264,12 +225,6 @@ test "\"years or older\" is counted and listed with its number" {
   var player = Player(`{A: A supervisor aged 50 years or older spoke.}`)
   expect player.press("").contains("could be 5")
   expect player.press("l").contains("5 age: 50 or more “aged 50 years or older”")
-}
-
-// The text of the right-hand panel, on one line.
-fn crowd_panel(shown: Str) -> Text {
-  rows = shown.lines().filter_map(line => line.cut_text("││").1)
-  rows.join(" ").replace("│", "").words().list().join(" ")
 }
 
 test "a denial that may hide a crowd that's too small puts its source in doubt" {
@@ -333,7 +288,7 @@ test "a source is warned of just when a crowd is too small, as read or with one 
 }
 
 test "r shows just the people who fit" {
-  shown = Player().press("\tr")
+  shown = Player().press("{tab}r")
   expect shown.contains("Who could be B?") and shown.count("technician") == 3
   expect Player("No tags").press("r").contains("The roster")
 }
@@ -430,7 +385,7 @@ test "the count follows the typing, and letters aren't commands meanwhile" {
   expect player.press("{end}i at Riversid").contains("16 of 120 fit")
   expect player.press("e").contains("8 of 120 fit")
   expect player.press(backspace).contains("16 of 120 fit")
-  _ = player.press("e\rwq{escape}")
+  _ = player.press("e{enter}wq{escape}")
   expect player.marked_up() == "\{A: a technician at Riverside}\nwq"
     and not player.session.has_quit()
 }
@@ -443,7 +398,7 @@ test "a detail that's retyped at the start of a passage stays tagged" {
 
 test "a line that's pasted at the end of a passage is counted, as it is when typed" {
   var player = Player(`{A: a clerk}`)
-  expect player.press("{end}\x1b[200~ in Legal\n\x1b[201~").contains("2 of 120 fit")
+  expect player.press(end + paste(" in Legal\n")).contains("2 of 120 fit")
   expect player.marked_up() == "\{A: a clerk in Legal}\n"
 }
 
@@ -457,13 +412,13 @@ test "a paste joins the passages that its ends touch, however many lines it has"
     (`{A: a}{B: b}`, "\{A: a1}{lines}\{B: 2b}"),
   )
   var player = Player(story)
-  _ = player.press("{right}\x1b[200~1{lines}2\x1b[201~")
+  _ = player.press(right + paste("1{lines}2"))
   expect player.marked_up() == expected
 }
 
 test "typing is undone a word at a time, and a paste all at once" {
   var player = Player("")
-  _ = player.press("ione two\x1b[200~ 3\r\nq\x1b[201~{escape}")
+  _ = player.press("ione two" + paste(" 3\r\nq") + escape)
   expect player.marked_up() == "one two 3\nq"
   _ = player.press("u")
   expect player.marked_up() == "one two"
@@ -524,30 +479,30 @@ test "if the best deletion can't be made, it's named, and a worse one isn't offe
 test "the suggestions follow the source and the typing" {
   var player = Player(`{A: a lawyer} {B: a chemist}`)
   expect player.press("").contains("1 office worker")
-  expect not player.press("\t").contains("Broader phrases")
+  expect not player.press(tab).contains("Broader phrases")
   expect player.press("{end}i in Legal").contains("Press Esc to see suggestions")
   expect player.press(escape).contains("d department “in Legal”")
 }
 
 table Action | typed: Str {
-  down       | "\x1b[B"
-  left       | "\x1b[D"
-  last       | "\x1b[1;5F"
+  down       | down
+  left       | keystrokes.left
+  last       | ctrl_end
   word       | "w"
   detail     | "n"
-  source     | "\t"
+  source     | tab
   mark       | " "
   tag_a      | "A"
   tag_c      | "C"
   untag      | "x"
   broaden    | "1"
   deletion   | "d"
-  pin        | "+\r\r"
-  correct    | "-\r"
-  erase      | "\x1b[3~"
+  pin        | "+{enter}{enter}"
+  correct    | "-{enter}"
+  erase      | delete
   undo       | "u"
   redo       | "y"
-  write      | "i a 日本 clerk\u{301}\r in Sales\x7f\x1b"
+  write      | "i a 日本 clerk\u{301}{enter} in Sales{backspace}{escape}"
   list       | "l"
   roster     | "r"
   help       | "?"
@@ -584,7 +539,7 @@ fn accountant(words: Str) -> Text { "\{+role: accountant}{words}\{/+role}" }
 test "text that's typed or pasted inside a pin joins it, and text at its ends doesn't" {
   (keys, expected) = each(
     ("wwicompany's ", accountant("keeps the company's books")),
-    ("ww\x1b[200~big\nold \x1b[201~", accountant("keeps the big\nold books")),
+    ("ww" + paste("big\nold "), accountant("keeps the big\nold books")),
     ("iJo ", "Jo " + accountant("keeps the books")),
     ("{end}i well", accountant("keeps the books") + " well"),
   )
@@ -610,29 +565,6 @@ test "retagging or untagging keeps a pin" {
   var player = Player("\{A: {accountant("Jo")}}")
   expect player.press(" B").lines()[0] == " Of 120 people,  B  could be 10"
   expect player.press("x").contains("1 untagged") and player.marked_up() == accountant("Jo")
-}
-
-// Goes down a menu to a line, and chooses it.
-fn Player.choose(edit self, line: Str) -> Text {
-  for _ in 0..20 {
-    if ui.highlighted_text(@frame()).lines().last()?.trim() == line { return @press("\r") }
-    _ = @press(down)
-  }
-
-  panic("{line} isn't in {@frame().text()}")
-}
-
-// Puts the cursor on the words, and selects them if there are several.
-fn Player.go_to(edit self, words: Str) {
-  @screen.app.move_to(fixtures.span_of(@screen.app.story(), words).start)
-  if words.has(' ') { _ = @press(" " + "w".repeat(words.count(" "))) }
-}
-
-fn Player.pin(edit self, words: Str, column: Str, meaning: Str) -> Text {
-  @go_to(words)
-  _ = @press("+")
-  is_numeric = @choose(column).contains("Type a whole number")
-  if is_numeric { @press("{meaning}\r") } else { @choose(meaning) }
 }
 
 const mother = `{A: The source, a mother of two who keeps the books, has worked there since 2015.}`
@@ -698,7 +630,8 @@ test "a bad number is refused with the reason, and can be mended or canceled" {
   expect player.pin("grandfather", "age", typed).contains("Not pinned: {reason}")
   expect player.marked_up() == grandfather
   if each(true, false) {
-    expect player.press("{backspace.repeat(typed.size)}..39\r").contains("pinned age: up to 39")
+    expect player.press("{backspace.repeat(typed.size)}..39{enter}")
+      .contains("pinned age: up to 39")
   } else {
     expect player.press("{escape}u").contains("nothing to undo")
   }
@@ -707,7 +640,7 @@ test "a bad number is refused with the reason, and can be mended or canceled" {
 test "Esc cancels either menu, and letters aren't commands in one" {
   var player = Player(grandfather)
   before = player.press("w")
-  expect player.press("+{each("", "\r")}xBq{escape}") == before
+  expect player.press("+{each("", enter)}xBq{escape}") == before
 }
 
 test "a pin that would share only some words with another is refused" {
@@ -725,7 +658,8 @@ test "a pin is on words, and not the punctuation beside them" {
   expect Player(each("", ". Jo")).press("+").contains("There's no word here to pin.")
 
   var player = Player(`"Jo."`)
-  expect player.press(" {end}+\r\r").contains("It won't be counted until its words are tagged.")
+  expect player.press(" {end}+{enter}{enter}")
+    .contains("It won't be counted until its words are tagged.")
   expect player.marked_up() == `"{+department: corporate}Jo{/+department}."`
 }
 
@@ -738,8 +672,9 @@ test "the last of many columns and values can be pinned in the smallest window" 
   )
   var player = Player(`{A: Jo}`, (60, 20), casebook)
   last = each(end, page_down.repeat(20), down.repeat(50))
-  expect player.press("+{last}").contains("name49") and player.press("\r{last}").contains("name49")
-  _ = player.press("\r")
+  expect player.press("+{last}").contains("name49")
+    and player.press("{enter}{last}").contains("name49")
+  _ = player.press(enter)
   expect player.marked_up() == "\{A: \{+{names[49]}: {names[49]}}Jo\{/+{names[49]}}}"
 }
 
@@ -768,7 +703,7 @@ fn title_after(keys: Str) -> Text {
 
 test "edits elsewhere leave a dismissal be" {
   keys = each(
-    "\x1b[1;5HiLater, ",
+    "{ctrl_home}iLater, ",
     "inew ",
     "icompany's ",
     "w {delete}",
@@ -776,13 +711,13 @@ test "edits elsewhere leave a dismissal be" {
     " A",
     "w A",
     "w x",
-    "+\r\r",
+    "+{enter}{enter}",
   )
   expect title_after(keys) == " Of 120 people,  A  could be 7"
 }
 
 test "a dismissal doesn't cover the same words elsewhere" {
-  expect title_after("\x1b[1;5Fi The manager spoke.").ends_with("could be 0!")
+  expect title_after("{ctrl_end}i The manager spoke.").ends_with("could be 0!")
 }
 
 test "a dismissal ends when its words are changed, retagged or read differently" {
@@ -966,7 +901,7 @@ test "a letter tags past an abbreviation, from either end of the sentence" {
     ("The accountant moved to the U.S. She is 42 years old.", 1),  // Two sentences run together.
   )
   var player = Player(story)
-  expect player.press("{each("", "\x1b[1;5F")}A").contains("could be {count}!")
+  expect player.press("{each("", ctrl_end)}A").contains("could be {count}!")
   expect player.marked_up() == "\{A: {story}}"
 }
 
@@ -995,7 +930,7 @@ test "a quoted deletion is ranked by all that its words give away" {
   expect player.marked_up() == story
 
   player.go_to("\"")
-  expect player.press(" \x1b[1;5F{delete}").contains("{count} of 120 fit")
+  expect player.press(" {ctrl_end}{delete}").contains("{count} of 120 fit")
 }
 
 test "a suggestion leaves names alone, and still mends a real article" {
@@ -1111,7 +1046,7 @@ test "every symbol is on the screen, and Left and Right put the cursor on each i
 
   expect player.screen.app.cursor == player.screen.app.story().size()
   for place in reverse visited {
-    _ = player.press("\x1b[D")
+    _ = player.press(keystrokes.left)
     expect player.frame().cursor == place
   }
 }
@@ -1222,13 +1157,13 @@ test "a word that's mended with Backspace is still one step to undo" {
 
 test "Tab and Ctrl-J are typed as a tab and a line break, and a detail is counted across them" {
   var player = Player(`{A: A clerk}`)
-  expect player.press("{end}i\tin\nLegal{escape}").contains("could be 2!")
+  expect player.press("{end}i{tab}in{ctrl_j}Legal{escape}").contains("could be 2!")
   expect player.marked_up() == "\{A: A clerk\tin}\nLegal"
 }
 
 test "Ctrl with Left or Right moves by a word" {
   var player = Player("one two three")
-  _ = player.press("\x1b[1;5C\x1b[1;5C\x1b[1;5DiX")
+  _ = player.press("{ctrl_right}{ctrl_right}{ctrl_left}iX")
   expect player.marked_up() == "one Xtwo three"
 }
 
