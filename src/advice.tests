@@ -1,7 +1,7 @@
 import ./dismissals
 import ./draft { Draft }
 import ./exercise
-import ./fixtures { Phrase, Speaker, casebook_from, marked_up }
+import ./fixtures { Phrase, Speaker, casebook_from, marked_up, pin }
 import ./markup
 import ./notes
 import ./pins
@@ -155,10 +155,6 @@ test "an ellipsis keeps a deletion's neighbors from saying something new" {
   // The words that would join can be about another source.
   expect advice_for(`{B: human} {A: lawyer} {B: resources}`).offered_deletion()?.summary()
     == (`{B: human} {A: …} {B: resources}`, 120)
-}
-
-fn pin(column: Str, meaning: Str, words: Str) -> Text {
-  "\{+{column}: {meaning}}{words}\{/+{column}}"
 }
 
 test "a pin's words are replaced by the first wording, or deleted, and the pin goes with them" {

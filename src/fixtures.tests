@@ -22,6 +22,11 @@ pub const book: Casebook = casebook_from(exercise.hierarchy, exercise.roster)
 
 pub fn reading_of(marked_up: Str) -> Reading { Reading.new(book, notes.read(book, marked_up)) }
 
+// The words between a pin's markers, as a draft's file has them.
+pub fn pin(column: Str, meaning: Str, words: Str) -> Text {
+  "\{+{column}: {meaning}}{words}\{/+{column}}"
+}
+
 // What one of the exercise's wordings means.
 pub fn detail_of(wording: Str) -> Detail {
   book.recognizer.mentions(cells_of(wording, none))[0].detail

@@ -1,5 +1,5 @@
 import ./exercise
-import ./fixtures { Phrase, Speaker, marked_up, reading_of }
+import ./fixtures { Phrase, Speaker, marked_up, pin, reading_of }
 import ./markup
 import ./worlds { Plan, World }
 
@@ -87,7 +87,7 @@ test "a pin is quoted if any of its words is, and not if it only has marks or pu
     ("and then", false),
     (`then "…" left`, false),
   )
-  text = `said "we knew" and then "…" left`.replace(pinned, "\{+role: clerk}{pinned}\{/+role}")
+  text = `said "we knew" and then "…" left`.replace(pinned, pin("role", "clerk", pinned))
   found = reading_of(text)
   expect found.mentions.map(mention => found.is_quoted(mention)) == [is_quoted]
 }

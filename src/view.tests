@@ -2,7 +2,7 @@ import unicode
 import extra/tui { Frame }
 import ./advice
 import ./exercise
-import ./fixtures { Phrase, Speaker, book, casebook_from }
+import ./fixtures { Phrase, Speaker, book, casebook_from, pin }
 import ./keystrokes {
   backspace, ctrl_end, ctrl_home, ctrl_j, ctrl_left, ctrl_right, delete, down, end, enter, home,
   page_down, paste, right, tab, up,
@@ -534,7 +534,7 @@ test "the rows after a changed phrase stay in view" {
   expect Player().press("1").contains("Somebody had to")
 }
 
-fn accountant(words: Str) -> Text { "\{+role: accountant}{words}\{/+role}" }
+fn accountant(words: Str) -> Text { pin("role", "accountant", words) }
 
 test "text that's typed or pasted inside a pin joins it, and text at its ends doesn't" {
   (keys, expected) = each(
@@ -675,7 +675,7 @@ test "the last of many columns and values can be pinned in the smallest window" 
   expect player.press("+{last}").contains("name49")
     and player.press("{enter}{last}").contains("name49")
   _ = player.press(enter)
-  expect player.marked_up() == "\{A: \{+{names[49]}: {names[49]}}Jo\{/+{names[49]}}}"
+  expect player.marked_up() == "\{A: {pin(names[49], names[49], "Jo")}}"
 }
 
 const complaint = `{A: An accountant said that her manager ignored concerns about quality.}`
@@ -797,7 +797,7 @@ test "- says so if there's no tagged detail or pin" {
   expect player.press("-").contains("There's no tagged detail or pin here.")
   expect player.marked_up() == story
 
-  var untagged = Player(accountant("Jo"))
+  var untagged = Player(pin("role", "accountant", "Jo"))
   _ = untagged.press("-")
   expect untagged.marked_up() == "Jo"
 }
