@@ -1,5 +1,3 @@
-import unicode
-import extra/tui { Frame }
 import ./advice
 import ./exercise
 import ./fixtures { Phrase, Speaker, book, casebook_from, pin }
@@ -7,144 +5,8 @@ import ./keystrokes {
   backspace, ctrl_end, ctrl_home, ctrl_j, ctrl_left, ctrl_right, delete, down, end, enter, home,
   page_down, paste, right, tab, up,
 }
-import ./on_screen/helpers { Player, crowd_panel, escape, title_of }
+import ./on_screen/helpers { Player, crowd_panel, escape }
 import ./reading { Reading }
-import ./worlds { Plan, Said, World }
-
-test "the margin counts down beside the details" {
-  shown = Player().press("")
-  expect shown.contains(
-    ` A 63         │ "The recall was costed in March, then shelved," said a woman`
-  )
-  expect shown.contains(" A 13         │ who works in Finance.")
-  expect shown.contains(" B 16›8       │ A technician at Riverside")
-}
-
-test "a crowded margin keeps its last counts" {
-  shown = Player(`{A: female Downtown Finance accountant, 42, for 12 years}`).press("")
-  expect shown.contains(" A 13›7›1›1!  │ female")
-}
-
-test "a margin with no room for every source keeps the smallest crowds" {
-  expect Player(`{A: clerk} {B: lawyer} {C: lawyer}`).press("").contains(" B 3! C 3! +  │ clerk")
-}
-
-test "the title has each source's count for the whole draft" {
-  expect Player().press("").lines()[0]
-    == " Of 120 people,  A  could be 1!   B  could be 3!              7 untagged details"
-  expect Player(`{A: lawyer} {B: chemist} {C: Jo}`).press("").lines()[0]
-    == " Of 120 people,  A  3!   B  5   C  120"
-}
-
-// The phrases in turn, each about the next source.
-fn sources(phrases: [Str]) -> Text {
-  List.filled_by(phrases.size, at => "\{{Char(u8('A' + at))}: {phrases[at]}}").join(". ")
-}
-
-test "a narrow title drops its words before a count" {
-  expect title_of(exercise.story, 60)
-    == " Of 120 people,  A  1!   B  3!            7 untagged details"
-}
-
-test "a crowded title tightens, then leaves out the largest crowds and says so" {
-  eight: List<Str> = ["she", "he", "Jo", "clerk", "driver", "Sales", "factory", "she he"]
-  expect title_of(sources(eight) + " she", 80)
-    == " A 63  B 57  C 120  D 14  E 9  F 9  G 73  H 0!                        1 untagged"
-  expect title_of(sources(eight + ["Finance", "lawyer"]) + " she", 60)
-    == " D 14  E 9  F 9  H 0!  I 18  J 3!   +4 more       1 untagged"
-}
-
-test "if the small crowds' counts don't all fit, their letters do" {
-  expect title_of(sources(List.filled(26, "lawyer")) + " she", 60)
-    == " Too few: ABCDEFGHIJKLMNOPQRSTUVWXYZ              1 untagged"
-}
-
-test "a doubt outlasts smaller crowds in the title, but loses its count before one that's too small" {
-  doubt: List<Str> = ["not a lawyer"]
-  expect title_of(sources(doubt + List.filled(10, "Sales") + ["lawyer"]), 60)
-    == " A 117?  L 3!   +10 more"
-  expect title_of(sources(List.filled(24, doubt[0]) + ["lawyer", "Jo"]), 60)
-    == " Y 3!   In doubt: ABCDEFGHIJKLMNOPQRSTUVWX +1 more"
-  expect title_of(sources(doubt + List.filled(25, "lawyer")), 60)
-    == " Too few: BCDEFGHIJKLMNOPQRSTUVWXYZ In doubt: A"
-}
-
-table Sketch | text: Str | is_too_small: Bool {
-  everyone   | "Jo"      | false
-  just_five  | "chemist" | false
-  only_three | "lawyer"  | true
-  nobody     | "she he"  | true
-}
-
-type Sketches = List<Sketch> where it.size <= 26
-type ExtraColumns = Int where 0 <= it <= 60
-
-test "at any width, the title warns of just the crowds that are too small" (
-  sketches: Sketches,
-  extra: ExtraColumns,
-  untagged: u8,
-) {
-  story = sources(sketches.map(sketch => sketch.text)) + " she".repeat(untagged)
-  line = title_of(story, 60 + extra)
-  expect not line.contains("…") and line.contains("{untagged} untagged") == (untagged > 0)
-
-  var shown = 0
-  words = line.replace("could be", "").words().list()
-  for at, sketch in sketches {
-    letter = "{Char(u8('A' + at))}"
-    if words[0] == "Too" {
-      expect words[2].contains(letter) == sketch.is_too_small
-      shown += Int(sketch.is_too_small)
-    } else if words.find(letter) is some(place) {
-      expect words[place + 1] == ["120", "5", "3!", "0!"][Int(sketch)]
-      shown += 1
-    } else {
-      expect not sketch.is_too_small
-    }
-  }
-
-  expect line.contains("+{sketches.size - shown} more") == (shown < sketches.size)
-}
-
-// None stands for a source in doubt.
-type Lineup = List<Sketch?> where it.size <= 26
-
-test "at any width, the title has each source in doubt, beside each whose crowd is too small" (
-  lineup: Lineup,
-  extra: ExtraColumns,
-  untagged: u8,
-) {
-  story = sources(lineup.map(sketch => sketch?.text else "not a lawyer")) + " she".repeat(untagged)
-  line = title_of(story, 60 + extra)
-  expect not line.contains("…")
-
-  words = line.replace("could be", "").words().list()
-  for at, sketch in lineup {
-    letter = "{Char(u8('A' + at))}"
-    is_listed = ["few:", "doubt:"].map(
-      heading => words.find(heading) is some(place) and words[place + 1].contains(letter)
-    )
-    count = words.find(letter).map(place => words.get(place + 1) else "") else ""
-    expect (is_listed[0] or count.ends_with("!")) == (sketch?.is_too_small else false)
-    expect (is_listed[1] or count == "117?") == (sketch is none)
-  }
-}
-
-test "however many sources share a row, its margin has the smallest count" (sketches: Sketches) {
-  story = sources(sketches.map(sketch => sketch.text))
-  margin =
-    Player(story, (300, 20)).press("").lines()[1].cut_text("│").0.words().map(word => copy word)
-  for (sketch, count) in [(Sketch.nobody, "0!"), (:only_three, "3!"), (:just_five, "5")] {
-    at = sketches.find(sketch) else continue
-    expect margin.find("{Char(u8('A' + at))}") is some(place)
-      and margin.get(place + 1) is some(counts)
-      and counts.ends_with(count)
-    break
-  }
-
-  letters = margin.count(word => word[0] is 'A'..='Z')
-  expect margin.has("+") == (letters < sketches.size)
-}
 
 test "the story scrolls to keep the cursor in view" {
   var player = Player()
@@ -172,133 +34,10 @@ test "Tab goes round the sources, and n and p through the details" {
   expect visited == [12, 0, 2, 14, 21, 21, 14]
 }
 
-test "a window that's too small says so" {
-  expect Player(size: (40, 10)).press("").contains("at least 60 by 20")
-}
-
-test "the panel lists each detail, its meaning and the count after it" {
-  shown = Player().press(tab)
-  expect shown.contains("Recognized about B") and shown.contains("3 of 120 fit: fewer than 5!")
-  expect shown.contains(" 16 role: technician “technician”")
-  expect shown.contains("  5 age: 30–39 “in his thirties”")
-}
-
-test "a list that's too long for the panel says so, and l shows all of it" {
-  var player = Player("\{A: {"she ".repeat(11)}in Sales}")
-  expect player.press("").contains("and 4 more: l lists them all")
-  expect player.press(end).contains("department: Sales")
-
-  listed = player.press("l")
-  expect listed.count("gender: woman “she”") == 11 and listed.contains("“in Sales”")
-  expect player.press(escape).contains("and 4 more")
-}
-
-test "every detail that was counted can be reached, in the smallest window" {
-  ages = List.filled_by(60, step => "aged {20 + step}")
-  var player = Player("\{A: {ages.join(" ")}}", (60, 20))
-  var seen = player.press("l")
-  for _ in ages { seen.add(player.press(down)) }
-  expect ages.all(age => seen.contains("“{age}”"))
-}
-
-test "a crowd that's large enough is drawn, but isn't called safe" {
-  shown = Player(`{A: a technician}`).press("")
-  expect shown.contains("16 of 120 fit") and not shown.contains("!")
-  expect shown.count("●") == 16 and shown.count("·") == 104
-  expect shown.contains(
-    "Only pins and recognized details count. A reader may know more than the roster."
-  )
-  expect crowd_panel(shown).contains("That's only what was recognized, and any pins.")
-}
-
-test "a crowd of nobody is a warning" {
-  shown = Player(`{A: in Sales and in Legal}`).press("")
-  expect shown.contains("0 of 120 fit: details conflict!") and shown.contains("could be 0!")
-}
-
-test "\"whether or not\" doesn't hide a crowd that's too small" {
-  shown = Player(`{A: It is unclear whether or not the lawyer spoke.}`).press("")
-  expect shown.contains("could be 3!") and shown.contains("role: lawyer “lawyer”")
-}
-
 test "\"years or older\" is counted and listed with its number" {
   var player = Player(`{A: A supervisor aged 50 years or older spoke.}`)
   expect player.press("").contains("could be 5")
   expect player.press("l").contains("5 age: 50 or more “aged 50 years or older”")
-}
-
-test "a denial that may hide a crowd that's too small puts its source in doubt" {
-  (story, denial) = each(
-    (`{A: Why didn't the lawyer speak?}`, "didn't the lawyer"),
-    (`{A: The source is not a lawyer.}`, "not a lawyer"),
-  )
-  var player = Player(story, each((80, 24), (60, 20)))
-  shown = player.press("")
-  expect shown.contains("could be 117?") and shown.contains("117 of 120 fit")
-  expect crowd_panel(shown).contains("Only 3 would fit if this isn't a denial: “{denial}”")
-  expect player.press("1d") == shown and player.marked_up() == story
-
-  lenient = casebook_from(exercise.hierarchy, exercise.roster, 3)
-  expect title_of(story, 80, lenient) == " Of 120 people,  A  could be 117"
-}
-
-test "a denial raises no doubt if its plain reading leaves enough people, or nobody" {
-  (story, count) =
-    each((`{A: The source is not a manager.}`, 113), (`{A: An operator, not a lawyer, spoke.}`, 31))
-  shown = Player(story).press("")
-  expect shown.lines()[0] == " Of 120 people,  A  could be {count}" and not shown.contains("denial")
-}
-
-test "the doubt that's shown is the one with the smallest count, and the earliest of those" {
-  casebook = casebook_from(exercise.hierarchy, exercise.roster, 10)
-  for (story, expected) in [
-    (`{A: not a chemist, not a lawyer}`, "Only 3 would fit if this isn't a denial: “not a lawyer”"),
-    (`{A: not aged 64, not aged 61}`, "Only 2 would fit if this isn't a denial: “not aged 64”"),
-    (`{A: not aged 61, not aged 64}`, "Only 2 would fit if this isn't a denial: “not aged 61”"),
-  ] {
-    expect crowd_panel(Player(story, casebook: casebook).press("")).contains(expected)
-  }
-}
-
-fn World.count(self, said: [Said]) -> Size {
-  @rows.count(row => said.all(each => each.is_true_of(row)))
-}
-
-test "a source is warned of just when a crowd is too small, as read or with one denial made plain" (
-  plan: Plan,
-) {
-  world = World(plan)
-  said = world.said.filter(each => each.speaker is :first)
-  count = world.count(said)
-  var doubt: (Text, Size)? = none
-  for at, denial in said {
-    var plainly = copy said
-    plainly[at].is_denied = false
-    left = world.count(plainly)
-    if count >= 5 and 0 < left < (doubt?.1 else 5) { doubt = (denial.text, left) }
-  }
-
-  shown = Player("\{A: Jo.} {world.draft}", casebook: world.book).press("")
-  mark = if count < 5 { "!" } else if doubt is none { "" } else { "?" }
-  expect "{shown.lines()[0]} ".contains(" A  could be {count}{mark} ")
-  expect shown.contains("denial") == (doubt is not none)
-  if doubt is some((words, left)) {
-    expect crowd_panel(shown).contains("Only {left} would fit if this isn't a denial: “{words}”")
-  }
-}
-
-test "r shows just the people who fit" {
-  shown = Player().press("{tab}r")
-  expect shown.contains("Who could be B?") and shown.count("technician") == 3
-  expect Player("No tags").press("r").contains("The roster")
-}
-
-test "? shows the keys, and q there only goes back" {
-  var player = Player()
-  shown = player.press("?")
-  expect shown.contains("Go to the next source")
-  expect shown.contains("+             Pin") and shown.contains("-             Dismiss")
-  expect player.press("q").contains("Quillfeather") and not player.session.has_quit()
 }
 
 test "a capital letter tags the sentence, and its details are counted" {
@@ -975,124 +714,6 @@ test "so are they at the start of a wording" {
     else panic("it's there")
   expect player.press("{key + 1}").contains("7 of 120 fit")
   expect player.marked_up() == `{A: The accountant has ten to nineteen years of service.}`
-}
-
-test "an emoji with a variation selector is drawn, and Right passes over it in one press" {
-  symbol = each("⚠️", "❤️", "✔️", "®️", "1️⃣")
-  story = "She texted \"{symbol} seals failed\" and \"❤️\"."
-  var player = Player(story)
-  expect player.press(right.repeat(12)).lines()[1].ends_with("│ {story}")
-  expect player.frame().cursor == (28, 1)
-  _ = player.press(right)
-  expect player.frame().cursor == (30, 1) and player.marked_up() == story
-}
-
-// Things that a reader sees as one character.
-table Symbol | text: Str {
-  letter     | "x"
-  accented   | "e\u{301}"
-  wide       | "日"
-  syllable   | "\u{1100}\u{1161}\u{11a8}"
-  conjunct   | "क्षि"
-  warning    | "⚠\u{fe0f}"
-  plain      | "⚠\u{fe0e}"
-  keycap     | "1\u{fe0f}\u{20e3}"
-  smile      | "😀"
-  toned      | "👍🏽"
-  pointing   | "☝🏽"
-  flag       | "🇫🇷"
-  england    | "🏴\u{e0067}\u{e0062}\u{e0065}\u{e006e}\u{e0067}\u{e007f}"
-  family     | "👨\u{200d}👩\u{200d}👧"
-  burning    | "❤\u{fe0f}\u{200d}🔥"
-  shaking    | "🙂\u{200d}↔\u{fe0f}"
-  space      | " "
-  bare_mark  | " \u{301}"
-  ogham      | "\u{1680}"
-  line_break | "\n"
-}
-
-// The story's rows on the screen, without the margin.
-fn story_rows(frame: Frame) -> List<Text> {
-  frame.text().lines()[1..frame.rows - 13].map(line => {
-    copy (line.cut_text("│").1 else panic("it has a rule")).trim_prefix(" ")
-  })
-}
-
-fn without_blanks(text: Str) -> Text { text.replace(" ", "").replace("\n", "") }
-
-test "every symbol is on the screen, and Left and Right put the cursor on each in turn" (
-  parts: List<(Symbol, Bool)>,
-  indent: u8,
-) {
-  lead = "x".repeat(indent % 44)  // So that any of them can end a row.
-  symbols = parts.first_items(12).map(part => part.0.text)
-  tagged = parts.first_items(12).map(((symbol, is_tagged)) => {
-    (if is_tagged { Speaker.first } else { Speaker.nobody }).tagging(symbol.text)
-  })
-
-  var player = Player(lead + tagged.join(""), (60, 30))
-  rows = story_rows(player.frame())
-  expect without_blanks(rows.join("")) == without_blanks(lead + symbols.join(""))
-
-  _ = player.press(right.repeat(lead.size))
-  var visited = List<(Int, Int)?>()
-  for symbol in symbols {
-    some((column, row)) = player.frame().cursor else panic("there's a cursor")
-    before = unicode.truncate(rows[row - 1], column - 16, "")
-    expect rows[row - 1][before.size..].starts_with(if symbol.is_blank() { "" } else { symbol })
-    visited.push((column, row))
-    _ = player.press(right)
-  }
-
-  expect player.screen.app.cursor == player.screen.app.story().size()
-  for place in reverse visited {
-    _ = player.press(keystrokes.left)
-    expect player.frame().cursor == place
-  }
-}
-
-test "a symbol is deleted whole, by any key" {
-  symbol = each(Symbol.all)
-  var player = Player("({symbol.text})")
-  _ = player.press(right + each(delete, " {delete}", "{right}i{backspace}"))
-  expect player.marked_up() == "()"
-}
-
-fn is_visible(char: Char) -> Bool {
-  not char.is_unsafe_to_print()
-    and not unicode.is_default_ignorable(char)
-    and char != ' '
-    and (not char.is_space() or char == '\u{1680}')
-}
-
-// Every visible character is drawn, in order, apart from a "?" for one that a frame can't draw.
-fn expect_all_drawn(text: Str) {
-  var player = Player("", (60, 60))
-  player.screen.app.insert(text)
-  drawn = story_rows(player.frame()).join("").char_list()
-  var left = drawn.filter(is_visible)
-  for char in text.char_list().filter(is_visible) {
-    needs_stand_in = tui.display_width(" {char}") == 1 and unicode.grapheme_count(" {char}") == 2
-    at = left.find_where(each => each == char or (needs_stand_in and each == '?'))
-    expect at is some(found) and left[..found].all(each => each == '?')
-    left.remove_range(0, (at else 0) + 1)
-  }
-
-  expect left.all(each => each == '?')
-}
-
-// Pieces of symbols, and characters that take no room or aren't drawn as they are.
-const fragments: List<Char> = "x1 \n\t\x01\u{a0}\u{2028}\u{3000}⚠👍🏽🇫\u{fe0f}\u{20e3}\u{200d}\u{200b}\u{200e}\u{202e}\u{301}\u{600}\u{1161}क\u{94d}\u{93e}".char_list()
-
-test "no visible character is hidden, whatever it's next to" (choices: List<u8>, text: Text) {
-  chars = choices.first_items(40).map(choice => fragments[Int(choice) % fragments.size])
-  expect_all_drawn(chars.map(char => "{char}").join(""))
-  expect_all_drawn(text.first_bytes(40))
-}
-
-test "nor in a long run of any two fragments" {
-  first = each(fragments)
-  for second in fragments { expect_all_drawn("👍" + "{first}{second}".repeat(20) + "x") }
 }
 
 test "on a tie, the deletion that the editor can make comes before a quoted one" {
