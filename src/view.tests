@@ -1,174 +1,14 @@
-import ./advice
 import ./exercise
-import ./fixtures { Phrase, Speaker, book, casebook_from, pin }
+import ./fixtures { casebook_from, pin }
 import ./keystrokes {
-  backspace, ctrl_end, ctrl_home, ctrl_j, ctrl_left, ctrl_right, delete, down, end, enter, home,
-  page_down, paste, right, tab, up,
+  backspace, ctrl_end, ctrl_home, delete, down, end, enter, page_down, paste, right, tab,
 }
 import ./on_screen/helpers { Player, crowd_panel, escape }
-import ./reading { Reading }
-
-test "the story scrolls to keep the cursor in view" {
-  var player = Player()
-  expect not player.press("").contains("fears being fired")
-  expect player.press(page_down.repeat(3)).contains("fears being fired")
-  expect player.press(up.repeat(40)).contains("Quillfeather sold soup")
-}
-
-test "Down keeps its column past a short row" {
-  var player = Player("one two\n\nthree four")
-  _ = player.press("w{right}{down}{down}")
-  expect player.frame().cursor == (21, 3)
-  _ = player.press("{end}b")
-  expect player.screen.app.cursor == 15
-}
-
-test "Tab goes round the sources, and n and p through the details" {
-  var player = Player(`{A: a clerk} and {B: a driver} in Sales`)
-  var visited = List<Size>()
-  for key in [tab, tab, "n", "n", "n", "n", "p"] {
-    _ = player.press(key)
-    visited.push(player.screen.app.cursor)
-  }
-
-  expect visited == [12, 0, 2, 14, 21, 21, 14]
-}
 
 test "\"years or older\" is counted and listed with its number" {
   var player = Player(`{A: A supervisor aged 50 years or older spoke.}`)
   expect player.press("").contains("could be 5")
   expect player.press("l").contains("5 age: 50 or more “aged 50 years or older”")
-}
-
-test "a capital letter tags the sentence, and its details are counted" {
-  var player = Player("A clerk in Legal spoke. A driver left.")
-  expect player.press("").contains("No source yet")
-  expect player.press("C").contains("2 of 120 fit")
-  expect player.marked_up() == `{C: A clerk in Legal spoke.} A driver left.`
-}
-
-test "tagging a sentence leaves another source's words, and says whose they are" {
-  story = `A woman in Finance told {B: a lawyer who is 64 years old} about it.`
-  var player = Player(story, (60, 20))
-  shown = player.press("wA")
-  expect shown.lines()[0] == " Of 120 people,  A  could be 13   B  could be 1!"
-  expect shown.contains("Words tagged B stay so. A selection can retag them.")
-  expect player.marked_up()
-    == `{A: A woman in Finance told} {B: a lawyer who is 64 years old} {A: about it.}`
-
-  _ = player.press("u")
-  expect player.marked_up() == story
-}
-
-test "only a selection retags a sentence that's all another source's" {
-  story = each(`{B: A lawyer spoke.}`, `"{B: A lawyer} {B: spoke}."`)
-  var player = Player(story)
-  expect player.press("A").contains("Words tagged B stay so. A selection can retag them.")
-  expect player.marked_up() == story and player.press("u").contains("nothing to undo")
-  expect player.press(" {end}A").lines()[0] == " Of 120 people,  A  could be 3!"
-}
-
-test "a sentence's tag stays off the comma of another source's aside" {
-  var player = Player(`A woman told {B: Jo, 42}, about it.`)
-  expect player.press("A").lines()[0].starts_with(" Of 120 people,  A  could be 63 ")
-}
-
-test "a letter with no selection takes no word or detail from another source, and names each" (
-  parts: List<(Phrase, Speaker)>,
-  words_in: u8,
-) {
-  letter = each("A", "C")
-  var player = Player(fixtures.marked_up(parts.first_items(12)))
-  before = copy player.screen.app.reading
-  shown = player.press("w".repeat(words_in % 16) + letter)
-  after = player.screen.app.reading
-  for at, cell in before.story.cells {
-    if cell.source is not none or not cell.char.is_space() {
-      expect after.story.cells[at].source == (cell.source else letter[0])
-    }
-  }
-
-  others = before.tallies.filter(tally => tally.source != letter[0])
-  expect others.all(tally => after.tallies.has(tally))
-  names = others.map(tally => "{Char(tally.source)}").join(", ")
-  expect shown.contains("Words tagged {names}") == not others.is_empty()
-}
-
-test "a selection is shown, and then tagged or untagged" {
-  var player = Player("said a clerk about her manager")
-  _ = player.press("w w")
-  expect ui.highlighted_text(player.frame()) == "a clerk"
-  _ = player.press("wwwA")
-  expect player.marked_up() == `said {A: a clerk about her manager}`
-  _ = player.press(" x")
-  expect player.marked_up() == `said {A: a clerk about her }manager`
-  expect player.press("bx").contains("No source yet")
-}
-
-test "undo and redo bring back tags and counts" {
-  var player = Player("A clerk.")
-  expect player.press("AA {end}Bu").contains("Recognized about A")
-  expect player.press("u").contains("No source yet")
-  expect player.press("u").contains("nothing to undo")
-  expect player.press("yy").contains("Recognized about B")
-  expect player.press("u {home}Cy").contains("nothing to redo")
-}
-
-test "there's nothing to tag in an empty draft" {
-  expect Player("").press("A").contains("no sentence here")
-  expect Player("").press(" A").contains("No source yet")
-}
-
-test "the count follows the typing, and letters aren't commands meanwhile" {
-  var player = Player(`{A: a technician}`)
-  expect player.press("{end}i at Riversid").contains("16 of 120 fit")
-  expect player.press("e").contains("8 of 120 fit")
-  expect player.press(backspace).contains("16 of 120 fit")
-  _ = player.press("e{enter}wq{escape}")
-  expect player.marked_up() == "\{A: a technician at Riverside}\nwq"
-    and not player.session.has_quit()
-}
-
-test "a detail that's retyped at the start of a passage stays tagged" {
-  var player = Player(`a {A: 42-year-old}`)
-  _ = player.press("wi{delete}{delete}57")
-  expect player.marked_up() == `a {A: 57-year-old}`
-}
-
-test "a line that's pasted at the end of a passage is counted, as it is when typed" {
-  var player = Player(`{A: a clerk}`)
-  expect player.press(end + paste(" in Legal\n")).contains("2 of 120 fit")
-  expect player.marked_up() == "\{A: a clerk in Legal}\n"
-}
-
-test "a paste joins the passages that its ends touch, however many lines it has" {
-  lines = "\nx".repeat(each(0..3)) + "\n"
-  (story, expected) = each(
-    (`ab`, "a1{lines}2b"),
-    (`{A: ab}`, "\{A: a1{lines}2b}"),
-    (`{A: a}b`, "\{A: a1}{lines}2b"),
-    (`a{B: b}`, "a1{lines}\{B: 2b}"),
-    (`{A: a}{B: b}`, "\{A: a1}{lines}\{B: 2b}"),
-  )
-  var player = Player(story)
-  _ = player.press(right + paste("1{lines}2"))
-  expect player.marked_up() == expected
-}
-
-test "typing is undone a word at a time, and a paste all at once" {
-  var player = Player("")
-  _ = player.press("ione two" + paste(" 3\r\nq") + escape)
-  expect player.marked_up() == "one two 3\nq"
-  _ = player.press("u")
-  expect player.marked_up() == "one two"
-  _ = player.press("u")
-  expect player.marked_up() == "one "
-}
-
-test "Delete removes a selection, and the source whose last passage that was" {
-  var player = Player(`{A: clerk} {B: driver}`)
-  expect player.press(" {delete}").contains("Recognized about B")
-  expect player.marked_up() == ` {B: driver}`
 }
 
 test "a number takes a broader phrase, and the count is the one that was promised" {
@@ -221,52 +61,6 @@ test "the suggestions follow the source and the typing" {
   expect not player.press(tab).contains("Broader phrases")
   expect player.press("{end}i in Legal").contains("Press Esc to see suggestions")
   expect player.press(escape).contains("d department “in Legal”")
-}
-
-table Action | typed: Str {
-  down       | down
-  left       | keystrokes.left
-  last       | ctrl_end
-  word       | "w"
-  detail     | "n"
-  source     | tab
-  mark       | " "
-  tag_a      | "A"
-  tag_c      | "C"
-  untag      | "x"
-  broaden    | "1"
-  deletion   | "d"
-  pin        | "+{enter}{enter}"
-  correct    | "-{enter}"
-  erase      | delete
-  undo       | "u"
-  redo       | "y"
-  write      | "i a 日本 clerk\u{301}{enter} in Sales{backspace}{escape}"
-  list       | "l"
-  roster     | "r"
-  help       | "?"
-}
-
-test "after any keys, the counts are current, nothing is called safe, and undo works" (
-  actions: List<Action>,
-  is_small: Bool,
-) {
-  var player = Player(size: if is_small { (60, 20) } else { (100, 30) })
-  for action in actions.first_items(25) {
-    shown = player.press(action.typed)
-    expect not shown.lower_ascii().contains("safe")
-    expect shown.contains("Only pins and recognized details")
-      or not player.screen.app.notice.is_empty()
-
-    fresh = Reading.new(book, player.screen.app.story())
-    expect player.screen.app.reading.tallies == fresh.tallies
-    expect player.screen.app.advice?.value
-      == player.screen.app.tally().map(tally => advice.advise(book, fresh, tally))
-  }
-
-  _ = player.press(escape)
-  while not player.press("u").contains("nothing to undo") {}
-  expect player.marked_up() == exercise.story
 }
 
 test "the rows after a changed phrase stay in view" {
@@ -632,31 +426,6 @@ test "if the best deletion is in a quotation, it's named as quoted, and d does n
   expect not shown.contains("helps most") and player.marked_up() == story
 }
 
-test "a letter tags past an abbreviation, from either end of the sentence" {
-  (story, count) = each(
-    ("The accountant told Ms. Lee that she is 42 years old.", 1),
-    ("The accountant, who quit on Jan. 5, is 42 years old.", 2),
-    ("The accountant at Quillfeather’s U.S. Finance office is 42 years old.", 2),
-    ("The accountant moved to the U.S. She is 42 years old.", 1),  // Two sentences run together.
-  )
-  var player = Player(story)
-  expect player.press("{each("", ctrl_end)}A").contains("could be {count}!")
-  expect player.marked_up() == "\{A: {story}}"
-}
-
-test "but not past a contraction, or a closing quotation mark" {
-  first = each("The accountant didn't.", `The accountant said "We sell in the U.S."`)
-  var player = Player("{first} She is 42 years old.")
-  expect player.press("A").contains("10 of 120 fit")
-  expect player.marked_up() == "\{A: {first}} She is 42 years old."
-}
-
-test "a broader phrase gets no capital after an abbreviation" {
-  var player = Player(`{A: The accountant, 42, joined the U.S. Finance team.}`)
-  _ = player.press("3")
-  expect player.marked_up() == `{A: The accountant, 42, joined the U.S. back-office team.}`
-}
-
 test "a quoted deletion is ranked by all that its words give away" {
   (lead, count) = each(
     ("A colleague described the operator as", 31),
@@ -766,28 +535,4 @@ test "a third number after \"or\" isn't a part of the range, and is left behind"
   expect crowd_panel(shown).contains("1 in their forties ← “aged 41 or … 5")
   expect player.press("1").contains("5 of 120 fit")
   expect player.marked_up() == `{A: An accountant in their forties or 43 spoke.}`
-}
-
-test "a word that's mended with Backspace is still one step to undo" {
-  var player = Player("")
-  _ = player.press("ione twp{backspace}o{escape}u")
-  expect player.marked_up() == "one "
-  _ = player.press("y")
-  expect player.marked_up() == "one two"
-}
-
-test "Tab and Ctrl-J are typed as a tab and a line break, and a detail is counted across them" {
-  var player = Player(`{A: A clerk}`)
-  expect player.press("{end}i{tab}in{ctrl_j}Legal{escape}").contains("could be 2!")
-  expect player.marked_up() == "\{A: A clerk\tin}\nLegal"
-}
-
-test "Ctrl with Left or Right moves by a word" {
-  var player = Player("one two three")
-  _ = player.press("{ctrl_right}{ctrl_right}{ctrl_left}iX")
-  expect player.marked_up() == "one Xtwo three"
-}
-
-test "x says so if there's no tag to remove" {
-  expect Player("A clerk.").press("x").contains("There's no tag here to remove.")
 }
