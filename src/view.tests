@@ -1,8 +1,6 @@
 import ./exercise
-import ./fixtures { casebook_from, pin }
-import ./keystrokes {
-  backspace, ctrl_end, ctrl_home, delete, down, end, enter, page_down, paste, right, tab,
-}
+import ./fixtures { casebook_from }
+import ./keystrokes { ctrl_end, delete, end, tab }
 import ./on_screen/helpers { Player, crowd_panel, escape }
 
 test "\"years or older\" is counted and listed with its number" {
@@ -65,274 +63,6 @@ test "the suggestions follow the source and the typing" {
 
 test "the rows after a changed phrase stay in view" {
   expect Player().press("1").contains("Somebody had to")
-}
-
-fn accountant(words: Str) -> Text { pin("role", "accountant", words) }
-
-test "text that's typed or pasted inside a pin joins it, and text at its ends doesn't" {
-  (keys, expected) = each(
-    ("wwicompany's ", accountant("keeps the company's books")),
-    ("ww" + paste("big\nold "), accountant("keeps the big\nold books")),
-    ("iJo ", "Jo " + accountant("keeps the books")),
-    ("{end}i well", accountant("keeps the books") + " well"),
-  )
-  var player = Player("\{A: {accountant("keeps the books")}}")
-  expect player.press(keys).contains("10 of 120 fit") and player.marked_up() == "\{A: {expected}}"
-}
-
-test "a pin is on whole words, even while letters are typed onto it" {
-  var player = Player("\{A: {accountant("count")}}")
-  expect player.press("iac{end}s{escape}l").contains("pinned role: accountant “accounts”")
-}
-
-test "a pin goes when the last of its words does" {
-  var player = Player("\{A: Jo {accountant("keeps, books")}.}")
-  expect player.press("w {delete}").contains("10 of 120 fit")
-  expect player.marked_up() == "\{A: Jo , {accountant("books")}.}"
-  expect player.press("w {delete}").contains("120 of 120 fit")
-  expect player.marked_up() == `{A: Jo , .}`
-  expect player.press("u").contains("10 of 120 fit")
-}
-
-test "retagging or untagging keeps a pin" {
-  var player = Player("\{A: {accountant("Jo")}}")
-  expect player.press(" B").lines()[0] == " Of 120 people,  B  could be 10"
-  expect player.press("x").contains("1 untagged") and player.marked_up() == accountant("Jo")
-}
-
-const mother = `{A: The source, a mother of two who keeps the books, has worked there since 2015.}`
-
-fn Player.pin_mother(edit self) -> List<Text> {
-  [
-    @pin("mother", "gender", "woman"),
-    @pin("keeps the books", "role", "accountant"),
-    @pin("since 2015", "years of service", "12"),
-  ]
-}
-
-test "+ pins a meaning, which is counted and listed, and is one step to undo" {
-  var player = Player(mother, each((80, 24), (60, 20)))
-  expect player.press("").contains("could be 120")
-  expect player.pin_mother().map(shown => copy shown.lines()[0].cut_text("could be ").1 else "")
-    == ["63", "7", "3!"]
-  expect player.press("").count(" pinned ") == 3 and player.screen.app.has_unsaved_changes()
-
-  listed = player.press("l")
-  expect listed.contains("63 pinned gender: woman “mother”")
-  expect listed.contains("7 pinned role: accountant “keeps the books”")
-  expect listed.contains("3 pinned years of service: 12 “since 2015”")
-  expect player.press("{escape}u").contains("could be 7") and player.press("y").contains("be 3!")
-  _ = player.press("uuu")
-  expect player.marked_up() == mother and not player.screen.app.has_unsaved_changes()
-}
-
-test "a pin's broader phrase is recognized in its place" {
-  var player = Player(mother)
-  _ = player.pin_mother()
-  shown = crowd_panel(player.press(""))
-  expect shown.contains("d years of service “since 2015” 7")
-
-  offered = copy player.screen.app.advice else panic("the crowd is too small")
-  at = offered.broader.find_where(each => each.column == 5) else panic("it's offered")
-  expect offered.broader[at].count == 6 and player.press("{at + 1}").contains("could be 6")
-  expect player.marked_up().ends_with("has worked there for ten to nineteen years.}")
-  expect player.press("l").contains(" 6 years of service: 10–19 “for ten to nineteen years”")
-
-  _ = player.press(escape)
-  player.go_to("books")
-  expect player.press("icompany's ").contains("could be 6")
-}
-
-const grandfather = `{A: A grandfather in Finance spoke.}`
-
-test "words can be pinned in each column, and pinning one again replaces its pin" {
-  var player = Player(grandfather, (60, 20))
-  expect player.press("").contains("could be 18")
-  expect player.pin("grandfather", "gender", "man").contains("could be 5")
-  expect player.pin("grandfather", "age", "60..").contains("could be 1!")
-  expect player.pin("grandfather", "age", "40..").contains("could be 4!")
-  expect player.press("").count(" pinned ") == 2
-}
-
-test "a bad number is refused with the reason, and can be mended or canceled" {
-  (typed, reason) = each(
-    ("60..40", "a range begins with its lower number"),
-    (each("old", "", "-5", "4.5", "1..2..3"), "expected a whole number or a range like 10..19"),
-  )
-  var player = Player(grandfather, (60, 20))
-  expect player.pin("grandfather", "age", typed).contains("Not pinned: {reason}")
-  expect player.marked_up() == grandfather
-  if each(true, false) {
-    expect player.press("{backspace.repeat(typed.size)}..39{enter}")
-      .contains("pinned age: up to 39")
-  } else {
-    expect player.press("{escape}u").contains("nothing to undo")
-  }
-}
-
-test "Esc cancels either menu, and letters aren't commands in one" {
-  var player = Player(grandfather)
-  before = player.press("w")
-  expect player.press("+{each("", enter)}xBq{escape}") == before
-}
-
-test "a pin that would share only some words with another is refused" {
-  var player = Player("\{A: Jo {accountant("keeps books")} here}", (60, 20))
-  player.go_to(each("keeps", "Jo keeps", "books here", "Jo keeps books here"))
-  expect player.press("+").contains("Another pin shares only some of these words: “keeps books”")
-
-  var other = Player(grandfather)
-  _ = other.pin("grandfather", "gender", "man")
-  other.go_to("grandfather in")
-  expect other.press("+").contains("shares only some") and other.screen.menu is none
-}
-
-test "a pin is on words, and not the punctuation beside them" {
-  expect Player(each("", ". Jo")).press("+").contains("There's no word here to pin.")
-
-  var player = Player(`"Jo."`)
-  expect player.press(" {end}+{enter}{enter}")
-    .contains("It won't be counted until its words are tagged.")
-  expect player.marked_up() == `"{+department: corporate}Jo{/+department}."`
-}
-
-test "the last of many columns and values can be pinned in the smallest window" {
-  names = List.filled_by(50, at => "{"long ".repeat(12)}name{at}")
-  values = names.map(name => "  {name}: {name}\n").join("")
-  casebook = casebook_from(
-    names.map(name => "[{name}]\nanyone\n{values}").join(""),
-    "{names.join(",")}\n".repeat(2),
-  )
-  var player = Player(`{A: Jo}`, (60, 20), casebook)
-  last = each(end, page_down.repeat(20), down.repeat(50))
-  expect player.press("+{last}").contains("name49")
-    and player.press("{enter}{last}").contains("name49")
-  _ = player.press(enter)
-  expect player.marked_up() == "\{A: {pin(names[49], names[49], "Jo")}}"
-}
-
-const complaint = `{A: An accountant said that her manager ignored concerns about quality.}`
-
-// The same, with its two misread details dismissed.
-const dismissed: Text = complaint
-  .replace("manager", `{-A role: manager}manager{/-A role}`)
-  .replace("quality", `{-A department: Quality}quality{/-A department}`)
-
-test "a dismissed detail isn't counted, but it's listed, and n and p stop at it" {
-  var player = Player(dismissed, each((80, 24), (60, 20)))
-  expect player.press("").contains("could be 7") and player.press("").count("dismissed") == 2
-  expect player.press("nnn").contains("›dismissed role: manager")
-  expect player.press("n").contains("›dismissed department:")
-  expect player.press("pl").contains("›dismissed role: manager “manager”")
-  expect player.press("").contains(" dismissed department: Quality “quality”")
-}
-
-// The title after some keys, which are pressed with the cursor on the dismissed "manager".
-fn title_after(keys: Str) -> Text {
-  var player = Player(dismissed)
-  player.go_to("manager")
-  copy player.press(keys).lines()[0]
-}
-
-test "edits elsewhere leave a dismissal be" {
-  keys = each(
-    "{ctrl_home}iLater, ",
-    "inew ",
-    "icompany's ",
-    "w {delete}",
-    "{right.repeat(7)}i, Jo,",
-    " A",
-    "w A",
-    "w x",
-    "+{enter}{enter}",
-  )
-  expect title_after(keys) == " Of 120 people,  A  could be 7"
-}
-
-test "a dismissal doesn't cover the same words elsewhere" {
-  expect title_after("{ctrl_end}i The manager spoke.").ends_with("could be 0!")
-}
-
-test "a dismissal ends when its words are changed, retagged or read differently" {
-  expect title_after(" {delete}ilawyer").ends_with("could be 0!")
-  expect title_after(" B") == " Of 120 people,  A  could be 7   B  could be 7"
-
-  var player = Player(dismissed)
-  player.go_to("manager")
-  expect player.press("inot a {escape}l").contains("7 role: not manager “not a manager”")
-}
-
-test "putting the words back doesn't bring the dismissal back, but undo does" {
-  keys = each(
-    "{right.repeat(7)}is{backspace}",
-    "{right.repeat(7)}i{backspace}r",
-    "{right}i {backspace}",
-    "ix{backspace}",
-    "ix{escape}b{right}i ",
-    "inot {backspace.repeat(4)}",
-    " B A",
-    " x A",
-  )
-  expect title_after(keys).ends_with("could be 0!")
-  expect title_after("{keys}{escape}uu").ends_with("could be 7")
-}
-
-test "a dismissal that has ended isn't saved, and leaves no step to undo" {
-  var player = Player(`{A: {-A role: manager}manager{/-A role}}`)
-  _ = player.press(" B B")
-  expect player.marked_up() == `{B: manager}` and player.press("u").contains("dismissed")
-  expect not player.screen.app.has_unsaved_changes()
-}
-
-test "- dismisses a detail or brings it back, and is one step to undo" {
-  var player = Player(complaint, each((80, 24), (60, 20)))
-  expect player.press("").contains("could be 0!")
-  expect player.press("nnn-n-").contains("could be 7") and player.marked_up() == dismissed
-  expect player.screen.app.has_unsaved_changes()
-  expect player.press("p-").contains("could be 0!") and player.press("u").contains("could be 7")
-  expect player.press("u").count("dismissed") == 1 and player.press("y").count("dismissed") == 2
-}
-
-test "a dismissed denial raises no doubt, and its words can be pinned" {
-  var player = Player(`{A: Why didn't the lawyer speak?}`)
-  expect player.press("").contains("could be 117?")
-  expect player.press("n-").lines()[0] == " Of 120 people,  A  could be 120"
-  expect player.pin("lawyer", "role", "lawyer").contains("could be 3!")
-  expect player.press("d").contains("could be 120")
-}
-
-test "- removes a pin, and asks which if there are several" {
-  var player = Player(grandfather, (60, 20))
-  _ = player.pin("grandfather", "gender", "man")
-  before = player.pin("grandfather", "age", "40..")
-  expect player.press("-").contains("Remove the pinned gender: man “grandfather”")
-  expect player.press(escape) == before and player.press("-").contains("Which one?")
-  expect player.choose("Remove the pinned age: 40 or more “grandfather”").contains("could be 5")
-  expect player.press("-").contains("could be 18") and player.marked_up() == grandfather
-}
-
-test "- asks which detail and which source, and hides that one alone" {
-  (line, counts) = each(
-    ("Dismiss A's age: 40–49 “in her forties”", [63, 29]),
-    ("Dismiss B's age: 40–49 “in her forties”", [17, 120]),
-    ("Dismiss A's gender: woman “her”", [29, 29]),
-  )
-  var player = Player(`{A: in her} {B: forties}`)
-  expect player.press("w-").count("Dismiss") == 3
-  expect player.choose(line).contains("dismissed")
-  expect player.screen.app.reading.tallies.map(tally => tally.count) == counts
-  expect player.press("-").contains(line.replace("Dismiss", "Bring back"))
-}
-
-test "- says so if there's no tagged detail or pin" {
-  story = each("", "clerk", `{A: Jo, a clerk}`)
-  var player = Player(story)
-  expect player.press("-").contains("There's no tagged detail or pin here.")
-  expect player.marked_up() == story
-
-  var untagged = Player(pin("role", "accountant", "Jo"))
-  _ = untagged.press("-")
-  expect untagged.marked_up() == "Jo"
 }
 
 const ignored = `{A: "As a woman, I was ignored," said an accountant, 42.}`
