@@ -1,7 +1,6 @@
 import sim
 import system { FakeDisk }
-import ./draft { cells_of }
-import ./fixtures { book }
+import ./fixtures { book, plain_draft }
 import ./reading { Reading }
 
 with Fs, Disk, FileInfo, FileControl = FakeDisk.new()
@@ -24,14 +23,14 @@ fn saved_and_loaded(story: Draft) -> Draft {
 }
 
 test "a story that begins with the character of a byte-order mark keeps it" {
-  story = Draft { cells: cells_of("\u{feff}a", none) }
+  story = plain_draft("\u{feff}a")
   expect saved_and_loaded(story) == story
   expect not Fs.files["d.txt"].starts_with("\u{feff}")
 }
 
 test "a carriage return ends a line, even with no line feed" {
   Fs.files["d.txt"] = copy "a\rb\r\r\nc\r\n".bytes
-  expect load_draft("d.txt", "", book).story == Draft { cells: cells_of("a\nb\n\nc\n", none) }
+  expect load_draft("d.txt", "", book).story == plain_draft("a\nb\n\nc\n")
 }
 
 // What reading a file treats specially.

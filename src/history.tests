@@ -1,8 +1,8 @@
-import ./draft { cells_of }
+import ./fixtures { plain_draft }
 
 // Two letters, so that versions often share their beginnings and ends.
 fn story_of(letters: [Bool]) -> Draft {
-  Draft { cells: letters.map(is_a => Cell { char: if is_a { 'a' } else { 'b' } }) }
+  plain_draft(letters.map(is_a => if is_a { "a" } else { "b" }).join(""))
 }
 
 test "undo and redo go through every version" (versions: List<List<Bool>>) {
@@ -27,9 +27,6 @@ test "an extended step is undone at once" (first: Draft, second: Draft, third: D
 }
 
 test "a step keeps only what changed" {
-  patch = Patch.between(
-    Draft { cells: cells_of("a b c", none) },
-    Draft { cells: cells_of("a xy c", none) },
-  )
-  expect patch.cells == cells_of("xy", none)
+  patch = Patch.between(plain_draft("a b c"), plain_draft("a xy c"))
+  expect patch.cells == plain_draft("xy").cells
 }

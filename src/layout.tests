@@ -1,9 +1,7 @@
-import ./draft { cells_of }
-
-fn story_of(text: Str) -> Draft { Draft { cells: cells_of(text, none) } }
+import ./fixtures { plain_draft }
 
 fn wrapped(text: Str, width: Size) -> List<Text> {
-  story = story_of(text)
+  story = plain_draft(text)
   Layout.new(story, width).rows.map(row => story.text(row))
 }
 
@@ -19,19 +17,19 @@ test "wide characters take two columns, and accents none" {
 }
 
 test "the cursor steps over a letter and its accent together" {
-  story = story_of("ae\u{301}b")
+  story = plain_draft("ae\u{301}b")
   expect next_char(story, 1) == 3 and previous_char(story, 3) == 1
   expect next_char(story, 4) == 4 and previous_char(story, 0) == 0
 }
 
 test "the cursor steps by words" {
-  story = story_of("a 42-year-old\n\nclerk")
+  story = plain_draft("a 42-year-old\n\nclerk")
   expect [0, 2, 15].map(at => next_word(story, at)) == [2, 15, 20]
   expect [0, 5, 15].map(at => previous_word(story, at)) == [0, 2, 2]
 }
 
 test "a column past the end of a row gives that row's last position" {
-  story = story_of("one\ntwo")
+  story = plain_draft("one\ntwo")
   layout = Layout.new(story, 10)
   expect layout.position_at(story, 0, 9) == 3 and layout.position_at(story, 1, 9) == 7
 }
@@ -42,7 +40,7 @@ test "the rows hold all of the text, and a character is found where it's drawn" 
 ) {
   expect wrapped(text, width).join("") == text
 
-  story = story_of(text)
+  story = plain_draft(text)
   layout = Layout.new(story, width)
   for char in chars_in(story, story.whole()) {
     if width_of(story, char) == 0 { continue }

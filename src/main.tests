@@ -5,7 +5,7 @@ import system { FakeDisk, FakeEnv, FakeLog, FakeStdin, FakeStdout }
 import tasks
 import unix { FakeTerminal }
 import extra/tui
-import ./draft
+import ./fixtures { plain_draft }
 import ./keystrokes {
   alt, alt_left, alt_right, backspace, ctrl_c, ctrl_h, down, end, enter, escape, left, right, tab,
 }
@@ -189,7 +189,7 @@ test "a story that has to be printed keeps its paragraphs" {
 test "it's printed as it would be saved, but for what could control the terminal" {
   open_draft()
   text = List.filled_by(256, code => "{Char(u8(code))}").filter(char => char != "\r").join("")
-  written = markup.write(draft.Draft { cells: draft.cells_of(text + "“日本”", none) })
+  written = markup.write(plain_draft(text + "“日本”"))
   put("d.txt", written)
   Fs.free_bytes = 0
   Stdin.after(1s, "ix")

@@ -1,20 +1,19 @@
-import ./draft { Draft, cells_of }
-import ./exercise
+import ./fixtures { book, plain_draft }
 import ./hierarchy
 import ./worlds { Ending }
 
 // Lists each mention in the text, as its words and their meaning.
 fn found(text: Str) -> Text {
-  phrases = hierarchy.read(exercise.hierarchy)
-  story = Draft { cells: cells_of(text, none) }
-  Recognizer.new(phrases)
-    .mentions(story.cells)
-    .map(mention => "{story.text(mention.span)} = {phrases.meaning(mention.detail)}")
+  story = plain_draft(text)
+  book.recognizer.mentions(story.cells)
+    .map(mention => "{story.text(mention.span)} = {book.phrases.meaning(mention.detail)}")
     .join("; ")
 }
 
+fn recognizer_for(phrases: Str) -> Recognizer { Recognizer.new(hierarchy.read(phrases)) }
+
 fn Recognizer.details(self, text: Str) -> List<Detail> {
-  @mentions(cells_of(text, none)).map(mention => mention.detail)
+  @mentions(plain_draft(text).cells).map(mention => mention.detail)
 }
 
 test "department, age and years of service are recognized" {
@@ -92,7 +91,7 @@ test "a hyphen can end a line, hang, or be doubled in a range" {
 }
 
 test "a wording's own dash can be typed in any way, or left out" {
-  recognizer = Recognizer.new(hierarchy.read("[team]\neast: Sales - East"))
+  recognizer = recognizer_for("[team]\neast: Sales - East")
   expect recognizer.details("Sales{each(" - ", "—", "--", "-", " ")}East").size == 1
 }
 
@@ -101,13 +100,11 @@ test "a pronoun isn't denied" {
 }
 
 test "every wording in the exercise is read as its own line, in its own form" {
-  phrases = hierarchy.read(exercise.hierarchy)
-  recognizer = Recognizer.new(phrases)
-  for column, described in phrases.columns {
+  for column, described in book.phrases.columns {
     for term in described.terms {
       for wording in term.wordings {
         range = if wording.has_number() { Range { low: 33, high: 33 } } else { term.range }
-        mentions = recognizer.mentions(cells_of(wording.text.replace("#", "33"), none))
+        mentions = book.recognizer.mentions(plain_draft(wording.text.replace("#", "33")).cells)
         expect mentions
             .filter(each => each.detail.column == column)
             .map(each => (each.detail.range, each.form))
@@ -119,15 +116,14 @@ test "every wording in the exercise is read as its own line, in its own form" {
 
 test "a dash, however it's typed, parts any two words as an em dash does" {
   dash = each(" - ", " – ", " -- ", "--", "---", "\n- ")
-  phrases = hierarchy.read(exercise.hierarchy)
-  recognizer = Recognizer.new(phrases)
-  for term in phrases.columns.flat_map(column => copy column.terms) {
+  for term in book.phrases.columns.flat_map(column => copy column.terms) {
     for wording in term.wordings {
       text = "not a {wording.text}".replace("#", "thirty three").replace("-", " ")
       parts = text.words().list()
       for at in 1..parts.size {
         halves = [parts[..at].join(" "), parts[at..].join(" ")]
-        expect recognizer.details(halves.join(dash)) == recognizer.details(halves.join("—"))
+        expect book.recognizer.details(halves.join(dash))
+          == book.recognizer.details(halves.join("—"))
       }
     }
   }
@@ -136,21 +132,18 @@ test "a dash, however it's typed, parts any two words as an em dash does" {
 test "every wording means the same after \"or not\" as it does alone" {
   lead = each("whether or not", "Believe it OR NOT", "like it or\nnot", "whether-or-not")
   article = each("", "a", "an", "the")
-  phrases = hierarchy.read(exercise.hierarchy)
-  recognizer = Recognizer.new(phrases)
-  for term in phrases.columns.flat_map(column => copy column.terms) {
+  for term in book.phrases.columns.flat_map(column => copy column.terms) {
     for wording in term.wordings {
       text = wording.text.replace("#", "33")
-      expect recognizer.details("{lead} {article} {text}") == recognizer.details(text)
+      expect book.recognizer.details("{lead} {article} {text}") == book.recognizer.details(text)
     }
   }
 }
 
 test "\"no\" turns around every comparison, in an amount or in a wording" {
   comparison = each("more", "older", "longer", "less", "fewer", "younger")
-  recognizer = Recognizer.new(
-    hierarchy.read("[years]\n0..: for # years / # summers\n5..9: {comparison} than a decade")
-  )
+  recognizer =
+    recognizer_for("[years]\n0..: for # years / # summers\n5..9: {comparison} than a decade")
   (start, end) = each(("for", "ten years"), ("", "ten summers"), ("", "a decade"))
   [plain] = recognizer.details("{start} {comparison} than {end}") else panic("one detail")
   [turned] = recognizer.details("{start} no {comparison} than {end}") else panic("one detail")
@@ -161,7 +154,7 @@ test "\"no\" turns around every comparison, in an amount or in a wording" {
 }
 
 // Each of the exercise's wordings that holds a number.
-const numbered: List<Text> = hierarchy.read(exercise.hierarchy).columns
+const numbered: List<Text> = book.phrases.columns
   .flat_map(column => copy column.terms)
   .flat_map(term => copy term.wordings)
   .filter(wording => wording.has_number())
@@ -231,7 +224,7 @@ test "an ending doesn't look past \"years old\"" {
 
 test "a wording can spell out an ending itself" {
   ending = each(" or older", " years or older", "+", "-plus")
-  recognizer = Recognizer.new(hierarchy.read("[age]\n0..: #{ending} crowd"))
+  recognizer = recognizer_for("[age]\n0..: #{ending} crowd")
   expect recognizer.details("the 33{ending} crowd").map(detail => detail.range)
     == [Range { low: 33, high: amount.unlimited }]
 }
@@ -273,7 +266,7 @@ test "a number is read as what it means, or not at all, whatever its line's rang
   width: u8,
 ) {
   high = Int(low) + width
-  recognizer = Recognizer.new(hierarchy.read("[age]\n{low}..{high}: aged # / # years old"))
+  recognizer = recognizer_for("[age]\n{low}..{high}: aged # / # years old")
   for numeral in numerals(tens, ones) {
     for text in ["aged {numeral.text}", "{numeral.text} years old"] {
       details = recognizer.details(text)
