@@ -431,7 +431,7 @@ fn quotations_in(story: Draft) -> List<Text> {
 fn with_pin(take story: Draft, pinned: (u8, u8, Phrase)?) -> Draft {
   if pinned is some((one, other, phrase)) and phrase is not :filler | :not_clerk {
     ends = story.size() + 1
-    chosen = selection.between(story, Int(one) % ends, Int(other) % ends)
+    chosen = selection.whole_words(story, Int(one) % ends, Int(other) % ends)
     if pins.words_in(story, chosen) is some(span) {
       pins.add(edit story, span, fixtures.detail_of(phrase.text))
     }

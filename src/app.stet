@@ -1,11 +1,11 @@
 // The editor's state, and what the user can do to it. It knows nothing of the screen or of files.
 import ./advice { Advice, Suggestion, advise }
 import ./casebook { Casebook }
+import ./characters { next_char, previous_char }
 import ./crowd { Detail }
 import ./dismissals
 import ./draft { Draft, Source, Span }
 import ./history { History }
-import ./layout { next_char, previous_char }
 import ./pins
 import ./quotations
 import ./reading { Reading, Tally }
@@ -108,12 +108,7 @@ pub fn App.toggle_mark(edit self) {
 
 pub fn App.clear_mark(edit self) { @mark = none }
 
-// It doesn't end in the middle of an emoji.
-pub fn App.selected(self) -> Span? {
-  mark = try @mark
-  span = selection.between(@story(), mark, @cursor)
-  Span { start: span.start, end: max(span.end, next_char(@story(), max(mark, @cursor))) }
-}
+pub fn App.selected(self) -> Span? { selection.between(@story(), try @mark, @cursor) }
 
 // Tags the selection, or else the untagged words of the sentence at the cursor.
 pub fn App.tag(edit self, source: Source) {
@@ -209,7 +204,7 @@ fn App.mark_up(edit self, take story: Draft) {
 
 // The words of the selection, or else the word at the cursor. If they can't be pinned, says why.
 pub fn App.words_to_pin(edit self) -> Span? {
-  chosen = @selected() else selection.between(@story(), @cursor, @cursor)
+  chosen = @selected() else selection.whole_words(@story(), @cursor, @cursor)
   span = pins.words_in(@story(), chosen) else {
     @notify("There's no word here to pin.")
     return none

@@ -1,10 +1,12 @@
 // What each key does.
 import extra/term_ui as ui
 import extra/tui { Event, Key }
+import ./characters { next_char, previous_char }
 import ./draft { source_for, with_line_feeds }
-import ./layout { Layout, next_char, next_word, previous_char, previous_word }
+import ./layout { Layout }
 import ./menus
 import ./screen { Question, SaveRequest, Screen, Viewport, most_phrases }
+import ./words { next_word, previous_word }
 
 // Returns false if the event means nothing here.
 pub fn handle(edit screen: Screen, event: Event, viewport: Viewport) -> Bool {

@@ -1,26 +1,11 @@
 // Wraps a draft into rows, and converts between positions in it and places on the screen.
-import unicode
 import extra/tui
+import ./characters {
+  chars_in, is_invisible, may_join, most_parts, needs_base, next_char, previous_char, width_alone,
+}
 import ./draft { Draft, Span }
 
-// A control character is drawn as one cell, and an accent as part of the letter before it.
-fn width_alone(char: Char) -> Size {
-  if Int(char) < 0xa0 { 1 } else { unicode.char_width(char) }
-}
-
-fn is_invisible(char: Char) -> Bool {
-  width_alone(char) == 0 and unicode.is_default_ignorable(char)
-}
-
-// An accent, a vowel sign or a skin tone, which belongs on the character before it.
-fn needs_base(char: Char) -> Bool {
-  may_join(char) and not is_invisible(char) and unicode.grapheme_count(" {char}") == 1
-}
-
 const ogham_space = '\u{1680}'  // which is a line, and not a blank
-
-// The screen cuts a longer character short, so that's drawn in pieces, with spaces between them.
-const most_parts = 15
 
 // What's put on the screen for one character, as `next_char` finds them. The screen leaves out
 // whatever takes no room, so an accent with no letter goes on a space, and any other such sign
@@ -46,18 +31,6 @@ pub fn width_of(story: Draft, span: Span) -> Size {
   first = story.cells[span.start].char
   if span.end == span.start + 1 and not may_join(first) { return width_alone(first) }
   tui.display_width(drawn(story, span))
-}
-
-// The characters that begin in a span.
-pub fn chars_in(story: Draft, span: Span) -> List<Span> {
-  var found = List<Span>(), start = span.start
-  while start < span.end {
-    end = next_char(story, start)
-    found.push(Span { start, end })
-    start = end
-  }
-
-  found
 }
 
 // Every position in the draft, including its end, belongs to exactly one row.
@@ -111,54 +84,4 @@ pub fn Layout.position_at(self, story: Draft, row: Size, column: Size) -> Size {
   }
 
   if row == @rows.size - 1 { span.end } else { previous_char(story, span.end) }
-}
-
-// Passes over one character as a reader sees it, such as a letter with its accents or a whole
-// emoji.
-pub fn next_char(story: Draft, position: Size) -> Size {
-  if position == story.size() { return position }
-  var end = position + 1
-  while end < story.size()
-      and may_join(story.cells[end].char)
-      and is_one_char(story, Span { start: position, end: end + 1 }) {
-    end += 1
-  }
-
-  end
-}
-
-// The commonest characters join nothing before them, which spares most text a slower test.
-fn may_join(char: Char) -> Bool {
-  if Int(char) < 0x300 { return false }
-  match char {
-    '\u{370}'..='\u{482}' => false                              // Greek and Cyrillic
-    '\u{5d0}'..='\u{5ea}' | '\u{620}'..='\u{64a}' => false      // Hebrew and Arabic
-    '\u{2010}'..='\u{2027}' => false                            // dashes and quotation marks
-    '\u{3041}'..='\u{3096}' | '\u{30a0}'..='\u{9fff}' => false  // Japanese and Chinese
-    '\u{ac00}'..='\u{d7a3}' => false                            // Korean
-    else => true
-  }
-}
-
-// Whether a span is still one character with its last cell.
-fn is_one_char(story: Draft, span: Span) -> Bool {
-  first = story.cells[span.start].char
-  if first == '\n' or span.end - span.start > most_parts { return false }
-  if is_invisible(story.cells[span.end - 1].char) { return true }
-  (width_alone(first) > 0 or needs_base(first)) and unicode.grapheme_count(story.text(span)) == 1
-}
-
-pub fn previous_char(story: Draft, position: Size) -> Size {
-  start = story.cells[..position].find_last_where(cell => not may_join(cell.char)) else 0
-  chars_in(story, Span { start, end: position }).last()?.start else 0
-}
-
-pub fn next_word(story: Draft, position: Size) -> Size {
-  word_end = story.run_end(position, cell => not cell.char.is_space())
-  story.run_end(word_end, cell => cell.char.is_space())
-}
-
-pub fn previous_word(story: Draft, position: Size) -> Size {
-  word_end = story.run_start(position, cell => cell.char.is_space())
-  story.run_start(word_end, cell => not cell.char.is_space())
 }

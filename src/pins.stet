@@ -62,7 +62,7 @@ pub fn mentions(story: Draft) -> List<Mention> {
   }
 
   find(story).map(pin => Mention {
-    span: selection.between(story, pin.span.start, pin.span.end - 1),
+    span: selection.whole_words(story, pin.span.start, pin.span.end - 1),
     detail: pin.detail,
     form: 0,
     is_pinned: true,

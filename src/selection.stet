@@ -1,12 +1,20 @@
 // The stretch of a draft that a key acts on.
 import unicode
+import ./characters { next_char }
 import ./draft { Cell, Draft, Source, Span }
 import ./words { is_letter_or_digit, is_word_char }
 
-// From one position through the character at the other, widened to whole words.
+// What's selected from the mark through the cursor. It doesn't end in the middle of a word, or of a
+// character such as an emoji.
 pub fn between(story: Draft, mark: Size, cursor: Size) -> Span {
-  first = min(mark, cursor)
-  last = max(mark, cursor)
+  span = whole_words(story, mark, cursor)
+  Span { start: span.start, end: max(span.end, next_char(story, max(mark, cursor))) }
+}
+
+// From one position through the cell at the other, widened to whole words.
+pub fn whole_words(story: Draft, one: Size, other: Size) -> Span {
+  first = min(one, other)
+  last = max(one, other)
   Span {
     start: if is_in_word(story, first) {
       story.run_start(first, cell => is_word_char(cell.char))

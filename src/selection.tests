@@ -9,6 +9,11 @@ test "a selection takes in whole words, in either direction" {
   expect story.text(between(story, 13, 13)) == ""
 }
 
+test "a selection ends after the whole of an emoji" {
+  story = markup.read("Jo 👍🏽!")
+  expect story.text(between(story, 1, 3)) == "Jo 👍🏽"
+}
+
 test "a passage ends where its tag does" {
   story = markup.read(`{A: one }{B: two} three`)
   expect passage(story, 5) == Span { start: 4, end: 7 } and passage(story, 9) is none

@@ -1,9 +1,10 @@
 // Draws the story, and the margin that counts how many people still fit after each detail.
 import extra/tui { Frame, Run, Style }
 import ./app { App }
+import ./characters { chars_in }
 import ./dismissals
 import ./draft { Span }
-import ./layout { Layout, chars_in, drawn, width_of }
+import ./layout { Layout, drawn, width_of }
 import ./reading { Tally }
 import ./screen { Screen, Viewport, margin_width }
 import ./styles

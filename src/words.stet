@@ -1,6 +1,6 @@
 // Splits text into the words and punctuation marks that phrases are matched against.
 import unicode
-import ./draft { Cell, Span, cells_of }
+import ./draft { Cell, Draft, Span, cells_of }
 
 // Spaces and hyphens only separate words. Any other punctuation mark is a word of its own, and so
 // is a blank line, which keeps a phrase from being matched across them.
@@ -124,4 +124,15 @@ fn word_at(cells: [Cell], span: Span) -> Word {
     key,
     span,
   }
+}
+
+// Where the cursor goes when it moves by a word. Only spaces part words here.
+pub fn next_word(story: Draft, position: Size) -> Size {
+  word_end = story.run_end(position, cell => not cell.char.is_space())
+  story.run_end(word_end, cell => cell.char.is_space())
+}
+
+pub fn previous_word(story: Draft, position: Size) -> Size {
+  word_end = story.run_start(position, cell => cell.char.is_space())
+  story.run_start(word_end, cell => not cell.char.is_space())
 }

@@ -1,3 +1,5 @@
+import ./fixtures { plain_draft }
+
 fn keys(text: Str) -> Text { split_text(text).map(word => word.key).join("|") }
 
 expect keys("A 42-year-old, she’s in IT.") == "a|42|year|old|,|she|'|s|in|it|."
@@ -24,4 +26,10 @@ test "words are in order, and inside their text" (text: Text) {
     expect end <= word.span.start < word.span.end <= text.char_count()
     end = word.span.end
   }
+}
+
+test "the cursor steps by words" {
+  story = plain_draft("a 42-year-old\n\nclerk")
+  expect [0, 2, 15].map(at => next_word(story, at)) == [2, 15, 20]
+  expect [0, 5, 15].map(at => previous_word(story, at)) == [0, 2, 2]
 }
