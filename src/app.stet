@@ -12,6 +12,7 @@ import ./reading { Reading, Tally }
 import ./recognize { Mention }
 import ./rewrite
 import ./selection
+import ./sentences
 import ./words { is_word_char }
 
 // The screen's library copies this at each key, so what's large is shared.
@@ -117,7 +118,7 @@ pub fn App.tag(edit self, source: Source) {
     is_retagged(@reading.story, old @reading.story, chosen, source)
   } else {
     keeps_tags(@reading.story, old @reading.story)
-      and if selection.sentence(old @reading.story, old @cursor) is some(sentence) {
+      and if sentences.around(old @reading.story, old @cursor) is some(sentence) {
         is_filled_in(@reading.story, old @reading.story, sentence, source)
       }
   }
@@ -128,7 +129,7 @@ pub fn App.tag(edit self, source: Source) {
   }
 
   sentence =
-    selection.sentence(@story(), @cursor) else return @notify("There's no sentence here to tag.")
+    sentences.around(@story(), @cursor) else return @notify("There's no sentence here to tag.")
   var story = @reading.settled_story()
   story.tag_untagged(sentence, source, selection.borders(story, sentence, source))
   owners = Draft { cells: story.cells[sentence.start..sentence.end] }.sources()

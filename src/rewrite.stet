@@ -2,7 +2,7 @@
 import unicode
 import ./draft { Cell, Draft, Source, Span, cells_of }
 import ./pins
-import ./selection { begins_sentence, is_first_word }
+import ./sentences
 import ./words { is_word_char }
 
 // An empty wording deletes the span.
@@ -59,7 +59,7 @@ fn splice(story: Draft, changes: [Change], source: Source, edit seams: List<Seam
 
     seams.push(Seam {
       position: output.size(),
-      needs_capital: opens_sentence(story, span.start),
+      needs_capital: needs_capital(story, span.start),
       article,
     })
 
@@ -124,20 +124,22 @@ fn close_gap(edit output: Draft, next: Char?) -> Size {
   0
 }
 
-fn opens_sentence(story: Draft, position: Size) -> Bool {
+// Whether the words at this position begin a sentence with a capital, perhaps after a quotation
+// mark or a bracket. Whatever takes their place needs one too.
+fn needs_capital(story: Draft, position: Size) -> Bool {
   with_quotes = story.run_start(position, cell => cell.char is '"' | '“' | '(')
-  begins_sentence(story, with_quotes) and not unicode.is_lower(story.cells[position].char)
+  sentences.begins_at(story, with_quotes) and not unicode.is_lower(story.cells[position].char)
 }
 
 // The "a" or "an" that's the last word before a position, in the same paragraph. With a capital in
 // mid-sentence it's a name, as in Plant A or Ms. An.
 fn article_before(story: Draft, position: Size) -> Span? {
   word = word_before(story, position)
-  if story.cells[word.end..position].count(cell => cell.char == '\n') > 1 { return none }
+  if sentences.has_blank_line(story, Span { start: word.end, end: position }) { return none }
 
   is_article = match story.text(word)[..] {
     "a" | "an" => true
-    "A" | "An" => is_first_word(story, word.start)
+    "A" | "An" => sentences.is_first_in_sentence_or_line(story, word.start)
     else => false
   }
 
