@@ -1,14 +1,42 @@
 // Finds the hierarchy's wordings in a draft.
-import ./amount { Amount }
+import ./amount
 import ./crowd { Detail, Range }
 import ./draft { Cell, Span }
-import ./hierarchy { Hierarchy, Piece }
+import ./hierarchy { Hierarchy, Wording }
 import ./words { Word }
 
 // A detail, the words that give it, and their form in the hierarchy.
 pub data Mention { span: Span, detail: Detail, form: Size, is_pinned: Bool = false }
 
-type Pattern { column: Size, range: Range, form: Size, pieces: List<Piece> }
+// What a wording asks of the next word.
+type Expected =
+  | word(Text)
+  | capitals(Text)
+  | optional_dash  // "Sales - East" may be written "Sales East".
+  | closing_comma  // An aside such as ", 42," has no second comma at the end of a sentence.
+
+// A wording, cut at its number. If it has none, it's all in `lead`.
+type Pattern { column: Size, range: Range, form: Size, lead: List<Expected>, tail: List<Expected>? }
+
+fn Pattern.new(column: Size, range: Range, wording: Wording) -> Pattern {
+  var lead = List<Expected>(), tail: List<Expected>? = none
+  for at, piece in wording.pieces {
+    expected: Expected = match piece {
+      :number => {
+        tail = []
+        continue
+      }
+      :word(key) if at > 0 and key == words.dash => :optional_dash
+      :word(",") if at > 0 and at == wording.pieces.size - 1 => :closing_comma
+      :word(key) => :word(key)
+      :capitals(key) => :capitals(key)
+    }
+
+    if edit tail is some(after_number) { after_number.push(expected) } else { lead.push(expected) }
+  }
+
+  Pattern { column, range, form: wording.form, lead, tail }
+}
 
 pub type Recognizer {
   column_count: Size,
@@ -21,7 +49,7 @@ pub fn Recognizer.new(phrases: Hierarchy) -> Recognizer {
   for column, described in phrases.columns {
     for term in described.terms {
       for wording in term.wordings {
-        pattern = Pattern { column, range: term.range, form: wording.form, pieces: wording.pieces }
+        pattern = Pattern.new(column, term.range, wording)
         match wording.pieces[0] {
           :word(key) | :capitals(key) => by_first_word.get_or_insert(key, []).push(pattern)
           :number => number_first.push(pattern)
@@ -78,44 +106,52 @@ fn Recognizer.matches(self, rest: [Word]) -> List<Match> {
 }
 
 fn Pattern.match_in(self, rest: [Word]) -> Match? {
-  var size = 0, held: Amount? = none, next_piece = 0
-  for index, piece in @pieces {
-    if index < next_piece { continue }
-
-    // An aside such as ", 42," has no second comma at the end of a sentence.
-    is_closing_comma = index > 0 and index == @pieces.size - 1 and piece is :word(",")
-    if is_closing_comma and ends_clause(rest.get(size)?.key) { break }
-
-    // "Sales - East" may be written "Sales East".
-    if index > 0 and piece == :word(words.dash) and rest.get(size)?.key != words.dash { continue }
-
-    word = try rest.get(size)
-    match piece {
-      :word(key) if word.key == key => size += 1
-      :capitals(key) if word.key == key and word.is_capitals => size += 1
-      :number
-          if amount.read_past_years(rest[size..]) is some(number) and number.has_end_in(@range) => {
-        held = number
-        size += number.size
-
-        // A wording such as "#-plus" or "for # years" has some of the ending's words in it already.
-        next_piece = index + 1
-        for taken in rest[size - number.ending_size..size] {
-          if @pieces.get(next_piece) != :word(taken.key) { break }
-          next_piece += 1
-        }
-      }
-      else => return none
-    }
+  lead_size = try size_of(@lead, rest)
+  (range, size) = match @tail {
+    some(tail) => try number_and_tail(@range, tail, rest[lead_size..])
+    none => (@range, 0)
   }
 
-  if held?.with_ending(rest[size..]) is some(number) {
-    held = number
-    size += number.ending_size
-  }
+  detail = Detail { column: @column, range }
+  Match { detail, form: @form, size: lead_size + size, has_number: @tail is not none }
+}
 
-  detail = Detail { column: @column, range: held?.meant else @range }
-  Match { detail, form: @form, size, has_number: held is not none }
+// Matches a number that's `allowed`, and the rest of its wording. Returns the values that they
+// mean, and their size in words.
+fn number_and_tail(allowed: Range, tail: [Expected], rest: [Word]) -> (Range, Size)? {
+  number = try amount.read_past_years(rest)
+  if not number.has_end_in(allowed) { return none }
+
+  ending = rest[number.size - number.ending_size..number.size]
+  size = number.size + try size_of(not_spelled_by(ending, tail), rest[number.size..])
+  open = number.with_ending(rest[size..]) else return (number.meant, size)
+  (open.meant, size + open.ending_size)
+}
+
+// A wording such as "#-plus" or "for # years" has some of an ending's words in it already. Returns
+// what's left of its tail.
+fn not_spelled_by(ending: [Word], tail: [Expected]) -> [Expected] {
+  var shared = 0
+  while shared < ending.size and tail.get(shared) == :word(ending[shared].key) { shared += 1 }
+  tail[shared..]
+}
+
+// How many of the first words give all that's expected, or none if they don't.
+fn size_of(all_expected: [Expected], rest: [Word]) -> Size? {
+  var size = 0
+  for expected in all_expected { size += try expected.size_in(rest.get(size)) }
+  size
+}
+
+fn Expected.size_in(self, next: read Word?) -> Size? {
+  match self {
+    :word(key) if next?.key == key => 1
+    :capitals(key) if next is some(word) and word.key == key and word.is_capitals => 1
+    :optional_dash => Int(next?.key == words.dash)
+    :closing_comma if next?.key == "," => 1
+    :closing_comma if ends_clause(next?.key) => 0
+    else => none
+  }
 }
 
 fn ends_clause(next: Str?) -> Bool { next is none | some("." | ";" | ")" | "!" | "?" | "\n") }
