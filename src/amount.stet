@@ -1,4 +1,4 @@
-// Reads an amount as a reporter writes it: 42, forty-two, more than ten, 3 to 5, 10 or more.
+// Reads an amount as a reporter writes it: 42, forty-two, more than ten, 3 to 5.
 import ./crowd { Range }
 import ./words { Word }
 
@@ -6,11 +6,10 @@ import ./words { Word }
 pub const unlimited = Int.max_value()
 
 pub data Amount {
-  written: Range,         // the numbers in the text
-  meant: Range,           // the values that they allow
-  size: Size,             // in words
-  plain: u32? = none,     // the number, if no other word qualifies it
-  ending_size: Size = 0,  // how many of the words are an ending, such as "or more"
+  written: Range,      // the numbers in the text
+  meant: Range,        // the values that they allow
+  size: Size,          // in words
+  plain: u32? = none,  // the number, if no other word qualifies it
 }
 
 pub fn Amount.has_end_in(self, range: Range) -> Bool {
@@ -31,72 +30,21 @@ pub fn read(words: [Word]) -> Amount? {
     return Amount { written: exactly(number), meant: kind.range(number), size: skipped + size }
   }
 
-  if words.first()?.key == "between" { return span_of_numbers(words, 1) }
-  if span_of_numbers(words, 0) is some(amount) { return amount }
+  if words.first()?.key == "between" {
+    linked = try linked_numbers(words[1..], ["to", "or", "and"])
+    return Amount { ..linked, size: 1 + linked.size }
+  }
+
+  if linked_numbers(words, ["to", "or"]) is some(linked) { return linked }
   (number, size) = try whole_number(words)
-  bare = Amount { written: exactly(number), meant: exactly(number), size, plain: number }
-  if words.get(size) is some(next) and is_joined_plus(words[size - 1], next) {
-    return ended(number, size, :at_least, 1)
-  }
-
-  bare.with_ending(words[size..]) else bare
-}
-
-// Also takes in an ending that comes after "year" or "years", as in "50 years or older".
-pub fn read_past_years(words: [Word]) -> Amount? {
-  amount = try read(words)
-  if words.get(amount.size)?.key is some("year" | "years")
-      and amount.with_ending(words[amount.size + 1..]) is some(open) {
-    return Amount { ..open, size: open.size + 1, ending_size: open.ending_size + 1 }
-  }
-
-  amount
-}
-
-// The plus of "10+" or "10-plus", but not of "aged 42 plus a bonus".
-fn is_joined_plus(last: Word, next: Word) -> Bool {
-  (next.key == "+" and next.span.start == last.span.end)
-    or (next.key == "plus" and next.follows_hyphen)
-}
-
-// Adds the "or more" or the like that `next` begins with, if this is a plain number.
-pub fn Amount.with_ending(self, next: [Word]) -> Amount? {
-  kind: Qualifier = match next.first_items(2).map(word => word.key[..]) {
-    ["or", "more" | "older" | "longer" | "over"] => :at_least
-    ["or", "less" | "fewer" | "younger" | "under"] => :at_most
-    else => return none
-  }
-
-  ended(try @plain, @size, kind, 2)
-}
-
-fn ended(number: u32, size: Size, kind: Qualifier, ending_size: Size) -> Amount {
-  Amount {
-    written: exactly(number),
-    meant: kind.range(number),
-    size: size + ending_size,
-    ending_size,
-  }
-}
-
-// In words, as in "between twenty-three and".
-const longest_lead = 4
-
-// Whether the number at `at` has an ending though it isn't plain, as in "3 to 5 or more".
-pub fn has_stray_ending(words: [Word], at: Size) -> Bool {
-  if (read_past_years(words[at..])?.ending_size else 0) == 0 { return false }
-  for start in max(at - longest_lead, 0)..at {
-    if read(words[start..]) is some(longer) and start + longer.size > at { return true }
-  }
-
-  false
+  Amount { written: exactly(number), meant: exactly(number), size, plain: number }
 }
 
 fn exactly(number: Int) -> Range { Range { low: number, high: number } }
 
-type Qualifier = over | at_least | under | at_most | about | nearly
+pub type Qualifier = over | at_least | under | at_most | about | nearly
 
-fn Qualifier.range(self, number: u32) -> Range {
+pub fn Qualifier.range(self, number: u32) -> Range {
   value = Int(number)
   match self {
     :over => Range { low: value + 1, high: unlimited }
@@ -129,16 +77,12 @@ fn qualifier(words: [Word]) -> (Qualifier, Size)? {
   }
 }
 
-// Reads "3 to 5", "3 or 5" or "3-5" at `start`, or "3 and 5" if that's after "between".
-fn span_of_numbers(words: [Word], start: Size) -> Amount? {
-  (low, low_size) = try whole_number(words[start..])
-  var at = start + low_size
+// Reads two rising numbers with a hyphen or one of the `links` between them, as in "3 to 5".
+fn linked_numbers(words: [Word], links: [Str]) -> Amount? {
+  (low, low_size) = try whole_number(words)
+  var at = low_size
   link = try words.get(at)
-  if link.key[..] is "to" | "or" or (link.key == "and" and start > 0) {
-    at += 1
-  } else if not link.follows_hyphen {
-    return none
-  }
+  if links.has(link.key) { at += 1 } else if not link.follows_hyphen { return none }
 
   (high, high_size) = try whole_number(words[at..])
   if high <= low { return none }

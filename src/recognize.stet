@@ -2,6 +2,7 @@
 import ./amount
 import ./crowd { Detail, Range }
 import ./draft { Cell, Span }
+import ./endings
 import ./hierarchy { Hierarchy, Wording }
 import ./words { Word }
 
@@ -73,7 +74,7 @@ pub fn Recognizer.mentions(self, cells: [Cell]) -> List<Mention> {
     for found in @matches(all_words[at..]) {
       if at < free_from[found.detail.column] { continue }
       if [at, at + found.size].any(edge => amount.continues_number(all_words, edge)) { continue }
-      if found.has_number and amount.has_stray_ending(all_words, at) { continue }
+      if found.has_number and endings.is_stray(all_words, at) { continue }
       free_from[found.detail.column] = at + found.size
 
       denial = denial_size(all_words[..at], all_words[at..at + found.size])
@@ -119,13 +120,18 @@ fn Pattern.match_in(self, rest: [Word]) -> Match? {
 // Matches a number that's `allowed`, and the rest of its wording. Returns the values that they
 // mean, and their size in words.
 fn number_and_tail(allowed: Range, tail: [Expected], rest: [Word]) -> (Range, Size)? {
-  number = try amount.read_past_years(rest)
+  number = try amount.read(rest)
   if not number.has_end_in(allowed) { return none }
 
-  ending = rest[number.size - number.ending_size..number.size]
-  size = number.size + try size_of(not_spelled_by(ending, tail), rest[number.size..])
-  open = number.with_ending(rest[size..]) else return (number.meant, size)
-  (open.meant, size + open.ending_size)
+  if endings.after_number(number, rest) is some(ending) {
+    end = number.size + ending.size
+    left = not_spelled_by(rest[number.size..end], tail)
+    return (ending.meant, end + try size_of(left, rest[end..]))
+  }
+
+  size = number.size + try size_of(tail, rest[number.size..])
+  ending = endings.after_wording(number, rest[size..]) else return (number.meant, size)
+  (ending.meant, size + ending.size)
 }
 
 // A wording such as "#-plus" or "for # years" has some of an ending's words in it already. Returns

@@ -1,6 +1,6 @@
 import ./fixtures { book, plain_draft }
 import ./hierarchy
-import ./worlds { Ending }
+import ./worlds { EndingWords }
 
 // Lists each mention in the text, as its words and their meaning.
 fn found(text: Str) -> Text {
@@ -162,7 +162,7 @@ const numbered: List<Text> = book.phrases.columns
 
 test "an ending opens a plain number in any wording, and is a part of the detail" {
   number = each("33", "thirty-three")
-  ending = each(Ending.all)
+  ending = each(EndingWords.all)
   meaning = if ending.is_upward { "33 or more" } else { "up to 33" }
   for wording in numbered {
     for text in [
@@ -175,7 +175,7 @@ test "an ending opens a plain number in any wording, and is a part of the detail
 }
 
 test "so does one that follows the number's \"year\" or \"years\"" {
-  ending = each(Ending.all)
+  ending = each(EndingWords.all)
   meaning = if ending.is_upward { "33 or more" } else { "up to 33" }
   for (start, end) in [
     ("aged 33 years", ""),

@@ -19,15 +19,15 @@ pub table Indent | text: Str {
 // A team or a role is picked by its position, which wraps around.
 pub data Worker { team: u8, role: u8, years: Number }
 
-pub table Ending | text: Str    | is_upward: Bool {
-  more           | "or more"    | true
-  older          | "or older"   | true
-  longer         | "or longer"  | true
-  over           | "or over"    | true
-  less           | "or less"    | false
-  fewer          | "or fewer"   | false
-  younger        | "or younger" | false
-  under          | "or under"   | false
+pub table EndingWords | text: Str    | is_upward: Bool {
+  more                | "or more"    | true
+  older               | "or older"   | true
+  longer              | "or longer"  | true
+  over                | "or over"    | true
+  less                | "or less"    | false
+  fewer               | "or fewer"   | false
+  younger             | "or younger" | false
+  under               | "or under"   | false
 }
 
 pub type Place = after_number | after_wording
@@ -42,7 +42,7 @@ pub type Amount =
   | nearly
   | to(Number)
   | either(Number)
-  | open(Ending, Place)
+  | open(EndingWords, Place)
   | plus
 
 pub type Topic = team(u8) | role(u8) | band(u8) | years(Amount, Number)
