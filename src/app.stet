@@ -37,7 +37,7 @@ pub type App {
     @source is some(about)
       and @reading.tally(about) is some(tally)
       and offered.value == advise(@book, @reading, tally)
-      and advice.is_about(offered, @book, @reading, about)
+      and advice.is_made_for(offered, @book, @reading, about)
   }
 
 pub fn App.new(take book: Casebook, take story: Draft) -> App {
@@ -133,7 +133,7 @@ pub fn App.tag(edit self, source: Source) {
   var story = @reading.settled_story()
   story.tag_untagged(sentence, source, selection.borders(story, sentence, source))
   owners = Draft { cells: story.cells[sentence.start..sentence.end] }.sources()
-  @mark_up(story)
+  @set_tags_and_notes(story)
   if owners.has(source) { @prefer(source) }
 
   others = owners.filter(owner => owner != source).map(owner => "{Char(owner)}")
@@ -190,11 +190,11 @@ spec fn is_retagged(after: Draft, before: Draft, span: Span, source: Source?) ->
 fn App.retag(edit self, span: Span, source: Source?) {
   var story = @reading.settled_story()
   story.tag(span, source)
-  @mark_up(story)
+  @set_tags_and_notes(story)
 }
 
 // Takes a story that has the same words, and perhaps other tags or notes.
-fn App.mark_up(edit self, take story: Draft) {
+fn App.set_tags_and_notes(edit self, take story: Draft) {
   claim @reading.story.has_words_and_tags_of(old story)
   claim @reading.story == old story or old story == (old @reading).settled_story()
 
@@ -214,7 +214,7 @@ pub fn App.words_to_pin(edit self) -> Span? {
   other = @reading.mentions.first_where(
     each => each.is_pinned and each.span.overlaps(span) and each.span != span
   ) else return span
-  @notify("Another pin shares only some of these words: “{@story().quote(other.span)}”")
+  @notify("Another pin shares only some of these words: “{@story().excerpt(other.span)}”")
   none
 }
 
@@ -223,7 +223,7 @@ pub fn App.pin(edit self, span: Span, detail: Detail) {
 
   var story = @reading.settled_story()
   pins.add(edit story, span, detail)
-  @mark_up(story)
+  @set_tags_and_notes(story)
   if @story().cells[span.start..span.end].all(cell => cell.source is none) {
     @notify("Pinned. It won't be counted until its words are tagged.")
   }
@@ -259,7 +259,7 @@ pub fn App.correct(edit self, correction: Correction) {
     :unpin(mention) => pins.remove(edit story, mention.span, mention.detail)
   }
 
-  @mark_up(story)
+  @set_tags_and_notes(story)
   if correction is :dismiss(_, source) | :bring_back(_, source) { @prefer(source) }
 }
 

@@ -69,8 +69,8 @@ pub spec fn Draft.has_words_and_tags_of(self, other: Draft) -> Bool {
   }
 }
 
-// The text on one line.
-pub fn Draft.quote(self, span: Span) -> Text { @text(span).words().list().join(" ") }
+// The span's text on one line, to be shown outside the story.
+pub fn Draft.excerpt(self, span: Span) -> Text { @text(span).words().list().join(" ") }
 
 // The sources that have a tagged passage, in alphabetical order.
 pub fn Draft.sources(self) -> List<Source> {

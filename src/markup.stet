@@ -3,22 +3,22 @@
 import ./draft { Cell, Draft, Source, Span, source_for }
 import ./mistake { Mistake }
 
-// A note is written {+label: meaning}like this{/+label}, or with - for +. It has a marker at each
-// end so that it can overlap tags and other notes. `line` is where it opens, in a file that was
-// read.
-pub data Note { span: Span, label: Text, meaning: Text, line: Int = 0 }
+// How a pin or a dismissal is written: {+label: meaning}like this{/+label}, or with - for +. It has
+// a part at each end of its words, so that it can overlap tags and other markers. `line` is where
+// it opens, in a file that was read.
+pub data Marker { span: Span, label: Text, meaning: Text, line: Int = 0 }
 
-pub data Marked { story: Draft, notes: List<Note> }
+pub data Marked { story: Draft, markers: List<Marker> }
 
 // Returns just the words and their tags.
-pub fn read(text: Str) -> Draft { read_with_notes(text).story }
+pub fn read(text: Str) -> Draft { read_with_markers(text).story }
 
-// Fails at a brace that isn't part of a tag or a note, since a mistyped one would leave details
+// Fails at a brace that isn't part of a tag or a marker, since a mistyped one would leave details
 // uncounted.
-pub fn read_with_notes(text: Str) -> Marked {
+pub fn read_with_markers(text: Str) -> Marked {
   chars = text.char_list()
   var cells = List<Cell>(), source: Source? = none, at = 0, line = 1, opened_on = 1
-  var notes = List<Note>(), unclosed = List<Size>()
+  var markers = List<Marker>(), unclosed = List<Size>()
   while at < chars.size {
     match chars[at..] {
       ['\\', char, ..] if needs_backslash(char) => {
@@ -35,16 +35,21 @@ pub fn read_with_notes(text: Str) -> Marked {
         at += 1
         label = read_field(chars, edit at, ':', line)
         meaning = read_field(chars, edit at, '}', line)
-        unclosed.push(notes.size)
-        notes.push(Note { span: Span { start: cells.size, end: cells.size }, label, meaning, line })
+        unclosed.push(markers.size)
+        markers.push(Marker {
+          span: Span { start: cells.size, end: cells.size },
+          label,
+          meaning,
+          line,
+        })
       }
       ['{', '/', ..] => {
         at += 2
         label = read_field(chars, edit at, '}', line)
-        open = unclosed.find_where(index => notes[index].label == label)
+        open = unclosed.find_where(index => markers[index].label == label)
           else fail Mistake { line, message: "\{/{label}} has nothing to close" }
-        edit note = notes[unclosed.remove(open)]
-        note.span = Span { start: note.span.start, end: cells.size }
+        edit marker = markers[unclosed.remove(open)]
+        marker.span = Span { start: marker.span.start, end: cells.size }
       }
       ['{', ..] => fail Mistake { line, message: `a tag is written {A: like this}, and a brace \{` }
       ['}', ..] => {
@@ -68,13 +73,13 @@ pub fn read_with_notes(text: Str) -> Marked {
   }
 
   if unclosed.first() is some(index) {
-    fail Mistake { line: notes[index].line, message: "\{{notes[index].label}} is never closed" }
+    fail Mistake { line: markers[index].line, message: "\{{markers[index].label}} is never closed" }
   }
 
-  Marked { story: Draft { cells }, notes }
+  Marked { story: Draft { cells }, markers }
 }
 
-// Reads a part of a note's marker, and goes past the character that ends it.
+// Reads a field of a marker, and goes past the character that ends it.
 fn read_field(chars: [Char], edit at: Int, ending: Char, line: Int) -> Text {
   var field = ""
   while chars.get(at) != ending {
@@ -99,23 +104,23 @@ fn escaped(field: Str) -> Text {
     .join("")
 }
 
-pub fn write(story: Draft, notes: [Note] = []) -> Text {
+pub fn write(story: Draft, markers: [Marker] = []) -> Text {
   var openers = Map<Int, Text>(), closers = Map<Int, Text>()
-  for note in notes {
-    label = escaped(note.label)
-    openers.get_or_insert(note.span.start, "").add("\{{label}: {escaped(note.meaning)}}")
-    closers.get_or_insert(note.span.end, "").insert(0, "\{/{label}}")
+  for marker in markers {
+    label = escaped(marker.label)
+    openers.get_or_insert(marker.span.start, "").add("\{{label}: {escaped(marker.meaning)}}")
+    closers.get_or_insert(marker.span.end, "").insert(0, "\{/{label}}")
   }
 
   var text = "", at = 0
   for passage in story.cells.chunks_by(cell => cell.source) {
     if passage[0].source is some(source) { text.add("\{{Char(source)}: ") }
     for cell in passage {
-      if openers.get(at) is some(markers) { text.add(markers) }
+      if openers.get(at) is some(parts) { text.add(parts) }
       if needs_backslash(cell.char) { text.push('\\') }
       text.push_char(cell.char)
       at += 1
-      if closers.get(at) is some(markers) { text.add(markers) }
+      if closers.get(at) is some(parts) { text.add(parts) }
     }
 
     if passage[0].source is not none { text.push('}') }

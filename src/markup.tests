@@ -18,7 +18,7 @@ test "a mistyped tag is refused, with its line" {
   expect read("\n\{A: one\ntwo") fails Mistake { line: 2, message: "a tag is never closed" }
 }
 
-test "so is a mistyped note" {
+test "so is a mistyped marker" {
   expect read(
     "one\n" + each(
       `{+role: clerk}two`,

@@ -91,11 +91,11 @@ fn describe(app: App, correction: Correction) -> Text {
 
   column = app.book.phrases.columns[subject.detail.column]
   meaning = app.book.phrases.meaning(subject.detail)
-  "{action} {column.name}: {meaning} “{app.story().quote(subject.span)}”"
+  "{action} {column.name}: {meaning} “{app.story().excerpt(subject.span)}”"
 }
 
 fn title(action: Str, screen: Screen, span: Span) -> Text {
-  "{action} for “{screen.app.story().quote(span)}”"
+  "{action} for “{screen.app.story().excerpt(span)}”"
 }
 
 fn meanings(edit screen: Screen, column: Column) {

@@ -92,7 +92,7 @@ pub fn detail_line(app: App, source: Source, entry: Entry, wraps: Bool = false) 
       },
       Run { text: " {column.name}: " },
       Run { text: app.book.phrases.meaning(mention.detail), style: styles.for_source(source) },
-      Run { text: " “{app.story().quote(mention.span)}”", style: styles.muted },
+      Run { text: " “{app.story().excerpt(mention.span)}”", style: styles.muted },
     ],
     wraps: wraps,
   )
@@ -102,7 +102,7 @@ fn crowd_left(app: App, tally: Tally, is_typing: Bool) {
   if not app.book.is_too_small(tally.count) {
     if tally.doubt is some(doubt) {
       ui.text("Only {doubt.count} would fit if this isn't a denial:", style: styles.alarm)
-      ui.text("“{app.story().quote(tally.mentions[doubt.at].span)}”")
+      ui.text("“{app.story().excerpt(tally.mentions[doubt.at].span)}”")
     }
 
     ui.text(
@@ -133,7 +133,7 @@ fn suggestions(app: App, tally: Tally, offered: Advice) {
       app,
       "{index + 1}",
       first.wording,
-      "← “{app.story().quote(first.span)}”",
+      "← “{app.story().excerpt(first.span)}”",
       phrase,
     )
   }
@@ -154,8 +154,8 @@ fn offered_deletion(app: App, tally: Tally, deletion: Suggestion) {
   }
 
   ui.label(heading, style: styles.muted)
-  quotes = deletion.replacements.map(each => "“{app.story().quote(each.span)}”").join(" ")
-  suggestion_line(app, "d", app.book.phrases.columns[deletion.column].name, quotes, deletion)
+  excerpts = deletion.replacements.map(each => "“{app.story().excerpt(each.span)}”").join(" ")
+  suggestion_line(app, "d", app.book.phrases.columns[deletion.column].name, excerpts, deletion)
 }
 
 fn deletion_by_hand(app: App, omission: Omission) {

@@ -192,8 +192,8 @@ spec fn is_worst_doubt(doubt: Doubt?, book: Casebook, details: [Detail]) -> Bool
     }
 }
 
-// A mention counts even if only a part of it is tagged.
-pub fn is_about(story: Draft, span: Span, source: Source) -> Bool {
+// Whether any of the span is tagged with the source, which is enough for a mention to count.
+pub fn has_tag(story: Draft, span: Span, source: Source) -> Bool {
   claim result == is_tagged(story, span, source)
 
   story.cells[span.start..span.end].any(cell => cell.source == source)
@@ -208,8 +208,7 @@ fn tally_for(source: Source, book: Casebook, story: Draft, all_mentions: [Mentio
   }
 
   mentions = all_mentions.filter(
-    mention => is_about(story, mention.span, source)
-      and not dismissals.hides(story, mention, source)
+    mention => has_tag(story, mention.span, source) and not dismissals.hides(story, mention, source)
   )
   details = mentions.map(mention => mention.detail)
   count = crowd.count(book.staff.people, details)
@@ -220,7 +219,7 @@ fn tally_for(source: Source, book: Casebook, story: Draft, all_mentions: [Mentio
     count,
     doubt: if book.is_too_small(count) { none } else { worst_doubt(book, details) },
     dismissed: all_mentions.filter(
-      mention => dismissals.hides(story, mention, source) and is_about(story, mention.span, source)
+      mention => dismissals.hides(story, mention, source) and has_tag(story, mention.span, source)
     ),
   }
 }

@@ -5,8 +5,8 @@ import ./draft { Source }
 import ./reading { Tally }
 import ./screen { min_columns }
 
-// The parts are drawn in this order, with the note at the right edge. They're all ASCII.
-pub data Title { heading: Text, badges: List<Badge>, doubts: Text, remark: Text, note: Text }
+// The parts are drawn in this order, with `untagged` at the right edge. They're all ASCII.
+pub data Title { heading: Text, badges: List<Badge>, doubts: Text, remark: Text, untagged: Text }
 
 pub data Badge { source: Source, count: Size, letter: Text, count_text: Text }
 
@@ -14,6 +14,8 @@ pub data Badge { source: Source, count: Size, letter: Text, count_text: Text }
 type Form = wordy | plain | tight | brief | letters
 
 const most_sources = 26
+const too_few_heading = " Too few: "
+const doubt_heading = " In doubt: "
 
 // Returns the fullest title that fits. `untagged` is how many details belong to no source.
 pub fn fit(book: Casebook, tallies: [Tally], untagged: Size, columns: Size) -> Title {
@@ -45,7 +47,7 @@ pub fn fit(book: Casebook, tallies: [Tally], untagged: Size, columns: Size) -> T
     if title.width() <= columns { return title }
   }
 
-  Title { ..title_in(:letters, book, tallies, 0, untagged), remark: "", note: "" }
+  Title { ..title_in(:letters, book, tallies, 0, untagged), remark: "", untagged: "" }
 }
 
 spec fn width_of(title: Title) -> Int {
@@ -53,7 +55,7 @@ spec fn width_of(title: Title) -> Int {
     + title.badges.sum(badge => badge.letter.size + badge.count_text.size)
     + title.doubts.size
     + title.remark.size
-    + title.note.size
+    + title.untagged.size
 }
 
 spec fn is_badge_for(badge: Badge, tally: Tally) -> Bool {
@@ -71,7 +73,7 @@ fn Title.width(self) -> Int {
   claim result == width_of(self)
 
   badges = @badges.sum(badge => badge.letter.size + badge.count_text.size)
-  @heading.size + badges + @doubts.size + @remark.size + @note.size
+  @heading.size + badges + @doubts.size + @remark.size + @untagged.size
 }
 
 // Shows the crowds that are too small or in doubt, and any others that are no larger than
@@ -87,7 +89,8 @@ fn title_in(form: Form, book: Casebook, tallies: [Tally], largest: Size, untagge
 
   // At its narrowest, it's the two headings and a letter for each source.
   claim if form is :letters {
-    width_of(Title { ..result, remark: "", note: "" }) <= 21 + tallies.size
+    width_of(Title { ..result, remark: "", untagged: "" })
+      <= too_few_heading.size + doubt_heading.size + tallies.size
   }
 
   badges = tallies
@@ -103,7 +106,7 @@ fn title_in(form: Form, book: Casebook, tallies: [Tally], largest: Size, untagge
 
   heading = match form {
     :wordy | :plain => " Of {book.staff.people.size} people, "
-    :letters if not badges.is_empty() => " Too few: "
+    :letters if not badges.is_empty() => too_few_heading
     :tight | :brief | :letters => " "
   }
 
@@ -115,13 +118,13 @@ fn title_in(form: Form, book: Casebook, tallies: [Tally], largest: Size, untagge
     ""
   }
 
-  note = match form {
+  untagged_text = match form {
     _ if untagged == 0 => ""
     :wordy | :plain => untagged.with_noun("untagged detail", "untagged details")
     :tight | :brief | :letters => " {untagged} untagged"
   }
 
-  Title { heading, badges, doubts: in_doubt(doubted), remark, note }
+  Title { heading, badges, doubts: in_doubt(doubted), remark, untagged: untagged_text }
 }
 
 fn has_badge(form: Form, book: Casebook, tally: Tally, largest: Size) -> Bool {
@@ -130,11 +133,11 @@ fn has_badge(form: Form, book: Casebook, tally: Tally, largest: Size) -> Bool {
 }
 
 fn in_doubt(tallies: [Tally]) -> Text {
-  claim result.size <= 11 + tallies.size
+  claim result.size <= doubt_heading.size + tallies.size
   claim every tally in tallies { result.bytes.has(tally.source) }
 
   if tallies.is_empty() { return "" }
-  var text = " In doubt: "
+  var text: Text = doubt_heading
   for tally in tallies { text.push(tally.source) }
   text
 }

@@ -51,7 +51,7 @@ fn title_bar(app: App, columns: Size) {
   runs.push(Run { text: shown.remark })
   ui.row(() => {
     ui.styled_text(runs, wraps: false, width: :fill)
-    ui.label(shown.note, style: styles.muted)
+    ui.label(shown.untagged, style: styles.muted)
   })
 }
 

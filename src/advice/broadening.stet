@@ -51,7 +51,7 @@ fn broadened_to(
 // Pinned words may be the broader phrase already. To drop just the pin would hide nothing from a
 // reader.
 fn changes_no_word(before: Reading, replacements: [Replacement]) -> Bool {
-  replacements.all(each => is_same_name(before.story.quote(each.span), each.wording))
+  replacements.all(each => is_same_name(before.story.excerpt(each.span), each.wording))
 }
 
 // A new phrase can be lost in its neighbor, as "member of management" is after "staff". It also has
@@ -63,7 +63,7 @@ fn is_counted_for(tally: Tally, meant: Detail, found: Suggestion, before: Readin
     mention.detail == meant and not found.replacements.any(each => each.span.covers(mention.span))
   })
 
-  places = found.replacements.count(each => reading.is_about(before.story, each.span, tally.source))
+  places = found.replacements.count(each => reading.has_tag(before.story, each.span, tally.source))
   found.outcome.details(tally.source).count(each => each == meant) >= kept + places
 }
 

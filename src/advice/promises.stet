@@ -49,7 +49,7 @@ spec fn has_true_count(
 }
 
 // Whether each of the suggestions was made for this draft and this source.
-pub spec fn is_about(advice: Advice, book: Casebook, before: Reading, source: Source) -> Bool {
+pub spec fn is_made_for(advice: Advice, book: Casebook, before: Reading, source: Source) -> Bool {
   (every offered in advice.broader { is_reworded_draft(offered, book, before, source) })
     and if advice.deletion is some(:offered(offered)) {
       is_reworded_draft(offered, book, before, source)
