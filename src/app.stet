@@ -15,6 +15,22 @@ import ./selection
 import ./sentences
 import ./words { is_word_char }
 
+// How far the typing of a word has got, and what that means for the next keystroke. Typing is
+// undone a word at a time. And a word that's typed before a dismissed one runs into it until its
+// space comes, so while letters are only being added, the dismissal is given time to apply again.
+table Typing    | extends_undo_step: Bool | holds_dismissals: Bool {
+  between_words | false                   | false
+  adding        | true                    | true
+  erasing       | true                    | false
+}
+
+// A keystroke types one character, or none if it erases.
+table typing_after(keystroke: Str) -> Typing {
+  ""          => :erasing
+  " " or "\n" => :between_words
+  else        => :adding
+}
+
 // The screen's library copies this at each key, so what's large is shared.
 pub type App {
   pub readonly book: Frozen<Casebook>,
@@ -28,8 +44,7 @@ pub type App {
   pub notice: Text = "",
   saved: Frozen<Draft>,
   steps: History,
-  is_mid_word: Bool = false,    // Typing is undone a word at a time.
-  was_insertion: Bool = false,  // whether the last typing added text
+  typing: Typing = :between_words,
 }
   // The counts and the advice are never out of date.
   claim @reading.value == Reading.new(@book, @reading.story)
@@ -66,7 +81,7 @@ pub fn App.move_to(edit self, position: Size) {
   require position <= @story().size()
 
   @cursor = position
-  @is_mid_word = false
+  @typing = :between_words
   @select_source(
     @story().cells.get(position)?.source else @tally()?.source else @reading.tallies.first()?.source
   )
@@ -277,23 +292,19 @@ pub fn App.delete_forward(edit self) {
 fn App.type_over(edit self, span: Span, text: Str) {
   if span.start == span.end and text.is_empty() { return }
   is_keystroke = @mark is none and text.char_count() <= 1
-
-  // A word that's typed before a dismissed one runs into it until its space comes, so a dismissal
-  // is given until then to apply again.
-  continues_word = @is_mid_word and @was_insertion and is_keystroke and not text.is_empty()
-  var story = if continues_word { copy @story() } else { @reading.settled_story() }
+  is_held = is_keystroke and @typing.holds_dismissals and not text.is_empty()
+  var story = if is_held { copy @story() } else { @reading.settled_story() }
   story.type_over(span, text)
   pins.trim(edit story)
 
-  if @is_mid_word and is_keystroke {
+  if is_keystroke and @typing.extends_undo_step {
     @steps.extend(@reading.story, story)
   } else {
     @steps.record(@reading.story, @cursor, story)
   }
 
   @show(story, span.start + text.char_count())
-  @is_mid_word = is_keystroke and text is not " " | "\n"
-  @was_insertion = not text.is_empty()
+  @typing = if is_keystroke { typing_after(text) } else { :between_words }
 }
 
 // This reads the story again for each phrase that it tries, so it isn't done at every change.
