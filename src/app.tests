@@ -2,10 +2,15 @@
 // and drafts.
 import ./fixtures { Speaker }
 import ./notes
-import ./worlds { Phrase, Plan, Said, World }
+import ./worlds { Description, Plan, Said, World }
 
 // A phrase of the draft, and what the writer has done to it. `lead` is typed before it.
-data Part { said: Said, lead: Text = "", pinned: List<Phrase> = [], is_dismissed: Bool = false }
+data Part {
+  said: Said,
+  lead: Text = "",
+  pinned: List<Description> = [],
+  is_dismissed: Bool = false,
+}
 
 // A pin's meaning is picked by its position among the world's phrases.
 type Move = pin(u8) | unpin | toggle | retag(Speaker) | type_before | retype_end | reopen

@@ -34,7 +34,7 @@ test "a carriage return ends a line, even with no line feed" {
 }
 
 // What reading a file treats specially.
-table Scrap       | text: Str {
+table Oddity      | text: Str {
   mark            | "\u{feff}"
   carriage_return | "\r"
   line_feed       | "\n"
@@ -43,10 +43,10 @@ table Scrap       | text: Str {
 }
 
 test "a draft that was opened, and perhaps cut short, is the same after a save" (
-  scraps: List<Scrap>,
+  oddities: List<Oddity>,
   deleted: u8,
 ) {
-  Fs.files["d.txt"] = copy scraps.map(scrap => scrap.text).join("").bytes
+  Fs.files["d.txt"] = copy oddities.map(oddity => oddity.text).join("").bytes
   cells = load_draft("d.txt", "", book).story.cells
   story = Draft { cells: cells[min(Int(deleted), cells.size)..] }
   expect saved_and_loaded(story) == story and not Fs.files["d.txt"].has('\r')

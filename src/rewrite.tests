@@ -95,7 +95,7 @@ table Token | text: Str {
 type Fate = kept | deleted | replaced(Token)
 
 // A word that the output should have, and whether a change came just before it.
-data Expected { text: Text, source: Source?, is_after_change: Bool }
+data OutputWord { text: Text, source: Source?, is_after_change: Bool }
 
 fn is_article(word: Str) -> Bool { word is "a" | "an" | "A" | "An" }
 
@@ -103,13 +103,13 @@ test "tidying changes only a capital after a change, and an article before one" 
   parts: List<(Token, Speaker, Fate)>,
 ) {
   story = markup.read(parts.map(((token, speaker, _)) => speaker.tagging(token.text)).join(" "))
-  var replacements = List<Replacement>(), expected = List<Expected>()
+  var replacements = List<Replacement>(), expected = List<OutputWord>()
   var start = 0, is_after_change = false
   for (token, _, fate) in parts {
     span = Span { start, end: start + token.text.char_count() }
     start = span.end + 1
     match fate {
-      :kept => expected.push(Expected {
+      :kept => expected.push(OutputWord {
         text: token.text,
         source: story.cells[span.start].source,
         is_after_change,
@@ -117,7 +117,7 @@ test "tidying changes only a capital after a change, and an article before one" 
       :deleted => replacements.push(Replacement { span, wording: "" })
       :replaced(other) => {
         replacements.push(Replacement { span, wording: other.text })
-        expected.push(Expected { text: other.text, source: 'C', is_after_change: true })
+        expected.push(OutputWord { text: other.text, source: 'C', is_after_change: true })
       }
     }
 
@@ -175,41 +175,41 @@ table Gap   | text: Str | is_near: Bool {
 }
 
 // A word that may be an article, and then a phrase that's deleted or replaced.
-data Place { lead: Lead, is_capital: Bool, has_n: Bool, gap: Gap, is_before_vowel: Bool }
+data Candidate { lead: Lead, is_capital: Bool, has_n: Bool, gap: Gap, is_before_vowel: Bool }
 
-fn Place.spelled(self, has_n: Bool) -> Text {
+fn Candidate.spelled(self, has_n: Bool) -> Text {
   "{@lead.text}{if @is_capital { "A" } else { "a" }}{if has_n { "n" } else { "" }}{@gap.text}"
 }
 
 // The draft's words have to be just these, with only the real articles respelled.
-fn expect_only_articles_mended(places: [Place], is_deletion: Bool) {
+fn expect_only_articles_mended(candidates: [Candidate], is_deletion: Bool) {
   var text = "", expected = ""
-  for place in places {
-    is_article = place.lead.is_own_word
-      and place.gap.is_near
-      and (place.lead.makes_first or not place.is_capital)
-    next = if place.is_before_vowel { "egg " } else { "nun " }
-    has_n = if is_article { place.is_before_vowel or not is_deletion } else { place.has_n }
-    text.add("{place.spelled(place.has_n)}\{B: x} {next}")
-    expected.add("{place.spelled(has_n)}{if is_deletion { "" } else { "old " }}{next}")
+  for candidate in candidates {
+    is_article = candidate.lead.is_own_word
+      and candidate.gap.is_near
+      and (candidate.lead.makes_first or not candidate.is_capital)
+    next = if candidate.is_before_vowel { "egg " } else { "nun " }
+    has_n = if is_article { candidate.is_before_vowel or not is_deletion } else { candidate.has_n }
+    text.add("{candidate.spelled(candidate.has_n)}\{B: x} {next}")
+    expected.add("{candidate.spelled(has_n)}{if is_deletion { "" } else { "old " }}{next}")
   }
 
   expect rewritten(text, if is_deletion { "" } else { "old" }) == expected
 }
 
 test "an article before a change is mended, and no other word is respelled" (
-  places: List<Place>,
+  candidates: List<Candidate>,
   is_deletion: Bool,
 ) {
-  expect_only_articles_mended(places, is_deletion)
+  expect_only_articles_mended(candidates, is_deletion)
 }
 
 test "so it is for each such word alone" {
   (lead, gap) = (each(Lead.all), each(Gap.all))
   for is_capital in [false, true] {
     for has_n in [false, true] {
-      place = Place { lead, is_capital, has_n, gap, is_before_vowel: false }
-      for is_deletion in [false, true] { expect_only_articles_mended([place], is_deletion) }
+      candidate = Candidate { lead, is_capital, has_n, gap, is_before_vowel: false }
+      for is_deletion in [false, true] { expect_only_articles_mended([candidate], is_deletion) }
     }
   }
 }

@@ -30,9 +30,9 @@ pub table EndingWords | text: Str    | is_upward: Bool {
   under               | "or under"   | false
 }
 
-pub type Place = after_number | after_wording
+pub type EndingPlace = after_number | after_wording
 
-pub type Amount =
+pub type AmountForm =
   | exactly
   | more_than
   | at_least
@@ -42,10 +42,10 @@ pub type Amount =
   | nearly
   | to(Number)
   | either(Number)
-  | open(EndingWords, Place)
+  | open(EndingWords, EndingPlace)
   | plus
 
-pub type Topic = team(u8) | role(u8) | band(u8) | years(Amount, Number)
+pub type Topic = team(u8) | role(u8) | band(u8) | years(AmountForm, Number)
 
 pub data Remark { topic: Topic, is_denied: Bool, speaker: Speaker }
 
@@ -59,7 +59,7 @@ pub data Plan {
 }
 
 // A phrase, and the cells of one column of the roster that it's true of.
-pub data Phrase { text: Text, column: Size, cells: List<Text> }
+pub data Description { text: Text, column: Size, cells: List<Text> }
 
 pub data Said { speaker: Speaker, text: Text, column: Size, cells: List<Text>, is_denied: Bool }
 
@@ -70,7 +70,7 @@ pub data World {
   rows: List<List<Text>>,
   draft: Text,
   said: List<Said>,
-  phrases: List<Phrase>,
+  phrases: List<Description>,
 }
 
 // One column of a hierarchy file, as it's written.
@@ -79,7 +79,7 @@ type Outline {
   column: Size,
   text: Text,
   values: List<Text> = [],
-  phrases: List<Phrase> = [],
+  phrases: List<Description> = [],
 }
 
 fn Outline.new(name: Str, column: Size, top: (Node, Nodes), indent: Indent) -> Outline {
@@ -105,7 +105,7 @@ fn Outline.add(edit self, node: Node, margin: Str, indent: Indent) -> List<Text>
     @values.push("Value {id}")
   }
 
-  @phrases.push(Phrase { text: word, column: @column, cells })
+  @phrases.push(Description { text: word, column: @column, cells })
   cells
 }
 
@@ -115,7 +115,7 @@ fn years_where(is_meant: fn(Int) -> Bool) -> List<Text> {
   List.filled_by(10, years => years).filter(years => is_meant(years)).map(years => "{years}")
 }
 
-fn years_phrase(amount: Amount, number: Int) -> Phrase {
+fn years_phrase(amount: AmountForm, number: Int) -> Description {
   (words, cells) = match amount {
     :to(last) if last > number =>
       ("{number} to {last}", years_where(each => number <= each <= last))
@@ -136,7 +136,7 @@ fn years_phrase(amount: Amount, number: Int) -> Phrase {
   }
 
   end = if amount is :open(ending, :after_wording) { " {ending.text}" } else { "" }
-  Phrase { text: "for {words} years{end}", column: years_column, cells }
+  Description { text: "for {words} years{end}", column: years_column, cells }
 }
 
 fn years_outline(bands: [(Number?, Number?)]) -> Outline {
@@ -151,7 +151,7 @@ fn years_outline(bands: [(Number?, Number?)]) -> Outline {
     (low, high) = if (one else 0) <= (other else 9) { (one, other) } else { (other, one) }
     outline.text.add("{low.map(n => "{n}") else ""}..{high.map(n => "{n}") else ""}: band{id}\n")
     cells = years_where(each => (low else each) <= each <= (high else each))
-    outline.phrases.push(Phrase { text: "band{id}", column: years_column, cells })
+    outline.phrases.push(Description { text: "band{id}", column: years_column, cells })
   }
 
   outline
