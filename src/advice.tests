@@ -1,7 +1,7 @@
 import ./dismissals
 import ./draft { Draft }
 import ./exercise
-import ./fixtures { Phrase, Speaker, casebook_from, marked_up, pin }
+import ./fixtures { Phrase, Speaker, casebook_from, column_named, marked_up, pin }
 import ./markup
 import ./notes
 import ./pins
@@ -14,8 +14,8 @@ fn advice_for(text: Str, book: Casebook = fixtures.book) -> Advice {
 }
 
 // How the editor would delete a column about the first source, whether or not that helps most.
-fn cut_of(before: Reading, column: Size, book: Casebook = fixtures.book) -> Suggestion? {
-  editors_cut(book, before, fact_in(book, before, before.tallies[0], column))
+fn cut_of(before: Reading, column: Str, book: Casebook = fixtures.book) -> Suggestion? {
+  editors_cut(book, before, fact_in(book, before, before.tallies[0], column_named(column, book)))
 }
 
 fn Advice.suggestions(self) -> List<Suggestion> {
@@ -49,7 +49,7 @@ test "every mention of a fact is broadened or deleted together" {
 
 test "\"or younger\" is replaced or deleted with its number" {
   age = advice_for(`{A: A chemist aged 30 or younger spoke.}`).broader
-    .first_where(each => each.column == 4)
+    .first_where(each => each.column == column_named("age"))
   expect age?.summary() == (`{A: A chemist not yet forty spoke.}`, 4)
   expect advice_for(`{A: A clerk aged 21 or younger spoke.}`).offered_deletion()?.summary()
     == (`{A: A clerk spoke.}`, 14)
@@ -74,7 +74,8 @@ test "conflicting details get advice too" {
 }
 
 test "a denial is never broadened" {
-  expect advice_for(`{A: in Legal, not a clerk}`).broader.map(each => each.column) == [0]
+  expect advice_for(`{A: in Legal, not a clerk}`).broader.map(each => each.column)
+    == [column_named("department")]
 }
 
 test "a phrase that would join its neighbor to say more isn't offered" {
@@ -109,12 +110,12 @@ test "a deletion doesn't take the only tagged word out of a detail that stays in
     "gender,age\nwoman,42\nman,42\nman,30",
   )
   before = Reading.new(book, markup.read(`{A: Jo} is in {A: her} forties.`))
-  expect cut_of(before, 0, book)?.summary() == (`{A: Jo} is.`, 3)
+  expect cut_of(before, "gender", book)?.summary() == (`{A: Jo} is.`, 3)
 }
 
 test "a detail that a new phrase adds doesn't make up for one that it breaks" {
   text = `{A: The 42-year-old hand is 42 years old.}`
-  expect advice_for(text).broader.all(each => each.column != 4)
+  expect advice_for(text).broader.all(each => each.column != column_named("age"))
 }
 
 test "a word that fits everyone doesn't stand in the way of the best deletion" {
@@ -182,11 +183,11 @@ test "a pin stays whole when some of its words are changed" {
     ("upstairs lawyer", "upstairs office worker"),
   )
   offered = advice_for("\{A: Jo {pin("site", "Downtown", words)}}")
-  role = offered.broader.first_where(each => each.column == 1)
+  role = offered.broader.first_where(each => each.column == column_named("role"))
   expect role?.summary().0 == "\{A: Jo {pin("site", "Downtown", expected)}}"
 
   before = fixtures.reading_of("\{A: {pin("role", "clerk", "Jo, 42,files")}}")
-  expect cut_of(before, 4)?.summary() == ("\{A: {pin("role", "clerk", "Jo files")}}", 14)
+  expect cut_of(before, "age")?.summary() == ("\{A: {pin("role", "clerk", "Jo files")}}", 14)
 }
 
 test "a pin's words can hold its broader phrase, but one that changes no word isn't offered" {
@@ -231,13 +232,13 @@ test "a dismissal outlasts the capital that a deletion gives it" {
 test "a dismissed detail loses just the words that a counted one shares, if that's enough" {
   text = with_dismissed(`{A: A head office worker in Legal, 64,}`, [0])
   before = fixtures.reading_of(text)
-  expect cut_of(before, 1)?.words().0 == "A head in Legal, 64,"
+  expect cut_of(before, "role")?.words().0 == "A head in Legal, 64,"
 
   // "In their forties" or "in forties" would be counted.
   sharing = with_dismissed(`{A: A lawyer in her forties}`, [1])
-  expect advice_for(sharing).broader.map(each => each.column) == [1]
+  expect advice_for(sharing).broader.map(each => each.column) == [column_named("role")]
   shared = fixtures.reading_of(sharing)
-  expect cut_of(shared, 3)?.words() == ("A lawyer", 3)
+  expect cut_of(shared, "gender")?.words() == ("A lawyer", 3)
 }
 
 test "a deletion that takes a neighbor's words stops short of a dismissed detail beyond it" {
@@ -246,12 +247,13 @@ test "a deletion that takes a neighbor's words stops short of a dismissed detail
     "a,b,c\nx,x,x\ny,x,x",
   )
   offered = advice_for(with_dismissed(`{A: one} two three {A: four}`, [2], book), book)
-  expect offered.deletion == :by_hand(Omission { column: 0, count: 2, is_quoted: false })
+  expect offered.deletion
+    == :by_hand(Omission { column: column_named("a", book), count: 2, is_quoted: false })
 }
 
 test "a broader phrase passes over a quoted mention, which still counts" {
   expect advice_for(`{A: "At about 42 years old," said an accountant, 42.}`).broader
-      .first_where(each => each.column == 4)
+      .first_where(each => each.column == column_named("age"))
       ?.summary().0
     == `{A: "At about 42 years old," said an accountant, in their forties.}`
   expect advice_for(`{A: "As a lawyer," the lawyer said.}`).broader.map(each => each.summary())
@@ -260,7 +262,8 @@ test "a broader phrase passes over a quoted mention, which still counts" {
 
 test "a fact that a quotation gives is left to the writer, if deleting it would help most" {
   offered = advice_for("\{A: \"As a lawyer,\" {each("she", "the female lawyer")} said.}")
-  expect offered.deletion == :by_hand(Omission { column: 1, count: 63, is_quoted: true })
+  expect offered.deletion
+    == :by_hand(Omission { column: column_named("role"), count: 63, is_quoted: true })
 }
 
 test "the article that ends an open quotation isn't fitted to the next paragraph" {
@@ -293,7 +296,7 @@ test "a deletion doesn't reach into a quotation by way of a pin that shares its 
   (mark, left) = each(("'", some("A ward")), ("\"", none))
   before =
     fixtures.reading_of("\{A: A head office {pin("gender", "woman", "worker on {mark}my")} ward}")
-  expect cut_of(before, 2)?.words().0 == left
+  expect cut_of(before, "site")?.words().0 == left
 }
 
 test "a phrase with quotation marks of its own is only offered in a draft that has no quotation" {

@@ -1,4 +1,7 @@
-// The facts are a department and an age.
+// The columns of a person's facts.
+const department = 0
+const age = 1
+
 const staff: List<Person> = [
   Person { facts: [0, 42] },
   Person { facts: [0, 49] },
@@ -6,9 +9,9 @@ const staff: List<Person> = [
   Person { facts: [1, 42] },
 ]
 
-const first_department = Detail { column: 0, range: Range { low: 0, high: 0 } }
+const first_department = Detail { column: department, range: Range { low: 0, high: 0 } }
 
-fn aged(low: Int, high: Int) -> Detail { Detail { column: 1, range: Range { low, high } } }
+fn aged(low: Int, high: Int) -> Detail { Detail { column: age, range: Range { low, high } } }
 
 test "everyone fits when nothing is known" { expect count(staff, []) == 4 }
 

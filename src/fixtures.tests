@@ -23,6 +23,10 @@ pub const book: Casebook = casebook_from(exercise.hierarchy, exercise.roster)
 // A draft of just this text, which isn't read as markup.
 pub fn plain_draft(text: Str) -> Draft { Draft { cells: cells_of(text, none) } }
 
+pub fn column_named(name: Str, casebook: Casebook = book) -> Size {
+  casebook.phrases.columns.find_where(column => column.name == name) else panic("it has no {name}")
+}
+
 pub fn reading_of(marked_up: Str) -> Reading { Reading.new(book, notes.read(book, marked_up)) }
 
 // The words between a pin's markers, as a draft's file has them.

@@ -16,14 +16,18 @@ const small = """
   60..: senior
   """
 
+// Its columns.
+const team = 0
+const age = 1
+
 fn ranges(column: Column) -> List<(Text, Int, Int)> {
   column.terms.map(term => (term.name, term.range.low, term.range.high))
 }
 
 test "a broader phrase covers just the values below it" {
-  team = read(small).columns[0]
-  expect team.values == ["Finance", "Audit", "IT", "Yard"]
-  expect ranges(team) == [
+  teams = read(small).columns[team]
+  expect teams.values == ["Finance", "Audit", "IT", "Yard"]
+  expect ranges(teams) == [
     ("office", 0, 2),
     ("money", 0, 1),
     ("Finance", 0, 0),
@@ -34,25 +38,25 @@ test "a broader phrase covers just the values below it" {
 }
 
 test "a column of numbers has ranges" {
-  expect ranges(read(small).columns[1])
+  expect ranges(read(small).columns[age])
     == [("16..99", 16, 99), ("40..49", 40, 49), ("60..", 60, unlimited)]
 }
 
 test "the wording on offer has the same form, or else the first" {
   columns = read(small).columns
-  expect columns[0].terms[0].offer(1) == "in the office"
-  expect columns[0].terms[1].offer(1) == "money"
-  expect columns[1].terms[0].offer(0) is none
+  expect columns[team].terms[0].offer(1) == "in the office"
+  expect columns[team].terms[1].offer(1) == "money"
+  expect columns[age].terms[0].offer(0) is none
 }
 
 test "a detail's meaning is put in words" {
   phrases = read(small)
-  expect phrases.meaning(Detail { column: 0, range: Range { low: 0, high: 1 } }) == "money"
-  expect phrases.meaning(Detail { column: 0, range: Range { low: 0, high: 3 } }) == "any"
-  expect phrases.meaning(Detail { column: 0, range: Range { low: 2, high: 2 }, is_denied: true })
+  expect phrases.meaning(Detail { column: team, range: Range { low: 0, high: 1 } }) == "money"
+  expect phrases.meaning(Detail { column: team, range: Range { low: 0, high: 3 } }) == "any"
+  expect phrases.meaning(Detail { column: team, range: Range { low: 2, high: 2 }, is_denied: true })
     == "not IT"
-  expect phrases.meaning(Detail { column: 1, range: Range { low: 40, high: 49 } }) == "40–49"
-  expect phrases.meaning(Detail { column: 1, range: Range { low: 11, high: unlimited } })
+  expect phrases.meaning(Detail { column: age, range: Range { low: 40, high: 49 } }) == "40–49"
+  expect phrases.meaning(Detail { column: age, range: Range { low: 11, high: unlimited } })
     == "11 or more"
 }
 

@@ -3,7 +3,7 @@
 // the practice roster is at its edge.
 import ./casebook { Casebook }
 import ./exercise
-import ./fixtures { casebook_from }
+import ./fixtures { casebook_from, column_named }
 import ./markup
 import ./reading { Reading }
 
@@ -117,8 +117,15 @@ fn casebook_with(column: Size, values: Set<Text>) -> Casebook {
 }
 
 test "every wording in the exercise fits just the people that it describes" {
-  (column, rows) =
-    each((0, departments), (1, roles), (2, sites), (3, genders), (4, ages), (5, service))
+  (name, rows) = each(
+    ("department", departments),
+    ("role", roles),
+    ("site", sites),
+    ("gender", genders),
+    ("age", ages),
+    ("years of service", service),
+  )
+  column = column_named(name)
   meanings = meanings_in(rows)
   book = casebook_with(column, Set.of(meanings.flat_map(meaning => copy meaning.values)))
   for meaning in meanings {

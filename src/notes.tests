@@ -1,6 +1,6 @@
 import ./amount { unlimited }
 import ./crowd { Range }
-import ./fixtures { book, casebook_from, detail_of, span_of }
+import ./fixtures { book, casebook_from, column_named, detail_of, span_of }
 
 fn saved(story: Draft, casebook: Casebook = book) -> Text {
   write(casebook, Reading.new(casebook, story))
@@ -55,7 +55,10 @@ test "every line of a hierarchy can be pinned and saved, however it's named" {
 
 test "so can any range of numbers" (one: u32, other: u32?) {
   high = if other is some(number) { Int(max(one, number)) } else { unlimited }
-  expect_kept(book, Detail { column: 4, range: Range { low: min(one, other else one), high } })
+  expect_kept(book, Detail {
+    column: column_named("age"),
+    range: Range { low: min(one, other else one), high },
+  })
 }
 
 test "a pin that the hierarchy has no meaning for is refused, with its line" {

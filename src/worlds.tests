@@ -109,6 +109,8 @@ fn Outline.add(edit self, node: Node, margin: Str, indent: Indent) -> List<Text>
   cells
 }
 
+const team_column = 0
+const role_column = 1
 const years_column = 2
 
 fn years_where(is_meant: fn(Int) -> Bool) -> List<Text> {
@@ -160,8 +162,8 @@ fn years_outline(bands: [(Number?, Number?)]) -> Outline {
 fn pick<T: Copy>(choices: [T], position: u8) -> T { choices[Int(position) % choices.size] }
 
 pub fn World.new(plan: Plan) -> World {
-  teams = Outline("team", 0, plan.teams, plan.indent)
-  roles = Outline("role", 1, plan.roles, plan.indent)
+  teams = Outline("team", team_column, plan.teams, plan.indent)
+  roles = Outline("role", role_column, plan.roles, plan.indent)
   years = years_outline(plan.bands)
 
   // Every value has someone, so that no wrong range goes unseen for lack of people.
@@ -194,7 +196,8 @@ pub fn World.new(plan: Plan) -> World {
   }
 
   // The roster's columns are in another order than the hierarchy's.
-  roster = "role,name,years,team\n" + rows.map(row => "{row[1]},Jo,{row[2]},{row[0]}\n").join("")
+  lines = rows.map(row => "{row[role_column]},Jo,{row[years_column]},{row[team_column]}\n")
+  roster = "role,name,years,team\n" + lines.join("")
   book = casebook_from(teams.text + roles.text + years.text, roster)
   World {
     book,

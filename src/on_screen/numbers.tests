@@ -1,4 +1,5 @@
 // Numbers that have an ending, or are linked to another.
+import ../fixtures { column_named }
 import ./helpers { Player, crowd_panel }
 
 test "\"years or older\" is counted and listed with its number" {
@@ -22,8 +23,10 @@ test "two numbers with \"or\" are counted, broadened and deleted as one range" {
 test "so are they at the start of a wording" {
   var player = Player(`{A: The accountant has 11 or 12 years of service.}`)
   expect player.press("").contains("4 years of service: 11–12")
-  expect player.screen.app.advice?.broader.first_where(each => each.column == 5)?.count == 7
-  key = player.screen.app.advice?.broader.find_where(each => each.column == 5)
+
+  service = column_named("years of service")
+  expect player.screen.app.advice?.broader.first_where(each => each.column == service)?.count == 7
+  key = player.screen.app.advice?.broader.find_where(each => each.column == service)
     else panic("it's there")
   expect player.press("{key + 1}").contains("7 of 120 fit")
   expect player.marked_up() == `{A: The accountant has ten to nineteen years of service.}`

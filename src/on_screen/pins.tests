@@ -1,5 +1,5 @@
 // Pinning a meaning to words, and how a pin follows edits.
-import ../fixtures { casebook_from, pin }
+import ../fixtures { casebook_from, column_named, pin }
 import ../keystrokes { backspace, delete, down, end, enter, page_down, paste }
 import ./helpers { Player, crowd_panel, escape }
 
@@ -38,7 +38,8 @@ test "a pin's broader phrase is recognized in its place" {
   expect shown.contains("d years of service “since 2015” 7")
 
   offered = copy player.screen.app.advice else panic("the crowd is too small")
-  at = offered.broader.find_where(each => each.column == 5) else panic("it's offered")
+  at = offered.broader.find_where(each => each.column == column_named("years of service"))
+    else panic("it's offered")
   expect offered.broader[at].count == 6 and player.press("{at + 1}").contains("could be 6")
   expect player.marked_up().ends_with("has worked there for ten to nineteen years.}")
   expect player.press("l").contains(" 6 years of service: 10–19 “for ten to nineteen years”")
