@@ -68,7 +68,7 @@ test "if no one deletion adds anyone, the most telling fact goes first" {
   expect advice_for(`{A: ax bx cx}`, book).offered_deletion()?.summary() == (`{A: ax cx}`, 1)
 }
 
-test "conflicting details get advice too" {
+test "conflicting details get advice" {
   expect advice_for(`{A: in Finance, in Legal}`).broader[0].summary()
     == (`{A: in the back office, in the back office}`, 33)
 }
@@ -91,7 +91,7 @@ test "a phrase that would be lost in its neighbor isn't offered" {
     == [(`{A: a staff employee in Shipping}`, 14), (`{A: a staff supervisor in logistics}`, 5)]
 }
 
-test "nor is one that would stop counting for a source who shares the detail" {
+test "a phrase that would stop counting for a source who shares the detail isn't offered" {
   offered = advice_for(`{A: A clerk} and {B: a lawyer}, both {A: in} {B: Legal}`)
   expect offered.broader.map(each => each.summary())
     == [(`{A: An office worker} and {B: a lawyer}, both {A: in} {B: Legal}`, 5)]
@@ -354,7 +354,7 @@ table Scrap    | text: Str {
   quality      | "in Quality"
 }
 
-test "so does each one for any three scraps in a row" {
+test "suggestions keep their promises for any three scraps in a row" {
   set_time_limit(120s)
   first = each(Scrap.all)
   for second in Scrap.all {
@@ -364,12 +364,14 @@ test "so does each one for any three scraps in a row" {
   }
 }
 
-test "so does each one for scraps about several sources" (parts: List<(Scrap, Speaker)>) {
+test "suggestions keep their promises for scraps about several sources" (
+  parts: List<(Scrap, Speaker)>,
+) {
   text = parts.first_items(12).map(((scrap, speaker)) => speaker.tagging(scrap.text)).join(" ")
   expect_good_advice(fixtures.book, text)
 }
 
-test "so does each one for scraps that are pinned, alone or in pairs" (
+test "suggestions keep their promises for scraps that are pinned, alone or in pairs" (
   parts: List<(Scrap, Scrap?, Phrase?, Speaker)>,
 ) {
   var texts = List<Text>()
@@ -385,7 +387,7 @@ test "so does each one for scraps that are pinned, alone or in pairs" (
   expect_good_advice(fixtures.book, texts.join(" "))
 }
 
-test "so does each one for scraps that are partly dismissed" (
+test "suggestions keep their promises for scraps that are partly dismissed" (
   parts: List<(Scrap, Speaker)>,
   positions: List<u8>,
 ) {
@@ -393,7 +395,7 @@ test "so does each one for scraps that are partly dismissed" (
   expect_good_advice(fixtures.book, with_dismissed(text, positions.map(at => Int(at % 12))))
 }
 
-test "so does each one for any hierarchy and roster" (plan: Plan) {
+test "suggestions keep their promises for any hierarchy and roster" (plan: Plan) {
   world = World(plan)
   expect_good_advice(world.book, world.draft)
 }
@@ -516,7 +518,7 @@ test "the deletion that's shown helps as much as if nothing were quoted" (
   expect_same_best_unquoted(with_pin(markup.read("\{A: Jo{text}}"), pinned), demanding)
 }
 
-test "so it does for any two scraps in a quotation, and one outside" {
+test "quoting any two of three scraps doesn't change how much the best deletion helps" {
   set_time_limit(120s)
   outside = each(Scrap.all)
   for first in Scrap.all {

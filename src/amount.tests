@@ -25,13 +25,13 @@ test "a qualifier makes a range" {
   expect meaning("nearly 12") == (11, 12, 2)
 }
 
-test "so do two numbers that are linked" {
+test "two numbers that are linked make a range" {
   expect meaning("3 to 5 years") == (3, 5, 3)
   expect meaning("3–5 years") == (3, 5, 2)
   expect meaning("between three and five") == (3, 5, 4)
   expect meaning("3 and 5") == (3, 3, 1)
 }
 
-test "other words aren't amounts" {
+test "words that give no whole number aren't amounts" {
   expect meaning(each("", "years", "over there", "2.5", "40s", "99999999999999999999")) is none
 }

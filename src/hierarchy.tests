@@ -83,7 +83,7 @@ test "a tab that only looks like its neighbor's spaces is refused" {
   expect read("[x]\none\n    a: a\nother\n\tb: b").columns[0].values == ["a", "b"]
 }
 
-test "so is a no-break space that only looks like its neighbor's spaces" {
+test "a no-break space that only looks like its neighbor's spaces is refused" {
   expect read("[x]\ngroup\n  a: a\n\u{a0}\u{a0}b: b") fails Mistake { line: 4, .. }
 }
 

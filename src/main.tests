@@ -40,7 +40,7 @@ test "the terminal is put back after SIGTERM" {
   expect Terminal.mode is :normal and Signals.exit_signal == :term
 }
 
-test "it says so if there's no terminal" {
+test "the program says so if there's no terminal" {
   Terminal.attached = false
   expect main() == 1 and Log.lines.any(line => line.contains("can't use the terminal"))
 }
@@ -56,7 +56,7 @@ fn last_frame() -> tui.Frame {
 
 fn last_screen() -> Text { last_frame().text() }
 
-test "it uses the roster, the hierarchy, the draft and the crowd that it's given" {
+test "the program uses the roster, the hierarchy, the draft and the crowd that it's given" {
   run_as_written()
   put("r.csv", "\u{feff}name,team\r\nJo,Lab\r\nAl,Lab\r\nMo,Yard\r\n")
   put("h.txt", "\u{feff}[team]\r\nsite\r\n  Lab: lab\r\n  Yard: yard\r\n")
@@ -186,7 +186,7 @@ test "a story that has to be printed keeps its paragraphs" {
   expect main() == 130 and Stdout.out.contains("\{A: A clerk.}\n\n\tA driver.")
 }
 
-test "it's printed as it would be saved, but for what could control the terminal" {
+test "a story that can't be kept is printed as it would be saved, but for control characters" {
   open_draft()
   text = List.filled_by(256, code => "{Char(u8(code))}").filter(char => char != "\r").join("")
   written = markup.write(plain_draft(text + "“日本”"))

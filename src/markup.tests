@@ -18,7 +18,7 @@ test "a mistyped tag is refused, with its line" {
   expect read("\n\{A: one\ntwo") fails Mistake { line: 2, message: "a tag is never closed" }
 }
 
-test "so is a mistyped marker" {
+test "a mistyped marker is refused, with its line" {
   expect read(
     "one\n" + each(
       `{+role: clerk}two`,
@@ -46,7 +46,7 @@ table Awkward | char: Char {
   space       | ' '
 }
 
-test "so does one that looks like markup" (parts: List<(Awkward, Bool)>) {
+test "a story that looks like markup reads back as it was written" (parts: List<(Awkward, Bool)>) {
   cells = parts.map(((part, is_tagged)) => Cell {
     char: part.char,
     source: if is_tagged { source_for('A') } else { none },

@@ -53,7 +53,7 @@ test "every line of a hierarchy can be pinned and saved, however it's named" {
   }
 }
 
-test "so can any range of numbers" (one: u32, other: u32?) {
+test "any range of numbers can be pinned and saved" (one: u32, other: u32?) {
   high = if other is some(number) { Int(max(one, number)) } else { unlimited }
   expect_kept(book, Detail {
     column: column_named("age"),
@@ -90,7 +90,7 @@ test "a saved dismissal hides its detail from its source alone, and is saved aga
   expect found.tallies.sum(tally => tally.dismissed.size) == 1 and write(book, found) == text
 }
 
-test "one that matches nothing recognized is dropped" {
+test "a saved dismissal that matches nothing recognized is dropped" {
   (label, meaning, words, rest) = each(
     ("-A role", "lawyer", "manager", ""),
     ("-A rank", "manager", "manager", ""),

@@ -22,14 +22,16 @@ test "a curly mark only opens, or only closes" {
   expect masked("“a “b” c” d") == "______ c” d"
 }
 
-test "one that isn't closed runs to a blank line, or the end of the draft" {
+test "a quotation that isn't closed runs to a blank line, or the end of the draft" {
   expect masked("a \"b\nc") == "a ____"
   expect masked("“a\nb\n\nc") == "______c"
   expect masked("\"a\n \t\nb") == "______b"
   expect masked("\"a\n\n\"b\" c") == "_______ c"
 }
 
-test "tags make no difference" { expect masked(`"{A: a} {B: b" c} {A: "}d"`) == "_____ c ___" }
+test "tags make no difference to where a quotation is" {
+  expect masked(`"{A: a} {B: b" c} {A: "}d"`) == "_____ c ___"
+}
 
 test "single marks make no quotation, and a mark for inches opens one" {
   expect masked("Jo's 'a' ‘b’") == "Jo's 'a' ‘b’"

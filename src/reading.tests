@@ -64,7 +64,7 @@ test "the counts match a plain search of the roster" (parts: List<(Phrase, Speak
   }
 }
 
-test "so do the running counts, for any hierarchy and roster" (plan: Plan) {
+test "the running counts match a plain search, for any hierarchy and roster" (plan: Plan) {
   world = World(plan)
   found = Reading.new(world.book, markup.read(world.draft))
   for (source, speaker) in [(Source('A'), Speaker.first), (Source('B'), Speaker.second)] {

@@ -56,7 +56,7 @@ test "a piece of a number isn't taken for the number" {
   ) == ""
 }
 
-test "nor is the end of a range taken for the range" {
+test "the end of a range isn't taken for the range" {
   expect found("15 to 25 years old") == "15 to 25 years old = 15–25"
 }
 
@@ -174,7 +174,7 @@ test "an ending opens a plain number in any wording, and is a part of the detail
   }
 }
 
-test "so does one that follows the number's \"year\" or \"years\"" {
+test "an ending that follows a number's \"year\" or \"years\" opens the number" {
   ending = each(EndingWords.all)
   meaning = if ending.is_upward { "33 or more" } else { "up to 33" }
   for (start, end) in [
@@ -189,7 +189,7 @@ test "so does one that follows the number's \"year\" or \"years\"" {
   }
 }
 
-test "so does a plus that's joined to the number" {
+test "a plus that's joined to a number opens it upward, in any wording" {
   number = each("33", "thirty-three") + each("+", "-plus", "-\nplus")
   for wording in numbered {
     text = wording.replace("#", number)
@@ -197,7 +197,7 @@ test "so does a plus that's joined to the number" {
   }
 }
 
-test "other words after a number, or an ending after any other amount, add nothing" {
+test "words that aren't an ending add nothing, and nor does an ending after a range or a qualifier" {
   (number, ending) = each(
     ("33", each("and over", "and older", "or so", "plus", "+", ": or more", "— or more")),
     (each("about 33", "more than 33", "23 to 33", "between twenty-three and 33"), "or more"),
@@ -212,7 +212,7 @@ test "other words after a number, or an ending after any other amount, add nothi
   }
 }
 
-test "\"years\" adds nothing without an ending, or after any other amount" {
+test "\"years\" adds nothing without an ending, or after a number that isn't plain" {
   expect found("aged 33 years{each("", " or so", ", or more")}") == "aged 33 = 33"
   expect found("aged about 33 years or older") == "aged about 33 = 32–34"
   expect found("{each("about", "23 to")} 33 years or more of service") == ""
@@ -289,7 +289,7 @@ test "two rising numbers are one detail in any wording, however they're linked" 
   }
 }
 
-test "\"or\" between them reads as \"to\" does, whatever is around them" {
+test "\"or\" between two numbers reads as \"to\" does, whatever is around them" {
   lead = each("", "about ", "between ", "more than ", "not ", "20 or ", "a hundred and ")
   (low, high) = each(("33", "34"), ("twenty-three", "thirty-four"), ("34", "33"), ("33", "33"))
   for tail in ["", "+", " or more", " years or older", " or 35", " 1/2", ".5"] {

@@ -41,12 +41,14 @@ test "a deletion leaves no spare space" {
   expect rewritten(`{B: she}`, "") == ""
 }
 
-test "nor does it take the space after a quotation" {
+test "a deletion doesn't take the space after a quotation" {
   name = each(`"Jo"`, "“Jo”")
   expect rewritten("{name}\{B: , 42,} said", "") == "{name} said"
 }
 
-test "nor does it run two words together" { expect rewritten(`Jo{B: , 42,}said`, "") == "Jo said" }
+test "a deletion doesn't run two words together" {
+  expect rewritten(`Jo{B: , 42,}said`, "") == "Jo said"
+}
 
 test "the words around a change stay one space apart, however it was spaced" {
   text = "Jo{each("", " ")}\{B: , 42,}{each("", " ")}said"
@@ -204,7 +206,7 @@ test "an article before a change is mended, and no other word is respelled" (
   expect_only_articles_mended(candidates, is_deletion)
 }
 
-test "so it is for each such word alone" {
+test "an article is mended, and a look-alike isn't, after each lead and before each gap" {
   (lead, gap) = (each(Lead.all), each(Gap.all))
   for is_capital in [false, true] {
     for has_n in [false, true] {

@@ -20,7 +20,7 @@ test "a row that can't be counted is refused, with its line" {
   expect roster_from("team,age\nLab,30\n{row}\n") fails Mistake { line: 3, .. }
 }
 
-test "so is a roster that lacks a column or has nobody on it" {
+test "a roster that lacks a column or has nobody on it is refused" {
   expect roster_from(each("", "team\nLab", "team,age,Age\nLab,1,2", "team,age\n")) fails Mistake {
     line: 1,
     ..,

@@ -67,7 +67,7 @@ test "sentences are found as they were written, and only their first words get c
   }
 }
 
-test "so it is for each last word and each stop" {
+test "each stop ends a sentence, unless it's a bare full stop after an abbreviation" {
   stop = each(Stop.all)
   for (word, is_short) in last_words {
     first = "{word}{stop.mark}"

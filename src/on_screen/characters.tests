@@ -118,7 +118,7 @@ test "no visible character is hidden, whatever it's next to" (choices: List<u8>,
   expect_all_drawn(text.first_bytes(40))
 }
 
-test "nor in a long run of any two fragments" {
+test "no visible character is hidden in a long run of any two fragments" {
   first = each(fragments)
   for second in fragments { expect_all_drawn("👍" + "{first}{second}".repeat(20) + "x") }
 }

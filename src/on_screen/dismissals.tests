@@ -95,7 +95,7 @@ test "a dismissal ends when its words are changed, retagged or read differently"
   expect player.press("inot a {escape}l").contains("7 role: not manager “not a manager”")
 }
 
-test "putting the words back doesn't bring the dismissal back, but undo does" {
+test "putting a dismissal's words back doesn't bring it back, but undo does" {
   keys = each(
     "{right.repeat(7)}is{backspace}",
     "{right.repeat(7)}i{backspace}r",

@@ -20,7 +20,7 @@ test "two numbers with \"or\" are counted, broadened and deleted as one range" {
   expect player.marked_up() == `{A: An accountant spoke.}`
 }
 
-test "so are they at the start of a wording" {
+test "two numbers with \"or\" are one range at the start of a wording" {
   var player = Player(`{A: The accountant has 11 or 12 years of service.}`)
   expect player.press("").contains("4 years of service: 11–12")
 

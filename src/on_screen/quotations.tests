@@ -46,7 +46,7 @@ test "no suggestion changes a quotation, wherever it ends and however it's tagge
   expect player.marked_up() == story.replace("accountant, 42", words)
 }
 
-test "nor one in curly marks" {
+test "no suggestion changes a quotation in curly marks" {
   story = `{A: “Nobody at Riverside would listen,” said a technician who is 34 years old.}`
   var player = Player(story)
   shown = player.press("")
@@ -56,7 +56,7 @@ test "nor one in curly marks" {
   expect player.marked_up() == story.replace("34 years old", "in their thirties")
 }
 
-test "nor a pin in one" {
+test "no suggestion changes a pin's words in a quotation" {
   var player = Player(`{A: "I am a mother," said an accountant, 42.}`)
   expect player.press("").contains("could be 2!")
   expect_offers_outside_quotation(player.pin("mother", "gender", "woman"))
@@ -72,7 +72,7 @@ test "a quotation is ordinary text once its marks are deleted, until that's undo
   expect_offers_outside_quotation(player.press("uu"))
 }
 
-test "single marks protect nothing" {
+test "single quotation marks protect nothing" {
   story = `{A: The source's 'woman of the year' award went to an accountant, 42.}`
   expect crowd_panel(Player(story).press("")).contains("person ← “woman” 2")
 }

@@ -14,7 +14,7 @@ test "a letter tags past an abbreviation, from either end of the sentence" {
   expect player.marked_up() == "\{A: {story}}"
 }
 
-test "but not past a contraction, or a closing quotation mark" {
+test "a letter doesn't tag past a contraction's full stop, or a closing quotation mark" {
   first = each("The accountant didn't.", `The accountant said "We sell in the U.S."`)
   var player = Player("{first} She is 42 years old.")
   expect player.press("A").contains("10 of 120 fit")
