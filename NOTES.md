@@ -67,7 +67,7 @@ Suggesting
 - A deletion leaves "…" in each of its places if the words around one would join to say something new, as in "not her manager".
 - If the editor has no way to make the best deletion, it names that column and its count for the writer to delete by hand, says if it's quoted, and `d` does nothing. A quoted deletion's count is what cutting its words would leave, with any other fact that they give. On a tie, a deletion that the editor can make comes first.
 - Spaces, capitals, and "a" or "an" are tidied after a change, but never in a quotation. Other grammar, and any blank line that's left, are the writer's to mend.
-- An "a" or "an" isn't a word of its own if an apostrophe, a hyphen, a slash or the like ties it to the word before. Whether it's first in its sentence or line is judged before the change, and punctuation before it doesn't count.
+- An "a" or "an" just before a change is fitted to the word that now follows, if it's a word of its own, in the same paragraph, and either in small letters or first in its sentence or line. It isn't a word of its own if an apostrophe, a hyphen, a slash or the like ties it to the word before. Whether it's first in its sentence or line is judged before the change, and punctuation before it doesn't count.
 
 The title and the margin
 - As room runs out, the title drops its words, then the largest crowds that aren't in doubt ("+3 more"). Then it lists only the letters of those that are, after "In doubt:", and at last only the small crowds' letters, after "Too few:".
@@ -76,7 +76,8 @@ The title and the margin
 Editing and files
 - A letter with its accents or vowel signs, or an emoji of several parts, is one character to move over, select or delete. An accent with no letter is drawn on a space. A control character is drawn as "?", and so is a sign that has no width and joins nothing, such as U+0600.
 - A selection takes in whole words. Text that's typed in a passage, or at either end of it, joins it. Of several lines that are pasted at an end, only the one that touches it does.
-- An abbreviation only keeps a sentence going if it has the capitals that README.md gives it, so "10 ms." ends one. The last letter of "didn't", "R&D" or "Jay-Z" isn't a word of one letter, and nor is a digit.
+- A sentence ends at a blank line, or at a `.`, `!` or `?` that a space follows, unless the next word begins with a small letter. Tagging and a suggestion's capitals both go by that.
+- A full stop ends no sentence after a word of one letter, as in "U.S." or "J. Lee", or after Mr, Mrs, Ms, Dr, Prof, St, Jr, Sr, Inc, Co, Corp, Ltd, Jan, Feb, Aug, Sept, Oct, Nov or Dec, unless a closing quotation mark, a `)` or a blank line follows it. An abbreviation needs just those capitals, so "10 ms." ends one. The last letter of "didn't", "R&D" or "Jay-Z" isn't a word of one letter, and nor is a digit.
 - With no selection, a letter leaves another source's words in the sentence, and the spaces and punctuation beside them, and the bottom line says whose they are. A detail that has both untagged words and theirs then counts for both sources. A selection retags all that it covers.
 - A roster is refused if a described column has a blank, or a value that the hierarchy doesn't list. A draft is refused if a brace isn't part of a tag, a pin or a dismissal, and isn't written `\{` or `\}`.
 - A draft is refused if it pins a column or a phrase that the hierarchy lacks. A saved dismissal that matches nothing recognized is dropped, which isn't an unsaved change.

@@ -282,6 +282,23 @@ test "pins and dismissals are there after a save, and --plain leaves them out" {
   expect contents("d.txt") == saved and Fs.files.size == 1
 }
 
+test "README.md's example goes from an untagged draft to the words for publishing" {
+  run_as_written()
+  put("story.txt", "The accountant, 42, kept a copy of the memo.\n")
+  Env.arguments = ["story.txt"]
+  Stdin.after(1s, "A")
+  Stdin.after(2s, "1")
+  Stdin.after(3s, "sq")
+  expect main() == 0 and Stdout.out.contains("2 of 120 fit: fewer than 5!")
+  expect last_screen().contains("5 of 120 fit")
+
+  Stdout.out.clear()
+  Terminal.attached = false
+  Env.arguments = ["story.txt", "--plain"]
+  expect main() == 0
+  expect Stdout.out == "The accountant, in their forties, kept a copy of the memo.\n"
+}
+
 test "--plain gives a file the exact words, whatever is pinned, and a terminal harmless ones" {
   open_draft()
   put("d.txt", "\{A: \{+rank: major}Jo\{/+rank}} \\\{x\\}\x1b\n")
